@@ -1,0 +1,15 @@
+# Notes
+
+## Open questions
+- **Are weekends business days?** SPEC.md doesn't say, and it differs by country, so the caller's calendar says: each day is a business day, a weekend day or a holiday. Nothing is moved onto a weekend day, but a firing that's due on one stays there.
+- **What is "the next unshifted firing"?** It's taken as the next firing that the policy leaves where it is. So two firings on one holiday may both move to the next business day, and stay two.
+- **Does the merge rule apply backward?** It's taken to. A firing that moves to the previous business day never passes the previous unshifted firing, and is merged into it instead.
+- **What if a firing moves back to before the starting instant?** It isn't returned, since a call with an earlier start has returned it and it would run twice. So a job that's first scheduled between the moved time and the holiday misses that firing.
+
+## Rules that must always hold
+1. My job never runs twice at once or in the past: fire times are strictly increasing, and each is after the starting instant.
+2. A time that the clocks skip fires once, at the first instant after the gap. A time that they repeat fires only the first time.
+3. Nothing fires on a holiday, unless my policy keeps it.
+4. A moved firing never passes an unshifted one. The two are merged.
+5. No firing is lost or doubled, wherever I start asking: unless my policy skips it, each time that's due belongs to exactly one firing, which explains it.
+6. I always get an answer. A schedule that can't fire is reported, and not searched forever.
