@@ -1,0 +1,31 @@
+// Times on a wall clock, as plain numbers. They count from the start of 1970 as that clock shows
+// it, so every day has the same length, whatever the clocks do.
+import time
+import zone
+
+pub const minute_seconds = 60
+pub const day_seconds = 86_400
+
+// The first and last days of the years 0 to 9999, which are all that a time.Date can hold.
+pub const first_day = -719_528
+pub const last_day = 2_932_896
+
+pub type TimeOfDay = Int where 0 <= it < day_seconds
+
+// Returns the number of the day that a wall time is in.
+pub fn day_of(wall: Int) -> Int { wall.floor_div(day_seconds) }
+
+// Returns the wall time that is `seconds` into a day.
+pub fn on_day(day: Int, seconds: Int) -> Int { day * day_seconds + seconds }
+
+// Returns the date and time that a clock shows at a wall time in the years 0 to 9999.
+pub fn label(wall: Int) -> zone.LocalTime {
+  zone.LocalTime {
+    date: time.Date.from_day_number(day_of(wall)),
+    time: time.TimeOfDay.from_ms_since_midnight(wall.floor_mod(day_seconds) * 1000),
+  }
+}
+
+expect "{label(on_day(first_day, 0))}" == "0000-01-01T00:00:00"
+expect "{label(-1)}" == "1969-12-31T23:59:59"
+expect "{label(on_day(last_day, day_seconds - 1))}" == "9999-12-31T23:59:59"
