@@ -1,0 +1,79 @@
+// The package's answers: fire times, and why each is when it is.
+import zone
+import ./time_zone { Reading }
+import ./wall
+
+// One run of a job, at the instant `at`. The clocks then show `local`, and are `offset_seconds`
+// ahead of UTC. Its causes account for every due time that it stands for.
+pub data Firing { at: Moment, local: zone.LocalTime, offset_seconds: Int, causes: List<Cause> }
+
+// Some times that the expression calls for, which led to a firing for the same reason. There are
+// `count` of them, from `first_due` to `last_due`.
+pub data Cause { reason: Reason, first_due: zone.LocalTime, last_due: zone.LocalTime, count: Int }
+
+pub type Reason =
+  | on_time
+  // The clocks skipped the time, so it fires at the first instant after the gap.
+  | after_gap
+
+// Prints the local time with its offset, as in 2027-03-28T03:00:00+02:00.
+pub Firing is Shown {
+  fn text(self) -> Text {
+    sign = if @offset_seconds < 0 { "-" } else { "+" }
+    size = @offset_seconds.abs()
+    seconds = if size % 60 == 0 { "" } else { ":{(size % 60).zero_pad(2)}" }
+    "{@local}{sign}{(size / 3600).zero_pad(2)}:{(size / 60 % 60).zero_pad(2)}{seconds}"
+  }
+}
+
+// Returns a line for each shift that led to this firing. An ordinary firing has none.
+pub fn Firing.explain(self) -> List<Text> {
+  @causes.filter(cause => cause.reason is not :on_time).map(cause => "{cause}")
+}
+
+pub Cause is Shown {
+  fn text(self) -> Text {
+    due = if @count == 1 {
+      "due {@first_due}"
+    } else {
+      "due {@count} times from {@first_due} to {@last_due}"
+    }
+
+    match @reason {
+      :on_time => "{due}: on time"
+      :after_gap => "{due}: skipped by the clocks, so it fires right after the gap"
+    }
+  }
+}
+
+// Makes the cause for one or more times of day that were due on a day.
+internal fn Cause.of(take reason: Reason, day: Int, times: [wall.TimeOfDay]) -> Cause {
+  Cause {
+    reason,
+    first_due: wall.label(wall.on_day(day, times[0])),
+    last_due: wall.label(wall.on_day(day, times[times.size - 1])),
+    count: times.size,
+  }
+}
+
+// Adds a cause to the firing at a reading, in a list that's in order of time. If there's no firing
+// at that instant, it makes one. So whatever lands on the same instant fires once.
+internal fn add_cause(edit firings: List<Firing>, reading: Reading, take cause: Cause) {
+  at = Moment.from_seconds(reading.instant)
+  index = firings.partition_point(firing => firing.at < at)
+  if index == firings.size or firings[index].at != at {
+    offset_seconds = reading.wall - reading.instant
+    local = wall.label(reading.wall)
+    firings.insert(index, Firing { at, local, offset_seconds, causes: [cause] })
+    return
+  }
+
+  edit causes = firings[index].causes
+  edit latest = causes[causes.size - 1]
+  if latest.reason == cause.reason {
+    latest.last_due = cause.last_due
+    latest.count += cause.count
+  } else {
+    causes.push(cause)
+  }
+}
