@@ -2,8 +2,10 @@
 
 pub module
 
+import time
 import ./expression
 import ./firing
+import ./holidays
 import ./time_zone
 import ./timetable { Timetable }
 import ./wall
@@ -14,6 +16,9 @@ pub type ExpressionError = expression.ExpressionError
 pub type TimeZone = time_zone.TimeZone
 pub type Transition = time_zone.Transition
 pub type OutOfOrder = time_zone.OutOfOrder
+
+pub type DayKind = holidays.DayKind
+pub type Policy = holidays.Policy
 
 pub type Firing = firing.Firing
 pub type Cause = firing.Cause
@@ -28,15 +33,31 @@ pub TooFewFirings is Shown {
   }
 }
 
-// Returns the first `count` firings that are later than `after`.
-pub fn next_firings(cron: Expression, clocks: TimeZone, after: Moment, count: Size) -> List<Firing>
-    fails TooFewFirings {
+// A calendar with no holidays, whose weekend is Saturday and Sunday. Your own calendar can end with
+// it, for the dates that aren't holidays.
+pub fn monday_to_friday(date: time.Date) -> DayKind {
+  if date.weekday() <= 5 { :business } else { :weekend }
+}
+
+// Returns the first `count` firings that are later than `after`. To go on from there, pass the last
+// one's `at` as the next call's `after`.
+//
+// The calendar is asked about local dates, in no set order, and has to give the same answer each
+// time that it's asked about one. If it fails, so does this call.
+pub fn next_firings<E>(
+  cron: Expression,
+  clocks: TimeZone,
+  after: Moment,
+  count: Size,
+  policy: Policy,
+  calendar: readonly fn(time.Date) -> DayKind fails E,
+) -> List<Firing> fails TooFewFirings | E {
   timetable = Timetable { expression: cron, clocks }
   var firings = List<Firing>()
   var day = max(wall.day_of(clocks.wall_at(after.seconds())), wall.first_day)
   while firings.size < count {
     if day > wall.last_day { fail TooFewFirings { found: firings.size } }
-    for next in take timetable.firings_on(day) {
+    for next in take holidays.firings_on(timetable, day, policy, calendar) {
       if next.at > after and firings.size < count { firings.push(next) }
     }
 

@@ -1,8 +1,12 @@
-import holidaycron { Expression, Firing, TimeZone, TooFewFirings, Transition, next_firings }
+import holidaycron { Expression, Firing, TimeZone, TooFewFirings, Transition }
 import ./helpers { labels, moment, named }
 
+fn kept(cron: Expression, clocks: TimeZone, after: Moment, count: Size) -> List<Firing> {
+  holidaycron.next_firings(cron, clocks, after, count, :keep, holidaycron.monday_to_friday)
+}
+
 fn next(text: Str, clocks: TimeZone, after: Str, count: Size) -> List<Firing> {
-  next_firings(Expression.parse(text), clocks, moment(after), count)
+  kept(Expression.parse(text), clocks, moment(after), count)
 }
 
 test "a firing has an instant and a local label" {
@@ -69,14 +73,12 @@ test "a caller's own table may have offsets that aren't whole minutes" {
 test "firings are in the years 0 to 9999" {
   yearly = Expression.parse("@yearly")
   clocks = TimeZone.new(each(-611_999, 0, 611_999), [])
-  first = next_firings(yearly, clocks, Moment.from_seconds(-576_460_752_303), 1)
+  first = kept(yearly, clocks, Moment.from_seconds(-576_460_752_303), 1)
   expect "{first[0].local}" == "0000-01-01T00:00:00"
 
-  expect next_firings(yearly, clocks, moment("9997-06-01T00:00:00Z"), 3) fails TooFewFirings {
-    found: 2,
-  }
+  expect kept(yearly, clocks, moment("9997-06-01T00:00:00Z"), 3) fails TooFewFirings { found: 2 }
 
-  expect next_firings(yearly, clocks, Moment.from_seconds(576_460_752_303), 1) fails TooFewFirings {
+  expect kept(yearly, clocks, Moment.from_seconds(576_460_752_303), 1) fails TooFewFirings {
     found: 0,
   }
 }
