@@ -4,7 +4,8 @@ import ./time_zone { Reading }
 import ./wall
 
 // One run of a job, at the instant `at`. The clocks then show `local`, and are `offset_seconds`
-// ahead of UTC. Its causes account for every due time that it stands for.
+// ahead of UTC. Its causes account for every due time that it stands for: first those that no
+// holiday shifted, and then those that one did, each from earliest to latest.
 pub data Firing { at: Moment, local: zone.LocalTime, offset_seconds: Int, causes: List<Cause> }
 
 // Some times that the expression calls for, which led to a firing for the same reason. There are
@@ -15,6 +16,12 @@ pub type Reason =
   | on_time
   // The clocks skipped the time, so it fires at the first instant after the gap.
   | after_gap
+  // It fell on this holiday, and was moved to the same time on a business day.
+  | moved(holiday: Text)
+  // The same, but that day's clocks skip the time, so it fires at the first instant after the gap.
+  | moved_after_gap(holiday: Text)
+  // It fell on this holiday, and was merged into the first unshifted firing that its move met.
+  | merged(holiday: Text)
 
 // Prints the local time with its offset, as in 2027-03-28T03:00:00+02:00.
 pub Firing is Shown {
@@ -42,8 +49,15 @@ pub Cause is Shown {
     match @reason {
       :on_time => "{due}: on time"
       :after_gap => "{due}: skipped by the clocks, so it fires right after the gap"
+      :moved(holiday) => "{due}: moved off {holiday} to this business day"
+      :moved_after_gap(holiday) => "{due}: moved off {holiday} to this business day, after its gap"
+      :merged(holiday) => "{due}: moved off {holiday} and merged into this firing"
     }
   }
+}
+
+internal fn Firing.reading(self) -> Reading {
+  Reading { instant: @at.seconds(), wall: @at.seconds() + @offset_seconds }
 }
 
 // Makes the cause for one or more times of day that were due on a day.

@@ -26,10 +26,10 @@ internal fn Timetable.batches_on(self, day: Int) -> List<Batch> {
   batches
 }
 
-// Returns a day's firings, in order of time.
-internal fn Timetable.firings_on(self, day: Int) -> List<Firing> {
+// Returns the firings for a day's batches, in order of time.
+internal fn Timetable.firings_of(self, batches: [Batch]) -> List<Firing> {
   var firings = List<Firing>()
-  for batch in @batches_on(day) {
+  for batch in batches {
     for time in batch.times {
       due = wall.on_day(batch.day, time)
       reading = @clocks.first_reaching(due)
@@ -39,6 +39,12 @@ internal fn Timetable.firings_on(self, day: Int) -> List<Firing> {
   }
 
   firings
+}
+
+// Returns the time of day from which a gap carries a day's times over to a later day. Where there's
+// no such gap, it's the length of the day.
+internal fn Timetable.carried_from(self, day: Int) -> Int {
+  @start_of(day + 1) - wall.on_day(day, 0)
 }
 
 // Returns the earliest whole minute of wall time that fires on this day or a later one.

@@ -37,6 +37,108 @@ test "a gap doesn't carry a firing into a holiday" {
     == ["2027-04-03T23:30:00-01:00"]
 }
 
+test "a firing moves to the next business day, over a weekend and other holidays" {
+  firings = at_easter("0 9 26 * *", "Europe/Berlin", "2027-03-01T00:00:00Z", 2, :next_business_day)
+  expect labels(firings) == ["2027-03-30T09:00:00+02:00", "2027-04-26T09:00:00+02:00"]
+  expect firings[0].explain()
+    == ["due 2027-03-26T09:00:00: moved off Good Friday to this business day"]
+}
+
+test "a firing moves to the previous business day" {
+  firings =
+    at_easter("0 9 29 * *", "Europe/Berlin", "2027-03-01T00:00:00Z", 2, :previous_business_day)
+  expect labels(firings) == ["2027-03-25T09:00:00+01:00", "2027-04-29T09:00:00+02:00"]
+  expect firings[0].causes[0].reason == :moved("Easter Monday")
+}
+
+test "a firing that's due on a weekend stays there" {
+  policy: Policy = each(:previous_business_day, :next_business_day)
+  expect labels(at_easter("0 9 27 * *", "UTC", "2027-03-01T00:00:00Z", 1, policy))
+    == ["2027-03-27T09:00:00+00:00"]
+}
+
+test "a move never passes the next unshifted firing" {
+  firings = at_easter("0 9,17 * * 1-5", "UTC", "2027-03-26T00:00:00Z", 2, :next_business_day)
+  expect labels(firings) == ["2027-03-30T09:00:00+00:00", "2027-03-30T17:00:00+00:00"]
+  expect firings[1].explain() == []
+  expect firings[0].explain() == [
+    "due 2 times from 2027-03-26T09:00:00 to 2027-03-26T17:00:00: moved off Good Friday and merged into this firing",
+    "due 2 times from 2027-03-29T09:00:00 to 2027-03-29T17:00:00: moved off Easter Monday and merged into this firing",
+  ]
+}
+
+test "a firing on a weekend stops a move too" {
+  firings = at_easter("0 9 26,27 * *", "UTC", "2027-03-01T00:00:00Z", 2, :next_business_day)
+  expect labels(firings) == ["2027-03-27T09:00:00+00:00", "2027-04-26T09:00:00+00:00"]
+  expect firings[0].causes.map(cause => cause.reason) == [:on_time, :merged("Good Friday")]
+}
+
+test "a move backward never passes the previous unshifted firing" {
+  firings = at_easter("0 9,17 25,26 * *", "UTC", "2027-03-01T00:00:00Z", 3, :previous_business_day)
+  expect firings.map(firing => ("{firing.local}", firing.causes.sum(cause => cause.count)))
+    == [("2027-03-25T09:00:00", 1), ("2027-03-25T17:00:00", 3), ("2027-04-25T09:00:00", 1)]
+}
+
+test "firings from several holidays that move to the same time fire once" {
+  firings = at_easter("0 9,17 26,29 3 *", "UTC", "2027-03-01T00:00:00Z", 2, :next_business_day)
+  expect labels(firings) == ["2027-03-30T09:00:00+00:00", "2027-03-30T17:00:00+00:00"]
+  expect firings[1].causes.map(cause => cause.reason)
+    == [:moved("Good Friday"), :moved("Easter Monday")]
+}
+
+test "a firing that moves forward isn't lost by starting after it was due" {
+  expect labels(at_easter("0 9 26 * *", "UTC", "2027-03-30T08:59:59Z", 1, :next_business_day))
+    == ["2027-03-30T09:00:00+00:00"]
+}
+
+test "a firing that moved back isn't repeated by starting before it was due" {
+  after = each("2027-03-25T09:00:00Z", "2027-03-29T08:00:00Z")
+  expect labels(at_easter("0 9 29 * *", "UTC", after, 1, :previous_business_day))
+    == ["2027-04-29T09:00:00+00:00"]
+}
+
+test "a firing that's moved off the day of a gap keeps the time that it was due" {
+  expect labels(
+    at_easter("30 2 28 3 *", "Europe/Berlin", "2027-03-01T00:00:00Z", 1, :next_business_day)
+  ) == ["2027-03-30T02:30:00+02:00"]
+}
+
+// Every day is a business day, apart from one holiday.
+fn around(holiday: Str, text: Str, zone: Str, policy: Policy) -> Firing {
+  after = moment("2027-01-01T00:00:00Z")
+  firings = next_firings(Expression.parse(text), named(zone), after, 1, policy, date => {
+    if "{date}" == holiday { :holiday("a feast") } else { :business }
+  })
+
+  firings[0]
+}
+
+test "a firing that's moved into a gap fires right after it" {
+  firing = around("2027-03-27", "30 2 27 3 *", "Europe/Berlin", :next_business_day)
+  expect "{firing}" == "2027-03-28T03:00:00+02:00"
+  expect firing.explain()
+    == ["due 2027-03-27T02:30:00: moved off a feast to this business day, after its gap"]
+}
+
+test "a move passes over a day whose gap would carry it back into the holiday" {
+  expect "{around("2027-03-28", "30 23 28 3 *", "America/Nuuk", :previous_business_day)}"
+    == "2027-03-26T23:30:00-02:00"
+}
+
+test "a calendar with no business days is reported" {
+  minutely = Expression.parse("* * * * *")
+  after = moment("9900-01-01T00:00:00Z")
+  policy: Policy = each(:previous_business_day, :next_business_day)
+  expect next_firings(
+    minutely,
+    TimeZone.utc(),
+    after,
+    1,
+    policy,
+    _ => :holiday("closed"),
+  ) fails TooFewFirings { found: 0 }
+}
+
 test "a schedule whose every firing is skipped is reported" {
   christmas = Expression.parse("0 9 25 12 *")
   after = moment("9000-01-01T00:00:00Z")
