@@ -125,6 +125,12 @@ test "a move passes over a day whose gap would carry it back into the holiday" {
     == "2027-03-26T23:30:00-02:00"
 }
 
+test "a firing that a gap carried into a day stops a move to that day" {
+  firing = around("2027-03-26", "30 23 26,27 3 *", "America/Nuuk", :next_business_day)
+  expect "{firing}" == "2027-03-28T00:00:00-01:00"
+  expect firing.causes.map(cause => cause.reason) == [:after_gap, :merged("a feast")]
+}
+
 test "a calendar with no business days is reported" {
   minutely = Expression.parse("* * * * *")
   after = moment("9900-01-01T00:00:00Z")
