@@ -15,6 +15,7 @@ pub type Expression {
   // The same on every day that's due, in increasing order.
   internal readonly times: List<wall.TimeOfDay>,
 }
+  claim wall.are_sorted(@times)
 
 pub type ExpressionError = malformed(zone.CronError) | never_fires
 

@@ -1,6 +1,6 @@
 // The package's answers: fire times, and why each is when it is.
 import zone
-import ./time_zone { Reading }
+import ./time_zone { Reading, TimeZone }
 import ./wall
 
 // One run of a job, at the instant `at`. The clocks then show `local`, and are `offset_seconds`
@@ -73,6 +73,11 @@ internal fn Cause.of(take reason: Reason, day: Int, times: [wall.TimeOfDay]) -> 
 // Adds a cause to the firing at a reading, in a list that's in order of time. If there's no firing
 // at that instant, it makes one. So whatever lands on the same instant fires once.
 internal fn add_cause(edit firings: List<Firing>, reading: Reading, take cause: Cause) {
+  claim if is_increasing(old firings) { is_increasing(firings) }
+  claim every firing in firings {
+    firing.is_at(reading) or any before in old firings { firing.has_time_of(before) }
+  }
+
   at = Moment.from_seconds(reading.instant)
   index = firings.partition_point(firing => firing.at < at)
   if index == firings.size or firings[index].at != at {
@@ -89,5 +94,37 @@ internal fn add_cause(edit firings: List<Firing>, reading: Reading, take cause: 
     latest.count += cause.count
   } else {
     causes.push(cause)
+  }
+}
+
+internal spec fn is_increasing(firings: [Firing]) -> Bool {
+  every j in 0..firings.size {
+    every i in 0..j { firings[i].at < firings[j].at }
+  }
+}
+
+spec fn Firing.is_at(self, reading: Reading) -> Bool {
+  @at.micros() == reading.instant * 1_000_000
+    and @offset_seconds == reading.wall - reading.instant
+    and wall.is_label(@local, reading.wall)
+}
+
+spec fn Firing.has_time_of(self, other: Firing) -> Bool {
+  @at == other.at and @local == other.local and @offset_seconds == other.offset_seconds
+}
+
+// Whether the label and the offset are what the clocks show, and they show it for the first time.
+internal spec fn Firing.is_true_to(self, clocks: TimeZone) -> Bool {
+  shown = clocks.shown_at(@at.seconds())
+  @at.micros() == @at.seconds() * 1_000_000
+    and wall.is_label(@local, shown)
+    and @offset_seconds == shown - @at.seconds()
+    and clocks.first_reaches(@at.seconds(), shown)
+}
+
+// Whether these could be the firings of a local day.
+internal spec fn fit_day(firings: [Firing], clocks: TimeZone, day: Int) -> Bool {
+  is_increasing(firings) and every firing in firings {
+    firing.is_true_to(clocks) and firing.local.date.day_number() == day
   }
 }

@@ -52,15 +52,32 @@ pub fn next_firings<E>(
   policy: Policy,
   calendar: readonly fn(time.Date) -> DayKind fails E,
 ) -> List<Firing> fails TooFewFirings | E {
+  claim terminates
+  claim if succeeds { result.size == count and firing.is_increasing(result) }
+  claim if succeeds {
+    every each in result { each.at > after and each.is_true_to(clocks) }
+  }
+
+  claim if succeeds and policy is not :keep {
+    every each in result {
+      calendar(each.local.date) returns kind and kind is not :holiday(_)
+    }
+  }
+
   timetable = Timetable { expression: cron, clocks }
   var firings = List<Firing>()
   var day = max(wall.day_of(clocks.wall_at(after.seconds())), wall.first_day)
   while firings.size < count {
-    if day > wall.last_day { fail TooFewFirings { found: firings.size } }
-    for next in take holidays.firings_on(timetable, day, policy, calendar) {
-      if next.at > after and firings.size < count { firings.push(next) }
+    invariant firing.is_increasing(firings)
+    invariant every each in firings {
+      each.is_true_to(clocks) and each.local.date.day_number() < day
     }
 
+    if day > wall.last_day { fail TooFewFirings { found: firings.size } }
+    var todays = holidays.firings_on(timetable, day, policy, calendar)
+    todays.retain(each => each.at > after)
+    todays.truncate(count - firings.size)
+    firings.append(todays)
     day += 1
   }
 

@@ -3,7 +3,7 @@
 // Each day works out what lands on it by looking at the days around it. So the answer doesn't
 // depend on where a search began, and a firing that's moved across that point isn't lost.
 import time
-import ./firing { Cause, Firing, Reason, add_cause }
+import ./firing { Cause, Firing, Reason, add_cause, fit_day }
 import ./timetable { Batch, Timetable, times_between }
 import ./wall
 
@@ -25,6 +25,11 @@ internal fn firings_on<E>(
   policy: Policy,
   calendar: readonly fn(time.Date) -> DayKind fails E,
 ) -> List<Firing> fails E {
+  claim if succeeds { fit_day(result, timetable.clocks, day) }
+  claim if succeeds and policy is not :keep and not result.is_empty() {
+    calendar(time.Date.from_day_number(day)) returns kind and kind is not :holiday(_)
+  }
+
   batches = timetable.batches_on(day)
   if policy is :keep or (policy is :skip and batches.is_empty()) {
     return timetable.firings_of(batches)
@@ -50,6 +55,10 @@ fn arrivals_on<E>(
   is_forward: Bool,
   calendar: readonly fn(time.Date) -> DayKind fails E,
 ) -> List<Displaced> fails E {
+  claim if succeeds {
+    every arrival in result { wall.are_sorted(arrival.batch.times) }
+  }
+
   var arrivals = List<Displaced>()
 
   // The times of day before this are taken by a business day on the way. One nearly always takes
@@ -94,6 +103,10 @@ fn land(
   is_forward: Bool,
   arrivals: [Displaced],
 ) {
+  proved require fit_day(firings, timetable.clocks, day)
+  proved require every arrival in arrivals { wall.are_sorted(arrival.batch.times) }
+  claim fit_day(firings, timetable.clocks, day)
+
   unshifted = (if is_forward { firings.first() } else { firings.last() }).map(own => own.reading())
 
   // Every day that's due has the same times, so on such a day an arrival always meets a firing

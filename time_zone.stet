@@ -4,7 +4,7 @@ import time
 import zone
 
 // No zone.OffsetSeconds is further from 0 than this.
-const max_offset = 611_999
+internal const max_offset = 611_999
 
 // From the second in which `at` falls, the clocks are `offset_seconds` ahead of UTC.
 pub data Transition { at: Moment, offset_seconds: zone.OffsetSeconds }
@@ -52,6 +52,8 @@ pub fn TimeZone.from_zone(source: zone.Zone) -> TimeZone {
 
   var transitions = List<Transition>()
   while source.next_change(at) is some(next) {
+    decreases (1 << 59) - at.micros()  // No Moment is later than 2^59 microseconds.
+
     at = next
     transitions.push(Transition { at, offset_seconds: source.offset_at(at).seconds })
   }
@@ -60,15 +62,13 @@ pub fn TimeZone.from_zone(source: zone.Zone) -> TimeZone {
 }
 
 // An instant, and the wall time that the clocks show at it.
-internal data Reading { instant: Int, wall: Int }
+internal data Reading { instant: Int, wall: Int } where -max_offset <= wall - instant <= max_offset
 
 // Returns the first instant at which the clocks show `wall` or a later time. For a time that
 // repeats, that's its first occurrence. For one that's skipped, it's the first after the gap.
 internal fn TimeZone.first_reaching(self, wall: Int) -> Reading {
-  claim result.wall == @shown_at(result.instant) and result.wall >= wall
-  claim every earlier: Int {
-    if earlier < result.instant { @shown_at(earlier) < wall }
-  }
+  claim result.wall == @shown_at(result.instant)
+  claim @first_reaches(result.instant, wall)
 
   // The clocks can't have reached `wall` before this, whatever their offset.
   var instant = wall - max_offset
@@ -115,6 +115,13 @@ fn Transition.second(self) -> Int { @at.seconds() }
 internal spec fn TimeZone.shown_at(self, instant: Int) -> Int {
   latest = @transitions.last_where(transition => transition.at.seconds() <= instant)
   instant + (latest?.offset_seconds else @initial_offset)
+}
+
+// Whether this is the first instant at which the clocks show `wall` or a later time.
+internal spec fn TimeZone.first_reaches(self, instant: Int, wall: Int) -> Bool {
+  @shown_at(instant) >= wall and every earlier: Int {
+    if earlier < instant { @shown_at(earlier) < wall }
+  }
 }
 
 // Whether exactly `count` transitions have happened by an instant.

@@ -1,6 +1,6 @@
 // What an expression calls for on each local day of a time zone, before holidays are considered.
 import ./expression { Expression }
-import ./firing { Cause, Firing, Reason, add_cause }
+import ./firing { Cause, Firing, Reason, add_cause, fit_day }
 import ./time_zone { TimeZone }
 import ./wall
 
@@ -12,6 +12,9 @@ internal data Batch { day: Int, times: [wall.TimeOfDay] }
 // Returns the due times that fire on a day, from earliest to latest. They're the day's own, unless
 // a gap reaches midnight, which carries the times in it over to the day on which it ends.
 internal fn Timetable.batches_on(self, day: Int) -> List<Batch> {
+  claim @all_fire_on(result, day)
+  claim every batch in result { wall.are_sorted(batch.times) }
+
   start = @start_of(day)
   end = @start_of(day + 1)
 
@@ -28,6 +31,10 @@ internal fn Timetable.batches_on(self, day: Int) -> List<Batch> {
 
 // Returns the firings for a day's batches, in order of time.
 internal fn Timetable.firings_of(self, batches: [Batch]) -> List<Firing> {
+  claim every day: Int {
+    if @all_fire_on(batches, day) { fit_day(result, @clocks, day) }
+  }
+
   var firings = List<Firing>()
   for batch in batches {
     for time in batch.times {
@@ -44,14 +51,29 @@ internal fn Timetable.firings_of(self, batches: [Batch]) -> List<Firing> {
 // Returns the time of day from which a gap carries a day's times over to a later day. Where there's
 // no such gap, it's the length of the day.
 internal fn Timetable.carried_from(self, day: Int) -> Int {
+  claim every time: wall.TimeOfDay {
+    if time < result { @fires_on(day, time, day) }
+  }
+
   @start_of(day + 1) - wall.on_day(day, 0)
 }
 
 // Returns the earliest whole minute of wall time that fires on this day or a later one.
 fn Timetable.start_of(self, day: Int) -> Int {
+  claim result <= day * wall.day_seconds and result % wall.minute_seconds == 0
+  claim every due: Int {
+    every instant: Int {
+      if due % wall.minute_seconds == 0 and @clocks.first_reaches(instant, due) {
+        (due >= result) == (@clocks.shown_at(instant) >= day * wall.day_seconds)
+      }
+    }
+  }
+
   midnight = wall.on_day(day, 0)
   var start = midnight
   while @clocks.first_reaching(start - wall.minute_seconds).wall >= midnight {
+    decreases start - midnight + 2 * time_zone.max_offset
+
     start -= wall.minute_seconds
   }
 
@@ -60,6 +82,25 @@ fn Timetable.start_of(self, day: Int) -> Int {
 
 // Returns those of the sorted times that are at least `from` and less than `until`.
 internal fn times_between(times: [wall.TimeOfDay], from: Int, until: Int) -> [wall.TimeOfDay] {
+  claim if wall.are_sorted(times) {
+    wall.are_sorted(result) and every time in result { from <= time < until }
+  }
+
   rest = times[times.partition_point(time => time < from)..]
   rest[..rest.partition_point(time => time < until)]
+}
+
+// Whether a time of day on `due_day` fires on `day`.
+internal spec fn Timetable.fires_on(self, due_day: Int, time: Int, day: Int) -> Bool {
+  every instant: Int {
+    if @clocks.first_reaches(instant, due_day * wall.day_seconds + time) {
+      @clocks.shown_at(instant).floor_div(wall.day_seconds) == day
+    }
+  }
+}
+
+internal spec fn Timetable.all_fire_on(self, batches: [Batch], day: Int) -> Bool {
+  every batch in batches {
+    every time in batch.times { @fires_on(batch.day, time, day) }
+  }
 }

@@ -10,7 +10,8 @@ pub const day_seconds = 86_400
 pub const first_day = -719_528
 pub const last_day = 2_932_896
 
-pub type TimeOfDay = Int where 0 <= it < day_seconds
+// A whole minute of a day, in seconds since midnight.
+pub type TimeOfDay = Int where 0 <= it < day_seconds and it % minute_seconds == 0
 
 // Returns the number of the day that a wall time is in.
 pub fn day_of(wall: Int) -> Int { wall.floor_div(day_seconds) }
@@ -20,10 +21,23 @@ pub fn on_day(day: Int, seconds: Int) -> Int { day * day_seconds + seconds }
 
 // Returns the date and time that a clock shows at a wall time in the years 0 to 9999.
 pub fn label(wall: Int) -> zone.LocalTime {
+  claim is_label(result, wall)
+
   zone.LocalTime {
     date: time.Date.from_day_number(day_of(wall)),
     time: time.TimeOfDay.from_ms_since_midnight(wall.floor_mod(day_seconds) * 1000),
   }
+}
+
+pub spec fn are_sorted(times: [TimeOfDay]) -> Bool {
+  every j in 0..times.size {
+    every i in 0..j { times[i] < times[j] }
+  }
+}
+
+pub spec fn is_label(local: zone.LocalTime, wall: Int) -> Bool {
+  local.date.day_number() == wall.floor_div(86_400)
+    and local.time.ms_since_midnight() == wall.floor_mod(86_400) * 1000
 }
 
 expect "{label(on_day(first_day, 0))}" == "0000-01-01T00:00:00"
