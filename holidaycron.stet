@@ -68,6 +68,7 @@ pub fn next_firings<E>(
   var firings = List<Firing>()
   var day = max(wall.day_of(clocks.wall_at(after.seconds())), wall.first_day)
   while firings.size < count {
+    // They stay in order because each day's firings show a later date than any before them.
     invariant firing.is_increasing(firings)
     invariant every each in firings {
       each.is_true_to(clocks) and each.local.date.day_number() < day

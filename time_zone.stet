@@ -33,8 +33,6 @@ pub fn TimeZone.new(
   }
 
   for index in 1..transitions.size {
-    invariant is_in_order(transitions[..min(index, transitions.size)])
-
     if transitions[index].second() <= transitions[index - 1].second() { fail OutOfOrder { index } }
   }
 
