@@ -12,6 +12,11 @@ pub fn next_with_any_calendar(
   policy: Policy,
   days: Map<time.Date, DayKind>,
 ) -> List<Firing> {
+  // No job runs on a day that the calendar lists as a holiday, unless that was asked for.
+  claim if succeeds and policy is not :keep {
+    every firing in result { days.get(firing.local.date) is not some(:holiday(_)) }
+  }
+
   // No job runs twice for one time on the clock.
   claim if succeeds {
     every j in 0..result.size {
