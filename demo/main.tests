@@ -1,0 +1,13 @@
+import system { FakeLog, FakeStdout }
+
+test "the demo shows a move, a merge, a gap and an expression that never fires" {
+  var stdout = FakeStdout.new()
+  code = with Console = edit stdout, Log = FakeLog.new() { main() }
+  expect code == 0
+
+  lines = stdout.out.utf8_lossy().lines().map(line => copy line.trim())
+  expect lines.has("due 2027-03-29T09:00:00: moved off Easter Monday to this business day")
+  expect lines.has("due 2027-03-26T16:00:00: moved off Good Friday and merged into this firing")
+  expect lines.has("2027-03-28T03:00:00+02:00")
+  expect lines.has("the expression can never fire, since no date matches it")
+}
