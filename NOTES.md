@@ -13,3 +13,11 @@
 4. A moved firing never passes an unshifted one. The two are merged.
 5. No firing is lost or doubled, wherever I start asking: unless my policy skips it, each time that's due belongs to exactly one firing, which explains it.
 6. I always get an answer. A schedule that can't fire is reported, and not searched forever.
+
+## Other rules
+- A holiday is judged by the local date on which a firing would really run. That's the date it was due, unless a gap carries it over midnight.
+- A move passes over a business day whose gap would carry that time of day into the next date.
+- A firing that's moved off the day of a gap keeps the time it was due (02:30), and not the time that the gap ended (03:00).
+- A skipped firing isn't listed or explained, and `:keep` never asks the calendar.
+- Firings have local dates in the years 0 to 9999. One that would be moved out of those years doesn't fire.
+- A table whose transitions aren't in increasing order is refused. A transition applies from the start of the second that it's in.
