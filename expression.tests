@@ -1,5 +1,7 @@
+import random
 import time
 import zone
+import ./tests/schedule { Schedule, Term, random_schedule }
 
 fn due_days(text: Str, year: Int, month: Int) -> List<Int> {
   expression = Expression.parse(text)
@@ -56,4 +58,72 @@ test "a malformed expression is refused with its field" {
   )
 
   expect Expression.parse(text) fails ExpressionError.malformed(zone.CronError { field })
+}
+
+fn dates_of(first_year: Int, last_year: Int) -> List<time.Date> {
+  first = time.Date.of(first_year, 1, 1) else panic("not a year")
+  first.through(time.Date.of(last_year, 12, 31) else panic("not a year"))
+}
+
+// These 28 years have a common year and a leap year that start on each day of the week. So if an
+// expression matches any date, it matches one of theirs.
+const every_kind_of_year = dates_of(2033, 2060)
+
+// Expects a schedule to be refused exactly if no date matches it. Returns it if it's accepted.
+fn parse_if_it_fires(schedule: Schedule) -> Expression? {
+  if every_kind_of_year.any(date => schedule.matches(date)) {
+    return Expression.parse("{schedule}")
+  }
+
+  expect Expression.parse("{schedule}") fails :never_fires
+  none
+}
+
+test "an expression is due when the model says so" (seed: Int) {
+  var rng = random.new(seed)
+  schedule = random_schedule(edit rng)
+  expression = parse_if_it_fires(schedule) else return
+  expect expression.times.map(Int) == schedule.times()
+
+  year = rng.below(10_000)
+  for date in dates_of(year, year) {
+    expect expression.is_due_on(date.day_number()) == schedule.matches(date)
+  }
+}
+
+// Random expressions are seldom refused, so this tries those that come closest, on either side.
+test "an expression is refused exactly when no date matches it" {
+  set_time_limit(120s)
+
+  // The steps leave the 1st and a day or two, which may not be in the week that's asked for.
+  days: List<Term> = [
+    :just(28),
+    :just(29),
+    :just(30),
+    :just(31),
+    :span(30, 31, 1),
+    :last_day,
+    :star(1),
+  ] + [7, 14, 20, 21, 22, 23, 24, 27, 28, 29, 30, 31].map(Term.star)
+  weekdays: List<Term> =
+    [:star(1), :star(7), :just(1), :last(5)] + [1, 2, 3, 4, 5].map(week => Term.nth(0, week))
+
+  var refused = 0
+  for month in [1, 2, 4] {
+    for day in days {
+      for weekday in weekdays {
+        schedule = Schedule {
+          minutes: [:just(0)],
+          hours: [:just(0)],
+          days: [day],
+          months: [:just(month)],
+          weekdays: [weekday],
+        }
+
+        if parse_if_it_fires(schedule) is none { refused += 1 }
+      }
+    }
+  }
+
+  expect refused > 100
 }

@@ -1,0 +1,139 @@
+// A model of cron expressions, written from README.md's words. It has its own idea of what each
+// field means, so it shares nothing with the package or with the library that reads the text.
+import random
+import time
+
+// One item in a field's list.
+pub type Term =
+  | star(step: Int)  // * or */step
+  | just(Int)
+  | span(from: Int, to: Int, step: Int)
+  | onward(from: Int, step: Int)  // from/step
+  | last_day                      // L
+  | last(weekday: Int)            // 5L
+  | nth(weekday: Int, week: Int)  // 5#3
+
+pub data Schedule {
+  minutes: List<Term>,
+  hours: List<Term>,
+  days: List<Term>,
+  months: List<Term>,
+  weekdays: List<Term>,
+}
+
+pub Schedule is Shown {
+  fn text(self) -> Text {
+    [@minutes, @hours, @days, @months, @weekdays]
+      .map(field => field.map(spelled).join(","))
+      .join(" ")
+  }
+}
+
+fn spelled(term: Term) -> Text {
+  match term {
+    :star(1) => "*"
+    :star(step) => "*/{step}"
+    :just(value) => "{value}"
+    :span(from, to, 1) => "{from}-{to}"
+    :span(from, to, step) => "{from}-{to}/{step}"
+    :onward(from, step) => "{from}/{step}"
+    :last_day => "L"
+    :last(weekday) => "{weekday}L"
+    :nth(weekday, week) => "{weekday}#{week}"
+  }
+}
+
+// Whether a field whose values start at `lowest` lists this one.
+fn lists(field: [Term], lowest: Int, value: Int) -> Bool {
+  field.any(term => match term {
+    :star(step) => (value - lowest) % step == 0
+    :just(only) => value == only
+    :span(from, to, step) => from <= value <= to and (value - from) % step == 0
+    :onward(from, step) => from <= value and (value - from) % step == 0
+    :last_day | :last(_) | :nth(_, _) => false
+  })
+}
+
+// Returns the times of day, in seconds since midnight.
+pub fn Schedule.times(self) -> List<Int> {
+  var times = List<Int>()
+  for minute in 0..24 * 60 {
+    if lists(@hours, 0, minute / 60) and lists(@minutes, 0, minute % 60) { times.push(minute * 60) }
+  }
+
+  times
+}
+
+pub fn Schedule.matches(self, date: time.Date) -> Bool {
+  if not lists(@months, 1, date.month) { return false }
+
+  length = time.days_in_month(date.year, date.month)
+  has_day = lists(@days, 1, date.day) or (@days.has(:last_day) and date.day == length)
+
+  // Sunday is both 0 and 7.
+  has_weekday = [date.weekday(), date.weekday() % 7].any(weekday => {
+    lists(@weekdays, 0, weekday)
+      or (@weekdays.has(:last(weekday)) and date.day + 7 > length)
+      or @weekdays.has(:nth(weekday, (date.day + 6) / 7))
+  })
+
+  if @days[0] is :star(_) or @weekdays[0] is :star(_) {
+    has_day and has_weekday
+  } else {
+    has_day or has_weekday
+  }
+}
+
+// Draws from every form of every field. It favors the ends of ranges, where dates run out.
+pub fn random_schedule(edit rng: random.Rng) -> Schedule {
+  Schedule {
+    minutes: random_field(edit rng, 0, 59),
+    hours: random_field(edit rng, 0, 23),
+    days: random_days(edit rng),
+    months: random_field(edit rng, 1, 12),
+    weekdays: random_weekdays(edit rng),
+  }
+}
+
+pub fn random_days(edit rng: random.Rng) -> List<Term> {
+  match rng.below(6) {
+    0 => [:last_day]
+    1 => [:just(random_value(edit rng, 1, 31)), :last_day]
+    else => random_field(edit rng, 1, 31)
+  }
+}
+
+pub fn random_weekdays(edit rng: random.Rng) -> List<Term> {
+  match rng.below(7) {
+    0 | 1 => [:star(1)]
+    2 => [:last(rng.below(8))]
+    3 => [:nth(rng.below(8), 1 + rng.below(5))]
+    4 => [:nth(rng.below(8), 1 + rng.below(5)), :last(rng.below(8)), :just(rng.below(8))]
+    else => random_field(edit rng, 0, 7)
+  }
+}
+
+fn random_field(edit rng: random.Rng, lowest: Int, highest: Int) -> List<Term> {
+  var field: List<Term> = [random_term(edit rng, lowest, highest)]
+  while rng.below(4) == 0 { field.push(random_term(edit rng, lowest, highest)) }
+  field
+}
+
+fn random_term(edit rng: random.Rng, lowest: Int, highest: Int) -> Term {
+  from = random_value(edit rng, lowest, highest)
+  step = if rng.below(2) == 0 { 1 } else { random_value(edit rng, 1, highest) }
+  match rng.below(6) {
+    0 | 1 => :star(step)
+    2 => :span(from, from + rng.below(highest - from + 1), step)
+    3 => :onward(from, step)
+    else => :just(from)
+  }
+}
+
+fn random_value(edit rng: random.Rng, lowest: Int, highest: Int) -> Int {
+  match rng.below(3) {
+    0 => lowest + rng.below(3)
+    1 => highest - rng.below(3)
+    else => lowest + rng.below(highest - lowest + 1)
+  }
+}
