@@ -127,3 +127,29 @@ test "an expression is refused exactly when no date matches it" {
 
   expect refused > 100
 }
+
+// The package reads 28 years, and takes other dates to be like one of those. That has to hold
+// around the centuries too, most of which aren't leap years.
+test "the days are right throughout the calendar's 400-year cycle" {
+  set_time_limit(120s)
+
+  (days, weekdays): (Term, Term) = each(
+    (:last_day, :star(1)),
+    (:just(29), :last(5)),
+    (:star(2), :nth(0, 5)),
+    (:span(1, 31, 3), :just(1)),
+  )
+
+  schedule = Schedule {
+    minutes: [:just(0)],
+    hours: [:just(0)],
+    days: [days],
+    months: [:just(1), :just(2), :span(3, 12, 3)],
+    weekdays: [weekdays],
+  }
+
+  expression = Expression.parse("{schedule}")
+  wrong = dates_of(1700, 2099)
+    .first_where(date => expression.is_due_on(date.day_number()) != schedule.matches(date))
+  expect wrong is none
+}

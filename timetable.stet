@@ -16,13 +16,11 @@ internal fn Timetable.batches_on(self, day: Int) -> List<Batch> {
   claim every batch in result { wall.are_sorted(batch.times) }
 
   start = @start_of(day)
-  end = @start_of(day + 1)
-
   var batches = List<Batch>()
   for due_day in max(wall.day_of(start), wall.first_day)..=day {
     if not @expression.is_due_on(due_day) { continue }
     midnight = wall.on_day(due_day, 0)
-    times = times_between(@expression.times, start - midnight, end - midnight)
+    times = times_between(@expression.times, start - midnight, @start_of(day + 1) - midnight)
     if not times.is_empty() { batches.push(Batch { day: due_day, times }) }
   }
 

@@ -26,6 +26,12 @@ test "firings are strictly after the start" {
   expect next("@daily", utc, "2027-01-07T00:00:00Z", 0) == []
 }
 
+test "a schedule that's due once in decades is found" {
+  firings = next("0 0 * 2 sun#5", named("Europe/Berlin"), "2027-01-07T00:00:00Z", 4)
+  expect firings.map(firing => "{firing.local.date}")
+    == ["2032-02-29", "2060-02-29", "2088-02-29", "2128-02-29"]
+}
+
 test "02:30 doesn't vanish when the clocks spring forward" {
   firings = next("30 2 * * *", named("America/New_York"), "2027-03-13T12:00:00Z", 2)
   expect labels(firings) == ["2027-03-14T03:00:00-04:00", "2027-03-15T02:30:00-04:00"]
