@@ -1,24 +1,41 @@
 // Compares the package with a slow model that's written from SPEC.md's words. The model works out
-// what becomes of each due time by itself, in whole hours, by watching the clock tick.
+// what becomes of each due time by itself. Its instants and wall times are in seconds.
 import holidaycron { Cause, DayKind, Expression, Firing, Policy, Reason, TimeZone, Transition }
+import holidaycron { TooFewFirings }
 import random
 import time
 import zone
+import ./schedule { Schedule, Term, random_days, random_weekdays }
 
-// Hours and days count from the start of January 1970, the only month in which anything is unusual.
+const hour_size = 3600
+const day_size = 24 * hour_size
+const first_day = day_number(0, 1, 1)
+const last_day = day_number(9999, 12, 31)
+
+fn day_number(year: Int, month: Int, day: Int) -> Int {
+  (time.Date.of(year, month, day) else panic("not a date")).day_number()
+}
+
+// Nothing is unusual but the nine days from `start`, and the clocks in the two weeks from then.
 data World {
-  due_days: List<Int>,
-  due_hours: List<Int>,
+  start: Int,
+  schedule: Schedule,
   calendar: List<DayKind>,
   initial_offset: Int,
-  changes: List<(Int, Int)>,  // An hour in UTC, and the offset from then on.
+  changes: List<(Int, Int)>,  // An instant, and the offset from then on.
   policy: Policy,
 }
 
 // The unusual days are few, so that holidays, due times and clock changes often meet.
 fn random_world(edit rng: random.Rng) -> World {
-  due_days = some_of(edit rng, [0, 1, 2, 3, 4, 5, 6, 7, 8])
-  due_hours = some_of(edit rng, [0, 1, 2, 12, 22, 23])
+  // They're around the end of a month, or at either end of time.
+  start = match rng.below(12) {
+    0 => first_day
+    1 => last_day - 8
+    2 | 3 => day_number(1970, 1, 1) - rng.below(9)
+    4 | 5 => day_number(1 + rng.below(9998), 3, 1) - rng.below(9)
+    else => day_number(1 + rng.below(9998), 1 + rng.below(12), 1) - rng.below(9)
+  }
 
   var calendar = List<DayKind>()
   for _ in 0..9 {
@@ -30,24 +47,59 @@ fn random_world(edit rng: random.Rng) -> World {
     })
   }
 
+  // Half the worlds keep to whole hours, where times tie most often.
+  fractions: List<Int> = if rng.below(2) == 0 { [0] } else { [0, 1, -1, 30, -60, 60, 1800, 2700] }
+
   // Most changes are of a few hours, and some skip or repeat a day or two.
-  var changes = List<(Int, Int)>(), at = -12
+  var changes = List<(Int, Int)>(), hour = start * 24 - 12
   for _ in 0..rng.below(8) {
-    at += 1 + rng.below(48)
-    changes.push((at, if rng.below(4) == 0 { rng.below(61) - 30 } else { rng.below(13) - 6 }))
+    hour += 1 + rng.below(48)
+    hours = if rng.below(4) == 0 { rng.below(61) - 30 } else { rng.below(13) - 6 }
+    changes.push((near(edit rng, hour, fractions), near(edit rng, hours, fractions)))
   }
 
-  policy = Policy.all[rng.below(4)]
-  World { due_days, due_hours, calendar, initial_offset: rng.below(7) - 3, changes, policy }
+  World {
+    start,
+    schedule: schedule_around(edit rng, start),
+    calendar,
+    initial_offset: near(edit rng, rng.below(7) - 3, fractions),
+    changes,
+    policy: Policy.all[rng.below(4)],
+  }
 }
 
-fn some_of(edit rng: random.Rng, choices: [Int]) -> List<Int> {
+fn near(edit rng: random.Rng, hours: Int, fractions: [Int]) -> Int {
+  hours * hour_size + fractions[rng.below(fractions.size)]
+}
+
+// Draws a schedule that's due on at least one of the nine days.
+fn schedule_around(edit rng: random.Rng, start: Int) -> Schedule {
+  dates = List.filled_by(9, i => time.Date.from_day_number(start + i))
+  loop {
+    var schedule = Schedule {
+      minutes: if rng.below(2) == 0 { [:just(0)] } else { some_of(edit rng, [0, 1, 30, 45, 59]) },
+      hours: some_of(edit rng, [0, 1, 2, 12, 22, 23]),
+      days: some_of(edit rng, dates.map(date => Int(date.day))),
+      months: if rng.below(4) == 0 { [:just(dates[4].month)] } else { [:star(1)] },
+      weekdays: [:star(1)],
+    }
+
+    if rng.below(2) == 0 {
+      schedule.days = random_days(edit rng)
+      schedule.weekdays = random_weekdays(edit rng)
+    }
+
+    if dates.any(date => schedule.matches(date)) { return schedule }
+  }
+}
+
+fn some_of(edit rng: random.Rng, choices: [Int]) -> List<Term> {
   var shuffled = copy choices
   rng.shuffle(edit shuffled)
-  shuffled.first_items(1 + rng.below(1 + rng.below(choices.size))).sorted()
+  shuffled.first_items(1 + rng.below(1 + rng.below(choices.size))).map(Term.just)
 }
 
-fn World.kind_of(self, day: Int) -> DayKind { @calendar.get(day) else :business }
+fn World.kind_of(self, day: Int) -> DayKind { @calendar.get(day - @start) else :business }
 
 fn World.shown(self, instant: Int) -> Int {
   var offset = @initial_offset
@@ -58,24 +110,38 @@ fn World.shown(self, instant: Int) -> Int {
   instant + offset
 }
 
-fn World.day_at(self, instant: Int) -> Int { @shown(instant).floor_div(24) }
+fn World.day_at(self, instant: Int) -> Int { @shown(instant).floor_div(day_size) }
 
-// Waits until the clock first shows a time, or jumps over it.
+// Returns when the clock first shows a time or jumps over it. It gets there by ticking under one of
+// its offsets, or else at a change.
 fn World.wait_for(self, wall: Int) -> Int {
-  var instant = wall - 31
-  while @shown(instant) < wall { instant += 1 }
-  instant
+  var chances: List<Int> = [wall - @initial_offset]
+  for (at, offset) in @changes { chances.extend([at, wall - offset]) }
+  chances.filter(instant => @shown(instant) >= wall).min() else panic("the clock stopped")
 }
 
 fn World.holiday_at(self, instant: Int) -> Text? {
   if @policy != :keep and @kind_of(@day_at(instant)) is :holiday(name) { name } else { none }
 }
 
+// Lists the due times from well before the unusual days, up to a day that's due well after them.
+fn World.dues(self) -> List<Int> {
+  times = @schedule.times()
+  var dues = List<Int>()
+  for day in max(@start - 12, first_day)..=last_day {
+    if not @schedule.matches(time.Date.from_day_number(day)) { continue }
+    dues.extend(times.map(time_of_day => day * day_size + time_of_day))
+    if day > @start + 18 { break }
+  }
+
+  dues.filter(due => @day_at(@wait_for(due)) <= last_day)
+}
+
 // What becomes of one due time.
 data Fate { instant: Int, due: Int, reason: Reason, is_shifted: Bool }
 
 fn World.fates(self) -> List<Fate> {
-  dues = @due_days.flat_map(day => @due_hours.map(hour => day * 24 + hour))
+  dues = @dues()
   unshifted = dues.map(due => @wait_for(due)).filter(instant => @holiday_at(instant) is none)
   dues.filter_map(due => @fate_of(due, unshifted))
 }
@@ -89,24 +155,25 @@ fn World.fate_of(self, due: Int, unshifted: [Int]) -> Fate? {
 
   if @policy == :skip { return none }
   step = if @policy == :next_business_day { 1 } else { -1 }
-  hour = due.floor_mod(24)
+  time_of_day = due.floor_mod(day_size)
   var day = @day_at(instant) + step
-  while @kind_of(day) != :business or @day_at(@wait_for(day * 24 + hour)) != day { day += step }
+  while @kind_of(day) != :business or @day_at(@wait_for(day * day_size + time_of_day)) != day {
+    day += step
+  }
 
-  target = @wait_for(day * 24 + hour)
+  target = @wait_for(day * day_size + time_of_day)
   met = unshifted.filter(other => min(instant, target) <= other <= max(instant, target))
   if met.min_by(other => (other - instant).abs()) is some(nearest) {
     return Fate { instant: nearest, due, reason: :merged(holiday), is_shifted: true }
   }
 
-  is_exact = @shown(target) == day * 24 + hour
+  if day < first_day or day > last_day { return none }
+  is_exact = @shown(target) == day * day_size + time_of_day
   reason: Reason = if is_exact { :moved(holiday) } else { :moved_after_gap(holiday) }
   Fate { instant: target, due, reason, is_shifted: true }
 }
 
-fn moment(hour: Int) -> Moment { Moment.from_seconds(hour * 3600) }
-
-fn local(hour: Int) -> zone.LocalTime { zone.Zone.new_utc().to_local(moment(hour)) }
+fn local(wall: Int) -> zone.LocalTime { zone.Zone.new_utc().to_local(Moment.from_seconds(wall)) }
 
 fn World.expected(self) -> List<Firing> {
   fates = @fates().sorted_by(fate => (fate.instant, fate.is_shifted, fate.due))
@@ -120,11 +187,10 @@ fn World.expected(self) -> List<Firing> {
       count: alike.size,
     })
 
-    offset_seconds = (@shown(instant) - instant) * 3600
     firings.push(Firing {
-      at: moment(instant),
+      at: Moment.from_seconds(instant),
       local: local(@shown(instant)),
-      offset_seconds,
+      offset_seconds: @shown(instant) - instant,
       causes,
     })
   }
@@ -132,36 +198,39 @@ fn World.expected(self) -> List<Firing> {
   firings
 }
 
-fn World.actual(self, after: Moment, count: Size) -> List<Firing> {
-  hours = @due_hours.map(hour => "{hour}").join(",")
-  days = @due_days.map(day => "{day + 1}").join(",")
-  transitions =
-    @changes.map(((at, offset)) => Transition { at: moment(at), offset_seconds: offset * 3600 })
-  holidaycron.next_firings(
-    Expression.parse("0 {hours} {days} 1 *"),
-    TimeZone.new(@initial_offset * 3600, transitions),
-    after,
-    count,
-    @policy,
-    date => @kind_of(date.day_number()),
-  )
+fn World.actual(self, cron: Expression, after: Moment, count: Size) -> List<Firing> {
+  transitions = @changes.map(((at, offset)) => Transition {
+    at: Moment.from_seconds(at),
+    offset_seconds: offset,
+  })
+
+  clocks = TimeZone.new(@initial_offset, transitions)
+  holidaycron.next_firings(cron, clocks, after, count, @policy, date => @kind_of(date.day_number()))
 }
 
-// Checks the rest of January's firings from a start, and that the one after them is next year's.
-fn World.check_from(self, expected: [Firing], after: Moment) {
+// Checks all the firings from a start. At the end of time, it checks that there are no more.
+fn World.check_from(self, cron: Expression, expected: [Firing], after: Moment) {
   rest = expected.filter(firing => firing.at > after)
-  actual = @actual(after, rest.size + 1)
-  expect actual[..rest.size] == rest[..]
-  expect actual[rest.size].local.date.year == 1971
+  expect @actual(cron, after, rest.size) == rest
+  expect @actual(cron, after, rest.size / 2) == rest.first_items(rest.size / 2)
+  if @start == last_day - 8 {
+    expect @actual(cron, after, rest.size + 1) fails TooFewFirings { found: rest.size }
+  }
 }
 
 fn check_world(seed: Int) -> List<Firing> {
   var rng = random.new(seed)
   world = random_world(edit rng)
+  cron = Expression.parse("{world.schedule}")
   expected = world.expected()
-  world.check_from(expected, moment(-200))
-  world.check_from(expected, moment(rng.below(260) - 20))
-  if rng.choice(expected) is some(firing) { world.check_from(expected, firing.at) }
+
+  start = Moment.from_seconds(world.start * day_size)
+  world.check_from(cron, expected, start - 200h)
+  world.check_from(cron, expected, start - 20h + 15m * rng.below(4 * 260))
+  if rng.choice(expected.first_items(20)) is some(firing) {
+    world.check_from(cron, expected, firing.at - 1us * rng.below(2))
+  }
+
   expected
 }
 
@@ -170,16 +239,23 @@ test "it agrees with the model, wherever it starts" (seed: Int) { _ = check_worl
 test "it agrees with the model in fixed worlds, which have every kind of shift" {
   set_time_limit(120s)
 
-  var reasons = Set<Reason>()
-  for seed in 0..2000 {
-    for firing in check_world(seed) { reasons.extend(firing.causes.map(cause => cause.reason)) }
+  var reasons = Set<Reason>(), across_months = Set<Reason>(), off_the_minute = Set<Reason>()
+  for seed in 0..10_000 {
+    for firing in check_world(seed) {
+      for cause in firing.causes {
+        reasons.add(cause.reason)
+        if cause.first_due.date.month != firing.local.date.month { across_months.add(cause.reason) }
+        if firing.local.time.ms_since_midnight() % 60_000 != 0 { off_the_minute.add(cause.reason) }
+      }
+    }
   }
 
   feast = "a feast"
-  expect reasons.has_all(Set<Reason>.of([
-    :on_time,
+  shifts = Set<Reason>.of([:after_gap, :moved(feast), :moved_after_gap(feast), :merged(feast)])
+  expect reasons.has(:on_time) and reasons.has_all(shifts)
+  expect across_months.has_all(shifts)
+  expect off_the_minute.has_all(Set<Reason>.of([
     :after_gap,
-    :moved(feast),
     :moved_after_gap(feast),
     :merged(feast),
   ]))
