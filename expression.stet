@@ -86,3 +86,11 @@ pub Expression is Shown {
 internal fn Expression.is_due_on(self, day: time.DayNumber) -> Bool {
   @due_kinds[kind_of(time.Date.from_day_number(day))]
 }
+
+// Whether the expression calls for a wall time.
+internal spec fn Expression.is_due(self, due: Int) -> Bool {
+  day = due.floor_div(wall.day_seconds)
+  wall.first_day <= day <= wall.last_day
+    and @is_due_on(day)
+    and any time in @times { time == due.floor_mod(wall.day_seconds) }
+}

@@ -78,6 +78,10 @@ internal fn add_cause(edit firings: List<Firing>, reading: Reading, take cause: 
     firing.is_at(reading) or any before in old firings { firing.has_time_of(before) }
   }
 
+  claim every instant: Int {
+    includes(firings, instant) == (instant == reading.instant or includes(old firings, instant))
+  }
+
   at = Moment.from_seconds(reading.instant)
   index = firings.partition_point(firing => firing.at < at)
   if index == firings.size or firings[index].at != at {
@@ -101,6 +105,11 @@ internal spec fn is_increasing(firings: [Firing]) -> Bool {
   every j in 0..firings.size {
     every i in 0..j { firings[i].at < firings[j].at }
   }
+}
+
+// Whether one of the firings is at this instant.
+internal spec fn includes(firings: [Firing], instant: Int) -> Bool {
+  any firing in firings { firing.at.seconds() == instant }
 }
 
 spec fn Firing.is_at(self, reading: Reading) -> Bool {

@@ -67,6 +67,7 @@ internal data Reading { instant: Int, wall: Int } where -max_offset <= wall - in
 internal fn TimeZone.first_reaching(self, wall: Int) -> Reading {
   claim result.wall == @shown_at(result.instant)
   claim @first_reaches(result.instant, wall)
+  claim result.instant == @instant_of(wall)
 
   // The clocks can't have reached `wall` before this, whatever their offset.
   var instant = wall - max_offset
@@ -111,6 +112,8 @@ fn Transition.second(self) -> Int { @at.seconds() }
 
 // What a table means: the clocks show UTC plus the offset of the latest transition so far.
 internal spec fn TimeZone.shown_at(self, instant: Int) -> Int {
+  claim instant - max_offset <= result <= instant + max_offset
+
   latest = @transitions.last_where(transition => transition.at.seconds() <= instant)
   instant + (latest?.offset_seconds else @initial_offset)
 }
@@ -120,6 +123,32 @@ internal spec fn TimeZone.first_reaches(self, instant: Int, wall: Int) -> Bool {
   @shown_at(instant) >= wall and every earlier: Int {
     if earlier < instant { @shown_at(earlier) < wall }
   }
+}
+
+// When a wall time fires: the first instant at which the clocks show it or a later time.
+internal spec fn TimeZone.instant_of(self, wall: Int) -> Int {
+  opaque
+
+  claim wall - max_offset <= result <= wall + max_offset
+  claim @shown_at(result) >= wall
+  claim every earlier in wall - max_offset..result { @shown_at(earlier) < wall }
+
+  @watch_for(wall, wall - max_offset)
+}
+
+// Watches the clocks tick from an instant, until they show `wall` or a later time.
+spec fn TimeZone.watch_for(self, wall: Int, from: Int) -> Int {
+  decreases wall + max_offset - from
+  claim from <= result <= max(from, wall + max_offset)
+  claim @shown_at(result) >= wall
+  claim every earlier in from..result { @shown_at(earlier) < wall }
+
+  if @shown_at(from) >= wall { from } else { @watch_for(wall, from + 1) }
+}
+
+// The local day on which a wall time fires. That's its own, unless a gap carries it over midnight.
+internal spec fn TimeZone.firing_day(self, wall: Int) -> Int {
+  @shown_at(@instant_of(wall)).floor_div(86_400)
 }
 
 // Whether exactly `count` transitions have happened by an instant.

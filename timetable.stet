@@ -1,6 +1,7 @@
 // What an expression calls for on each local day of a time zone, before holidays are considered.
+import time
 import ./expression { Expression }
-import ./firing { Cause, Firing, Reason, add_cause, fit_day }
+import ./firing { Cause, Firing, Reason, add_cause, fit_day, includes }
 import ./time_zone { TimeZone }
 import ./wall
 
@@ -11,13 +12,23 @@ internal data Batch { day: Int, times: [wall.TimeOfDay] }
 
 // Returns the due times that fire on a day, from earliest to latest. They're the day's own, unless
 // a gap reaches midnight, which carries the times in it over to the day on which it ends.
-internal fn Timetable.batches_on(self, day: Int) -> List<Batch> {
+internal fn Timetable.batches_on(self, day: time.DayNumber) -> List<Batch> {
   claim @all_fire_on(result, day)
-  claim every batch in result { wall.are_sorted(batch.times) }
+  claim every batch in result { wall.are_sorted(batch.times) and not batch.times.is_empty() }
+  claim every due: Int {
+    have_due(result, due) == (@expression.is_due(due) and @clocks.firing_day(due) == day)
+  }
 
   start = @start_of(day)
   var batches = List<Batch>()
-  for due_day in max(wall.day_of(start), wall.first_day)..=day {
+  for due_day in max(wall.day_of(start), wall.first_day)..day + 1 {
+    invariant every due: Int {
+      have_due(batches, due)
+        == (@expression.is_due(due)
+          and @clocks.firing_day(due) == day
+          and due < due_day * wall.day_seconds)
+    }
+
     if not @expression.is_due_on(due_day) { continue }
     midnight = wall.on_day(due_day, 0)
     times = times_between(@expression.times, start - midnight, @start_of(day + 1) - midnight)
@@ -33,9 +44,22 @@ internal fn Timetable.firings_of(self, batches: [Batch]) -> List<Firing> {
     if @all_fire_on(batches, day) { fit_day(result, @clocks, day) }
   }
 
+  claim every instant: Int { includes(result, instant) == @have_instant(batches, instant) }
+
   var firings = List<Firing>()
-  for batch in batches {
-    for time in batch.times {
+  for done, batch in batches {
+    invariant every instant: Int {
+      includes(firings, instant) == @have_instant(batches[..done], instant)
+    }
+
+    for times_done, time in batch.times {
+      invariant every instant: Int {
+        includes(firings, instant)
+          == (@have_instant(batches[..done], instant) or any earlier in batch.times[..times_done] {
+            @clocks.instant_of(batch.day * wall.day_seconds + earlier) == instant
+          })
+      }
+
       due = wall.on_day(batch.day, time)
       reading = @clocks.first_reaching(due)
       reason: Reason = if reading.wall == due { :on_time } else { :after_gap }
@@ -49,8 +73,9 @@ internal fn Timetable.firings_of(self, batches: [Batch]) -> List<Firing> {
 // Returns the time of day from which a gap carries a day's times over to a later day. Where there's
 // no such gap, it's the length of the day.
 internal fn Timetable.carried_from(self, day: Int) -> Int {
+  claim result <= wall.day_seconds
   claim every time: wall.TimeOfDay {
-    if time < result { @fires_on(day, time, day) }
+    (time < result) == (@clocks.firing_day(day * wall.day_seconds + time) == day)
   }
 
   @start_of(day + 1) - wall.on_day(day, 0)
@@ -60,11 +85,7 @@ internal fn Timetable.carried_from(self, day: Int) -> Int {
 fn Timetable.start_of(self, day: Int) -> Int {
   claim result <= day * wall.day_seconds and result % wall.minute_seconds == 0
   claim every due: Int {
-    every instant: Int {
-      if due % wall.minute_seconds == 0 and @clocks.first_reaches(instant, due) {
-        (due >= result) == (@clocks.shown_at(instant) >= day * wall.day_seconds)
-      }
-    }
+    if due % wall.minute_seconds == 0 { (due >= result) == (@clocks.firing_day(due) >= day) }
   }
 
   midnight = wall.on_day(day, 0)
@@ -84,21 +105,38 @@ internal fn times_between(times: [wall.TimeOfDay], from: Int, until: Int) -> [wa
     wall.are_sorted(result) and every time in result { from <= time < until }
   }
 
+  claim if wall.are_sorted(times) {
+    every time: wall.TimeOfDay {
+      result.has(time) == (times.has(time) and from <= time < until)
+    }
+  }
+
   rest = times[times.partition_point(time => time < from)..]
   rest[..rest.partition_point(time => time < until)]
 }
 
-// Whether a time of day on `due_day` fires on `day`.
-internal spec fn Timetable.fires_on(self, due_day: Int, time: Int, day: Int) -> Bool {
-  every instant: Int {
-    if @clocks.first_reaches(instant, due_day * wall.day_seconds + time) {
-      @clocks.shown_at(instant).floor_div(wall.day_seconds) == day
+internal spec fn Timetable.all_fire_on(self, batches: [Batch], day: Int) -> Bool {
+  every batch in batches {
+    every time in batch.times {
+      @clocks.firing_day(batch.day * wall.day_seconds + time) == day
     }
   }
 }
 
-internal spec fn Timetable.all_fire_on(self, batches: [Batch], day: Int) -> Bool {
-  every batch in batches {
-    every time in batch.times { @fires_on(batch.day, time, day) }
+// Whether a wall time is one of the batch's.
+internal spec fn Batch.has(self, due: Int) -> Bool {
+  any time in @times { due == @day * wall.day_seconds + time }
+}
+
+internal spec fn have_due(batches: [Batch], due: Int) -> Bool {
+  any batch in batches { batch.has(due) }
+}
+
+// Whether one of the batches' times fires at this instant, unless a holiday shifts it.
+internal spec fn Timetable.have_instant(self, batches: [Batch], instant: Int) -> Bool {
+  any batch in batches {
+    any time in batch.times {
+      @clocks.instant_of(batch.day * wall.day_seconds + time) == instant
+    }
   }
 }
