@@ -6,6 +6,7 @@ import time
 import ./expression
 import ./firing
 import ./holidays
+import ./job { Job }
 import ./time_zone
 import ./timetable { Timetable }
 import ./wall
@@ -52,6 +53,8 @@ pub fn next_firings<E>(
   policy: Policy,
   calendar: readonly fn(time.Date) -> DayKind fails E,
 ) -> List<Firing> fails TooFewFirings | E {
+  spec job = Job.of(cron, clocks, policy, calendar)
+
   claim terminates
   claim if succeeds { result.size == count and firing.is_increasing(result) }
   claim if succeeds {
@@ -64,6 +67,8 @@ pub fn next_firings<E>(
     }
   }
 
+  claim if succeeds and policy is :keep | :skip { job.are_next_runs(result, after) }
+
   timetable = Timetable { expression: cron, clocks }
   var firings = List<Firing>()
   var day = max(wall.day_of(clocks.wall_at(after.seconds())), wall.first_day)
@@ -72,6 +77,15 @@ pub fn next_firings<E>(
     invariant firing.is_increasing(firings)
     invariant every each in firings {
       each.is_true_to(clocks) and each.local.date.day_number() < day
+    }
+
+    invariant if policy is :keep | :skip { job.are_next_runs(firings, after) }
+    invariant if policy is :keep | :skip and firings.size < count {
+      every instant: Int {
+        if job.runs_at(instant) and instant > after.seconds() and clocks.day_at(instant) < day {
+          firing.includes(firings, instant)
+        }
+      }
     }
 
     if day > wall.last_day { fail TooFewFirings { found: firings.size } }

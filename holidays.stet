@@ -3,7 +3,8 @@
 // Each day works out what lands on it by looking at the days around it. So the answer doesn't
 // depend on where a search began, and a firing that's moved across that point isn't lost.
 import time
-import ./firing { Cause, Firing, Reason, add_cause, fit_day }
+import ./firing { Cause, Firing, Reason, add_cause, fit_day, includes }
+import ./job { Job, kinds_in }
 import ./timetable { Batch, Timetable, times_between }
 import ./wall
 
@@ -25,6 +26,14 @@ internal fn firings_on<E>(
   policy: Policy,
   calendar: readonly fn(time.Date) -> DayKind fails E,
 ) -> List<Firing> fails E {
+  spec job = Job.of(timetable.expression, timetable.clocks, policy, calendar)
+
+  claim if succeeds and policy is :keep | :skip {
+    every instant: Int {
+      includes(result, instant) == (job.runs_at(instant) and job.clocks.day_at(instant) == day)
+    }
+  }
+
   claim if succeeds { fit_day(result, timetable.clocks, day) }
   claim if succeeds and policy is not :keep and not result.is_empty() {
     calendar(time.Date.from_day_number(day)) returns kind and kind is not :holiday(_)
@@ -35,7 +44,7 @@ internal fn firings_on<E>(
     return timetable.firings_of(batches)
   }
 
-  kind = calendar(time.Date.from_day_number(day))
+  kind = ask(calendar, day)
   if kind is :holiday(_) { return [] }
 
   var firings = timetable.firings_of(batches)
@@ -45,6 +54,13 @@ internal fn firings_on<E>(
   arrivals = arrivals_on(timetable, day, is_forward, calendar)
   land(edit firings, timetable, day, kind is :business, is_forward, arrivals)
   firings
+}
+
+fn ask<E>(calendar: readonly fn(time.Date) -> DayKind fails E, day: time.DayNumber) -> DayKind
+    fails E {
+  claim if succeeds { result == kinds_in(calendar)[day - wall.first_day] }
+
+  calendar(time.Date.from_day_number(day))
 }
 
 // Returns the due times that get as far as `day` when they're moved, from earliest to latest.
@@ -67,7 +83,7 @@ fn arrivals_on<E>(
   days_left = if is_forward { day - wall.first_day } else { wall.last_day - day }
   for distance in 1..=days_left {
     source = if is_forward { day - distance } else { day + distance }
-    kind = calendar(time.Date.from_day_number(source))
+    kind = ask(calendar, source)
     if kind is :business {
       taken_until = max(taken_until, timetable.carried_from(source))
     }

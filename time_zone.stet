@@ -147,9 +147,9 @@ spec fn TimeZone.watch_for(self, wall: Int, from: Int) -> Int {
 }
 
 // The local day on which a wall time fires. That's its own, unless a gap carries it over midnight.
-internal spec fn TimeZone.firing_day(self, wall: Int) -> Int {
-  @shown_at(@instant_of(wall)).floor_div(86_400)
-}
+internal spec fn TimeZone.firing_day(self, wall: Int) -> Int { @day_at(@instant_of(wall)) }
+
+internal spec fn TimeZone.day_at(self, instant: Int) -> Int { @shown_at(instant).floor_div(86_400) }
 
 // Whether exactly `count` transitions have happened by an instant.
 spec fn TimeZone.has_passed(self, count: Int, instant: Int) -> Bool {

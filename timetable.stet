@@ -44,6 +44,7 @@ internal fn Timetable.firings_of(self, batches: [Batch]) -> List<Firing> {
     if @all_fire_on(batches, day) { fit_day(result, @clocks, day) }
   }
 
+  claim if batches.is_empty() { result.is_empty() }
   claim every instant: Int { includes(result, instant) == @have_instant(batches, instant) }
 
   var firings = List<Firing>()
