@@ -67,7 +67,7 @@ pub fn next_firings<E>(
     }
   }
 
-  claim if succeeds and policy is :keep | :skip { job.are_next_runs(result, after) }
+  claim if succeeds { job.are_next_runs(result, after) }
 
   timetable = Timetable { expression: cron, clocks }
   var firings = List<Firing>()
@@ -79,8 +79,8 @@ pub fn next_firings<E>(
       each.is_true_to(clocks) and each.local.date.day_number() < day
     }
 
-    invariant if policy is :keep | :skip { job.are_next_runs(firings, after) }
-    invariant if policy is :keep | :skip and firings.size < count {
+    invariant job.are_next_runs(firings, after)
+    invariant if firings.size < count {
       every instant: Int {
         if job.runs_at(instant) and instant > after.seconds() and clocks.day_at(instant) < day {
           firing.includes(firings, instant)

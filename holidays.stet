@@ -2,10 +2,13 @@
 //
 // Each day works out what lands on it by looking at the days around it. So the answer doesn't
 // depend on where a search began, and a firing that's moved across that point isn't lost.
+
+part proofs/holidays
+
 import time
 import ./firing { Cause, Firing, Reason, add_cause, fit_day, includes }
-import ./job { Job, kinds_in }
-import ./timetable { Batch, Timetable, times_between }
+import ./job { Job, kinds_in, runs_of_day, stops_at }
+import ./timetable { Batch, Timetable, have_due, times_between }
 import ./wall
 
 // What a calendar says of a local date. The policy applies only to firings on a holiday, whose name
@@ -28,7 +31,7 @@ internal fn firings_on<E>(
 ) -> List<Firing> fails E {
   spec job = Job.of(timetable.expression, timetable.clocks, policy, calendar)
 
-  claim if succeeds and policy is :keep | :skip {
+  claim if succeeds {
     every instant: Int {
       includes(result, instant) == (job.runs_at(instant) and job.clocks.day_at(instant) == day)
     }
@@ -39,7 +42,9 @@ internal fn firings_on<E>(
     calendar(time.Date.from_day_number(day)) returns kind and kind is not :holiday(_)
   }
 
+  proof runs_of_day(job, day)
   batches = timetable.batches_on(day)
+  proof own_firings(job, timetable, day, batches)
   if policy is :keep or (policy is :skip and batches.is_empty()) {
     return timetable.firings_of(batches)
   }
@@ -52,6 +57,7 @@ internal fn firings_on<E>(
 
   is_forward = policy is :next_business_day
   arrivals = arrivals_on(timetable, day, is_forward, calendar)
+  proof arrivals_land(job, timetable, day, arrivals)
   land(edit firings, timetable, day, kind is :business, is_forward, arrivals)
   firings
 }
@@ -71,9 +77,14 @@ fn arrivals_on<E>(
   is_forward: Bool,
   calendar: readonly fn(time.Date) -> DayKind fails E,
 ) -> List<Displaced> fails E {
+  spec policy = if is_forward { Policy.next_business_day } else { Policy.previous_business_day }
+  spec job = Job.of(timetable.expression, timetable.clocks, policy, calendar)
+
   claim if succeeds {
-    every arrival in result { wall.are_sorted(arrival.batch.times) }
+    every due: Int { arrives(result, due) == job.gets_to(due, day) }
   }
+
+  claim if succeeds { are_sorted(result) }
 
   var arrivals = List<Displaced>()
 
@@ -81,13 +92,22 @@ fn arrivals_on<E>(
   // them all, but it can't take those that a gap would carry into the day after it.
   var taken_until = 0
   days_left = if is_forward { day - wall.first_day } else { wall.last_day - day }
-  for distance in 1..=days_left {
+  for distance in 1..days_left + 1 {
+    spec edge = if is_forward { day - distance } else { day + distance }
+
+    invariant every time: wall.TimeOfDay { job.is_clear(edge, day, time) == (time >= taken_until) }
+    invariant every due: Int {
+      arrives(arrivals, due)
+        == (job.gets_to(due, day) and job.precedes(edge, job.clocks.firing_day(due)))
+    }
+
     source = if is_forward { day - distance } else { day + distance }
     kind = ask(calendar, source)
     if kind is :business {
       taken_until = max(taken_until, timetable.carried_from(source))
     }
 
+    proof stops_at(job, source, day)
     if taken_until == wall.day_seconds { break }
 
     var batches = timetable.batches_on(source)
@@ -97,16 +117,42 @@ fn arrivals_on<E>(
     }
 
     if is_forward { batches.reverse() }
-    for batch in batches {
-      times = times_between(batch.times, taken_until, wall.day_seconds)
-      if not times.is_empty() {
-        arrivals.push(Displaced { holiday, batch: Batch { ..batch, times } })
-      }
-    }
+    displace(edit arrivals, holiday, batches, taken_until)
   }
 
   if is_forward { arrivals.reverse() }
   arrivals
+}
+
+// Adds a holiday's due times to the arrivals, leaving out the times of day before `from`.
+fn displace(edit arrivals: List<Displaced>, holiday: Str, take batches: List<Batch>, from: Int) {
+  from batches
+
+  proved require every batch in batches { wall.are_sorted(batch.times) }
+  claim if are_sorted(old arrivals) { are_sorted(arrivals) }
+  claim every due: Int {
+    arrives(arrivals, due)
+      == (arrives(old arrivals, due)
+        or (have_due(old batches, due) and due.floor_mod(wall.day_seconds) >= from))
+  }
+
+  for done, batch in batches {
+    invariant every due: Int {
+      arrives(arrivals, due)
+        == (arrives(old arrivals, due)
+          or (have_due(batches[..done], due) and due.floor_mod(wall.day_seconds) >= from))
+    }
+
+    times = times_between(batch.times, from, wall.day_seconds)
+    prove every due: Int {
+      Batch { ..batch, times }.has(due)
+        == (batch.has(due) and due.floor_mod(wall.day_seconds) >= from)
+    }
+
+    if not times.is_empty() {
+      arrivals.push(Displaced { holiday, batch: Batch { ..batch, times } })
+    }
+  }
 }
 
 // Adds the arrivals to a day's own firings, by moving or merging them. Those that can do neither
@@ -120,8 +166,18 @@ fn land(
   arrivals: [Displaced],
 ) {
   proved require fit_day(firings, timetable.clocks, day)
-  proved require every arrival in arrivals { wall.are_sorted(arrival.batch.times) }
+  proved require are_sorted(arrivals)
   claim fit_day(firings, timetable.clocks, day)
+
+  spec has_room = is_business_day
+    and not timetable.expression.is_due_on(day)
+    and not (is_forward and not (old firings).is_empty())
+  claim every instant: Int {
+    includes(firings, instant)
+      == (includes(old firings, instant)
+        or (has_room
+          and any arrival in arrivals { would_land(timetable, arrival.batch.times, day, instant) }))
+  }
 
   unshifted = (if is_forward { firings.first() } else { firings.last() }).map(own => own.reading())
 
@@ -131,9 +187,23 @@ fn land(
   is_blocked = timetable.expression.is_due_on(day) or (is_forward and unshifted is not none)
   moves_until = if is_business_day and not is_blocked { timetable.carried_from(day) } else { 0 }
 
-  for Displaced { holiday, batch } in arrivals {
+  for done, Displaced { holiday, batch } in arrivals {
+    invariant every instant: Int {
+      includes(firings, instant)
+        == (includes(old firings, instant)
+          or (has_room and any arrival in arrivals[..done] {
+            would_land(timetable, arrival.batch.times, day, instant)
+          }))
+    }
+
     moving = times_between(batch.times, 0, moves_until)
-    for time_of_day in moving {
+    spec earlier = firings
+    for moved, time_of_day in moving {
+      invariant every instant: Int {
+        includes(firings, instant)
+          == (includes(earlier, instant) or would_land(timetable, moving[..moved], day, instant))
+      }
+
       target = wall.on_day(day, time_of_day)
       reading = timetable.clocks.first_reaching(target)
       reason: Reason = if reading == unshifted {
@@ -151,5 +221,21 @@ fn land(
     if unshifted is some(reading) and not merging.is_empty() {
       add_cause(edit firings, reading, Cause.of(:merged(holiday), batch.day, merging))
     }
+  }
+}
+
+spec fn are_sorted(arrivals: [Displaced]) -> Bool {
+  every arrival in arrivals { wall.are_sorted(arrival.batch.times) }
+}
+
+spec fn arrives(arrivals: [Displaced], due: Int) -> Bool {
+  any arrival in arrivals { arrival.batch.has(due) }
+}
+
+// Whether one of these times of day would fire on a day, at this instant.
+spec fn would_land(timetable: Timetable, times: [wall.TimeOfDay], day: Int, instant: Int) -> Bool {
+  any time in times {
+    timetable.clocks.firing_day(day * wall.day_seconds + time) == day
+      and timetable.clocks.instant_of(day * wall.day_seconds + time) == instant
   }
 }

@@ -1,5 +1,8 @@
 // The rules for when a job runs, as next_firings claims them. They follow one due time at a time,
 // as SPEC.md and NOTES.md do, and none of this is ever run.
+
+part proofs/job
+
 import time
 import ./expression { Expression }
 import ./firing { Firing, includes }
@@ -53,9 +56,50 @@ internal spec fn Job.stays(self, due: Int) -> Bool {
   @cron.is_due(due) and day <= last_day and (@policy is :keep or not @is_holiday(day))
 }
 
-// Whether the job runs at an instant.
+// Whether a wall time is due on a holiday, and the policy moves it.
+internal spec fn Job.moves(self, due: Int) -> Bool {
+  @cron.is_due(due)
+    and @is_holiday(@clocks.firing_day(due))
+    and @policy is :previous_business_day | :next_business_day
+}
+
+// Whether a move would get to `a` before `b`. They're both days, or both instants.
+internal spec fn Job.precedes(self, a: Int, b: Int) -> Bool {
+  if @policy is :previous_business_day { a > b } else { a < b }
+}
+
+// Whether this is a business day on which a time of day would fire.
+internal spec fn Job.can_take(self, day: Int, time: Int) -> Bool {
+  @is_business_day(day) and @clocks.firing_day(day * day_seconds + time) == day
+}
+
+// Whether a move from `due` can't go past the wall time `stop`. That's so of a firing that stays,
+// and of its own time of day on a business day.
+internal spec fn Job.is_stop(self, due: Int, stop: Int) -> Bool {
+  time = due.floor_mod(day_seconds)
+  @precedes(@clocks.firing_day(due), @clocks.firing_day(stop))
+    and (@stays(stop)
+      or (stop.floor_mod(day_seconds) == time and @can_take(stop.floor_div(day_seconds), time)))
+}
+
+// Whether a due time is moved to `stop`, since that's the first that it gets to.
+internal spec fn Job.moves_to(self, due: Int, stop: Int) -> Bool {
+  @moves(due) and @is_stop(due, stop) and every other: Int {
+    if @is_stop(due, other) {
+      not @precedes(@clocks.instant_of(other), @clocks.instant_of(stop))
+    }
+  }
+}
+
+// Whether a due time makes the job run at an instant.
+internal spec fn Job.fires(self, due: Int, instant: Int) -> Bool {
+  (@stays(due) and @clocks.instant_of(due) == instant)
+    or any stop: Int { @moves_to(due, stop) and @clocks.instant_of(stop) == instant }
+}
+
 internal spec fn Job.runs_at(self, instant: Int) -> Bool {
-  any due: Int { @stays(due) and @clocks.instant_of(due) == instant }
+  opaque
+  any due: Int { @fires(due, instant) }
 }
 
 // Whether the job runs at each of these firings, and at no other time from `after` to the last.

@@ -151,6 +151,14 @@ internal spec fn TimeZone.firing_day(self, wall: Int) -> Int { @day_at(@instant_
 
 internal spec fn TimeZone.day_at(self, instant: Int) -> Int { @shown_at(instant).floor_div(86_400) }
 
+// Wall times fire in their own order, though several may fire at once.
+internal proof fn firing_order(clocks: TimeZone, a: Int, b: Int) {
+  claim if a <= b { clocks.instant_of(a) <= clocks.instant_of(b) }
+  claim if clocks.instant_of(a) <= clocks.instant_of(b) {
+    clocks.firing_day(a) <= clocks.firing_day(b)
+  }
+}
+
 // Whether exactly `count` transitions have happened by an instant.
 spec fn TimeZone.has_passed(self, count: Int, instant: Int) -> Bool {
   0 <= count <= @transitions.size

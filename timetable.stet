@@ -8,7 +8,7 @@ import ./wall
 internal data Timetable { expression: read Expression, clocks: read TimeZone }
 
 // One or more times of day at which the expression is due on `day`, in increasing order.
-internal data Batch { day: Int, times: [wall.TimeOfDay] }
+internal data Batch { day: time.DayNumber, times: [wall.TimeOfDay] }
 
 // Returns the due times that fire on a day, from earliest to latest. They're the day's own, unless
 // a gap reaches midnight, which carries the times in it over to the day on which it ends.
@@ -18,6 +18,8 @@ internal fn Timetable.batches_on(self, day: time.DayNumber) -> List<Batch> {
   claim every due: Int {
     have_due(result, due) == (@expression.is_due(due) and @clocks.firing_day(due) == day)
   }
+
+  claim result.is_empty() == not @is_due_to_fire_on(day)
 
   start = @start_of(day)
   var batches = List<Batch>()
@@ -35,6 +37,10 @@ internal fn Timetable.batches_on(self, day: time.DayNumber) -> List<Batch> {
     if not times.is_empty() { batches.push(Batch { day: due_day, times }) }
   }
 
+  prove if batches.first() is some(batch) {
+    have_due(batches, batch.day * wall.day_seconds + batch.times[0])
+  }
+
   batches
 }
 
@@ -44,7 +50,7 @@ internal fn Timetable.firings_of(self, batches: [Batch]) -> List<Firing> {
     if @all_fire_on(batches, day) { fit_day(result, @clocks, day) }
   }
 
-  claim if batches.is_empty() { result.is_empty() }
+  claim result.is_empty() == every batch in batches { batch.times.is_empty() }
   claim every instant: Int { includes(result, instant) == @have_instant(batches, instant) }
 
   var firings = List<Firing>()
@@ -122,6 +128,10 @@ internal spec fn Timetable.all_fire_on(self, batches: [Batch], day: Int) -> Bool
       @clocks.firing_day(batch.day * wall.day_seconds + time) == day
     }
   }
+}
+
+internal spec fn Timetable.is_due_to_fire_on(self, day: Int) -> Bool {
+  any due: Int { @expression.is_due(due) and @clocks.firing_day(due) == day }
 }
 
 // Whether a wall time is one of the batch's.

@@ -1,0 +1,158 @@
+// Shows that the rules in job.stet can be worked out one day at a time, as holidays.stet does.
+part of job
+
+// Whether a day has a firing that isn't shifted.
+internal spec fn Job.has_own_firing(self, day: Int) -> Bool {
+  any due: Int { @stays(due) and @clocks.firing_day(due) == day }
+}
+
+// Whether a day stops the moves that have this time of day.
+internal spec fn Job.blocks(self, day: Int, time: Int) -> Bool {
+  @has_own_firing(day) or @can_take(day, time)
+}
+
+// Whether no day between these two stops the moves that have this time of day.
+internal spec fn Job.is_clear(self, from: Int, to: Int, time: Int) -> Bool {
+  every day in min(from, to) + 1..max(from, to) { not @blocks(day, time) }
+}
+
+// Whether a due time is moved at least as far as a day.
+internal spec fn Job.gets_to(self, due: Int, day: Int) -> Bool {
+  from = @clocks.firing_day(due)
+  @moves(due) and @precedes(from, day) and @is_clear(from, day, due.floor_mod(day_seconds))
+}
+
+// Whether a day's own firings leave room for arrivals. They don't if it's due itself, since it
+// then has a firing at each of their times, or if a gap carried one to where they come in.
+internal spec fn Job.has_room(self, day: Int) -> Bool {
+  first_day <= day <= last_day
+    and not @cron.is_due_on(day)
+    and not (@policy is :next_business_day and @has_own_firing(day))
+}
+
+internal spec fn Job.has_own_at(self, day: Int, instant: Int) -> Bool {
+  opaque
+  any due: Int {
+    @stays(due) and @clocks.firing_day(due) == day and @clocks.instant_of(due) == instant
+  }
+}
+
+// Whether a due time is moved to an instant of a day, without being merged on the way.
+internal spec fn Job.lands_at(self, due: Int, day: Int, instant: Int) -> Bool {
+  time = due.floor_mod(day_seconds)
+  @gets_to(due, day)
+    and @has_room(day)
+    and @can_take(day, time)
+    and @clocks.instant_of(day * day_seconds + time) == instant
+}
+
+internal spec fn Job.has_landing_at(self, day: Int, instant: Int) -> Bool {
+  opaque
+  any due: Int { @lands_at(due, day, instant) }
+}
+
+// Nothing gets to a day from beyond one that stops every move that's left.
+internal proof fn stops_at(job: Job, source: Int, day: Int) {
+  require job.precedes(source, day)
+  claim if not job.is_holiday(source) and every time: wall.TimeOfDay {
+    job.blocks(source, time) or not job.is_clear(source, day, time)
+  } {
+    every due: Int {
+      if job.gets_to(due, day) { job.precedes(source, job.clocks.firing_day(due)) }
+    }
+  }
+}
+
+// A day's runs are its own firings, and those that land on it.
+internal proof fn runs_of_day(job: Job, day: Int) {
+  require first_day <= day <= last_day
+  claim every instant: Int {
+    (job.runs_at(instant) and job.clocks.day_at(instant) == day)
+      == (job.has_own_at(day, instant) or job.has_landing_at(day, instant))
+  }
+
+  claim if not job.is_business_day(day) or job.policy is :keep | :skip {
+    every instant: Int { not job.has_landing_at(day, instant) }
+  }
+
+  prove every due: Int {
+    every instant: Int {
+      if job.lands_at(due, day, instant) { job.fires(due, instant) }
+    }
+  } by {
+    landing_fires(job, due, day, instant)
+  }
+
+  prove every due: Int {
+    every stop: Int {
+      instant = job.clocks.instant_of(stop)
+      if job.moves_to(due, stop) and job.clocks.firing_day(stop) == day {
+        job.has_own_at(day, instant) or job.lands_at(due, day, instant)
+      }
+    }
+  } by {
+    move_lands(job, due, stop)
+  }
+}
+
+proof fn landing_fires(job: Job, due: Int, day: Int, instant: Int) {
+  require job.lands_at(due, day, instant)
+  claim job.fires(due, instant)
+
+  stop = day * day_seconds + due.floor_mod(day_seconds)
+  prove job.is_stop(due, stop)
+  prove every other: Int {
+    if job.is_stop(due, other) { not job.precedes(job.clocks.instant_of(other), instant) }
+  } by {
+    stop_blocks(job, due, other)
+    time_zone.firing_order(job.clocks, other, stop)
+    time_zone.firing_order(job.clocks, stop, other)
+  }
+
+  prove job.moves_to(due, stop)
+}
+
+proof fn stop_blocks(job: Job, due: Int, stop: Int) {
+  require job.is_stop(due, stop)
+  claim job.blocks(job.clocks.firing_day(stop), due.floor_mod(day_seconds))
+}
+
+proof fn move_lands(job: Job, due: Int, stop: Int) {
+  spec day = job.clocks.firing_day(stop)
+  spec instant = job.clocks.instant_of(stop)
+
+  require job.moves_to(due, stop), first_day <= day <= last_day
+
+  claim job.has_own_at(day, instant) or job.lands_at(due, day, instant)
+
+  time = due.floor_mod(day_seconds)
+  prove every other: Int {
+    if job.is_stop(due, other) { not job.precedes(job.clocks.firing_day(other), day) }
+  } by {
+    time_zone.firing_order(job.clocks, other, stop)
+    time_zone.firing_order(job.clocks, stop, other)
+  }
+
+  prove every between in first_day..last_day + 1 {
+    if job.precedes(job.clocks.firing_day(due), between) and job.can_take(between, time) {
+      job.is_stop(due, between * day_seconds + time)
+    }
+  }
+
+  prove job.gets_to(due, day)
+  if job.stays(stop) { return }
+  prove not job.cron.is_due_on(day)
+  prove every own: Int {
+    if job.policy is :next_business_day and job.stays(own) and job.clocks.firing_day(own) == day {
+      job.clocks.instant_of(own) == instant
+    }
+  } by {
+    prove if job.policy is :next_business_day
+        and job.stays(own)
+        and job.clocks.firing_day(own) == day {
+      job.is_stop(due, own)
+    }
+
+    time_zone.firing_order(job.clocks, own, stop)
+  }
+}
