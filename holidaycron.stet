@@ -6,7 +6,7 @@ import time
 import ./expression
 import ./firing
 import ./holidays
-import ./job { Job }
+import ./job { Job, none_left }
 import ./time_zone
 import ./timetable { Timetable }
 import ./wall
@@ -69,6 +69,9 @@ pub fn next_firings<E>(
 
   claim if succeeds { job.are_next_runs(result, after) }
 
+  // It only gives up if the job has fewer runs left than were asked for, and it says how many.
+  claim if fails TooFewFirings { found } { found < count and job.has_runs_left(found, after) }
+
   timetable = Timetable { expression: cron, clocks }
   var firings = List<Firing>()
   var day = max(wall.day_of(clocks.wall_at(after.seconds())), wall.first_day)
@@ -88,7 +91,11 @@ pub fn next_firings<E>(
       }
     }
 
-    if day > wall.last_day { fail TooFewFirings { found: firings.size } }
+    if day > wall.last_day {
+      proof none_left(job, firings, after)
+      fail TooFewFirings { found: firings.size }
+    }
+
     var todays = holidays.firings_on(timetable, day, policy, calendar)
     todays.retain(each => each.at > after)
     todays.truncate(count - firings.size)

@@ -5,7 +5,7 @@ part proofs/job
 
 import time
 import ./expression { Expression }
-import ./firing { Firing, includes }
+import ./firing { Firing, includes, is_increasing }
 import ./holidays { DayKind, Policy }
 import ./time_zone { TimeZone }
 import ./wall { day_seconds, first_day, last_day }
@@ -108,5 +108,18 @@ internal spec fn Job.are_next_runs(self, firings: [Firing], after: Moment) -> Bo
     every instant in after.seconds() + 1..firing.at.seconds() {
       if @runs_at(instant) { includes(firings, instant) }
     }
+  }
+}
+
+// Whether the job runs exactly this many times after an instant.
+internal spec fn Job.has_runs_left(self, count: Int, after: Moment) -> Bool {
+  any all: List<Firing> {
+    all.size == count and is_increasing(all) and @are_all_runs(all, after)
+  }
+}
+
+spec fn Job.are_all_runs(self, firings: [Firing], after: Moment) -> Bool {
+  (every firing in firings { firing.at.micros() % 1_000_000 == 0 }) and every instant: Int {
+    includes(firings, instant) == (instant > after.seconds() and @runs_at(instant))
   }
 }

@@ -156,3 +156,27 @@ proof fn move_lands(job: Job, due: Int, stop: Int) {
     time_zone.firing_order(job.clocks, own, stop)
   }
 }
+
+// No run is later than the year 9999.
+internal proof fn none_left(job: Job, firings: List<Firing>, after: Moment) {
+  require job.kinds.size == last_day + 1 - first_day
+  require is_increasing(firings), job.are_next_runs(firings, after)
+  require every firing in firings { firing.at > after and firing.is_true_to(job.clocks) }
+  require every instant: Int {
+    if job.runs_at(instant)
+        and instant > after.seconds()
+        and job.clocks.day_at(instant) <= last_day {
+      includes(firings, instant)
+    }
+  }
+
+  claim job.has_runs_left(firings.size, after)
+
+  prove every instant: Int {
+    if job.runs_at(instant) { job.clocks.day_at(instant) <= last_day }
+  } by {
+    unfold job.runs_at(instant)
+  }
+
+  prove job.are_all_runs(firings, after)
+}
