@@ -62,6 +62,12 @@ internal fn Firing.reading(self) -> Reading {
 
 // Makes the cause for one or more times of day that were due on a day.
 internal fn Cause.of(take reason: Reason, day: Int, times: [wall.TimeOfDay]) -> Cause {
+  claim every due: Int {
+    result.names(due)
+      == (due == day * wall.day_seconds + times[0]
+        or due == day * wall.day_seconds + times[times.size - 1])
+  }
+
   Cause {
     reason,
     first_due: wall.label(wall.on_day(day, times[0])),
@@ -80,6 +86,15 @@ internal fn add_cause(edit firings: List<Firing>, reading: Reading, take cause: 
 
   claim every instant: Int {
     includes(firings, instant) == (instant == reading.instant or includes(old firings, instant))
+  }
+
+  claim every firing in firings {
+    instant = firing.at.seconds()
+    every due: Int {
+      if firing.names(due) {
+        cite(old firings, due, instant) or (instant == reading.instant and (old cause).names(due))
+      }
+    }
   }
 
   at = Moment.from_seconds(reading.instant)
@@ -110,6 +125,19 @@ internal spec fn is_increasing(firings: [Firing]) -> Bool {
 // Whether one of the firings is at this instant.
 internal spec fn includes(firings: [Firing], instant: Int) -> Bool {
   any firing in firings { firing.at.seconds() == instant }
+}
+
+// Whether a firing at this instant gives a wall time as the first or last due time of a cause.
+internal spec fn cite(firings: [Firing], due: Int, instant: Int) -> Bool {
+  any firing in firings { firing.at.seconds() == instant and firing.names(due) }
+}
+
+internal spec fn Firing.names(self, due: Int) -> Bool {
+  any cause in @causes { cause.names(due) }
+}
+
+internal spec fn Cause.names(self, due: Int) -> Bool {
+  wall.is_label(@first_due, due) or wall.is_label(@last_due, due)
 }
 
 spec fn Firing.is_at(self, reading: Reading) -> Bool {

@@ -67,7 +67,7 @@ pub fn next_firings<E>(
     }
   }
 
-  claim if succeeds { job.are_next_runs(result, after) }
+  claim if succeeds { job.are_next_runs(result, after) and job.explains(result) }
 
   // It only gives up if the job has fewer runs left than were asked for, and it says how many.
   claim if fails TooFewFirings { found } { found < count and job.has_runs_left(found, after) }
@@ -82,7 +82,7 @@ pub fn next_firings<E>(
       each.is_true_to(clocks) and each.local.date.day_number() < day
     }
 
-    invariant job.are_next_runs(firings, after)
+    invariant job.are_next_runs(firings, after) and job.explains(firings)
     invariant if firings.size < count {
       every instant: Int {
         if job.runs_at(instant) and instant > after.seconds() and clocks.day_at(instant) < day {

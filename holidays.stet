@@ -6,9 +6,10 @@
 part proofs/holidays
 
 import time
-import ./firing { Cause, Firing, Reason, add_cause, fit_day, includes }
-import ./job { Job, kinds_in, runs_of_day, stops_at }
+import ./firing { Cause, Firing, Reason, add_cause, cite, fit_day, includes }
+import ./job { Job, kinds_in, landing_fires, merge_fires, runs_of_day, stops_at }
 import ./timetable { Batch, Timetable, have_due, times_between }
+import ./time_zone { TimeZone }
 import ./wall
 
 // What a calendar says of a local date. The policy applies only to firings on a holiday, whose name
@@ -37,6 +38,7 @@ internal fn firings_on<E>(
     }
   }
 
+  claim if succeeds { job.explains(result) }
   claim if succeeds { fit_day(result, timetable.clocks, day) }
   claim if succeeds and policy is not :keep and not result.is_empty() {
     calendar(time.Date.from_day_number(day)) returns kind and kind is not :holiday(_)
@@ -58,7 +60,10 @@ internal fn firings_on<E>(
   is_forward = policy is :next_business_day
   arrivals = arrivals_on(timetable, day, is_forward, calendar)
   proof arrivals_land(job, timetable, day, arrivals)
+  proof own_firing_exists(job, day, firings)
+  spec own = firings
   land(edit firings, timetable, day, kind is :business, is_forward, arrivals)
+  proof arrivals_fire(job, day, own, arrivals, firings)
   firings
 }
 
@@ -179,6 +184,9 @@ fn land(
           and any arrival in arrivals { would_land(timetable, arrival.batch.times, day, instant) }))
   }
 
+  spec landing = Landing { clocks: timetable.clocks, day, has_room, own: old firings, is_forward }
+  claim landing.accounts_for(firings, arrivals)
+
   unshifted = (if is_forward { firings.first() } else { firings.last() }).map(own => own.reading())
 
   // Every day that's due has the same times, so on such a day an arrival always meets a firing
@@ -188,6 +196,7 @@ fn land(
   moves_until = if is_business_day and not is_blocked { timetable.carried_from(day) } else { 0 }
 
   for done, Displaced { holiday, batch } in arrivals {
+    invariant landing.accounts_for(firings, arrivals)
     invariant every instant: Int {
       includes(firings, instant)
         == (includes(old firings, instant)
@@ -196,9 +205,11 @@ fn land(
           }))
     }
 
+    prove every time in batch.times { arrives(arrivals, batch.day * wall.day_seconds + time) }
     moving = times_between(batch.times, 0, moves_until)
     spec earlier = firings
     for moved, time_of_day in moving {
+      invariant landing.accounts_for(firings, arrivals)
       invariant every instant: Int {
         includes(firings, instant)
           == (includes(earlier, instant) or would_land(timetable, moving[..moved], day, instant))
@@ -214,11 +225,17 @@ fn land(
         :moved_after_gap(holiday)
       }
 
+      prove landing.brings(arrivals, batch.day * wall.day_seconds + time_of_day, reading.instant)
       add_cause(edit firings, reading, Cause.of(reason, batch.day, [time_of_day]))
     }
 
-    merging = batch.times[moving.size..]
+    merging = times_between(batch.times, moves_until, wall.day_seconds)
     if unshifted is some(reading) and not merging.is_empty() {
+      prove includes(firings, reading.instant)
+      prove every time in merging {
+        landing.brings(arrivals, batch.day * wall.day_seconds + time, reading.instant)
+      }
+
       add_cause(edit firings, reading, Cause.of(:merged(holiday), batch.day, merging))
     }
   }

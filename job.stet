@@ -93,6 +93,7 @@ internal spec fn Job.moves_to(self, due: Int, stop: Int) -> Bool {
 
 // Whether a due time makes the job run at an instant.
 internal spec fn Job.fires(self, due: Int, instant: Int) -> Bool {
+  opaque
   (@stays(due) and @clocks.instant_of(due) == instant)
     or any stop: Int { @moves_to(due, stop) and @clocks.instant_of(stop) == instant }
 }
@@ -107,6 +108,15 @@ internal spec fn Job.are_next_runs(self, firings: [Firing], after: Moment) -> Bo
   (every firing in firings { @runs_at(firing.at.seconds()) }) and every firing in firings {
     every instant in after.seconds() + 1..firing.at.seconds() {
       if @runs_at(instant) { includes(firings, instant) }
+    }
+  }
+}
+
+// Whether each due time that a firing gives as a cause really does make the job run then.
+internal spec fn Job.explains(self, firings: [Firing]) -> Bool {
+  every firing in firings {
+    every due: Int {
+      if firing.names(due) { @fires(due, firing.at.seconds()) }
     }
   }
 }

@@ -53,13 +53,17 @@ internal fn Timetable.firings_of(self, batches: [Batch]) -> List<Firing> {
   claim result.is_empty() == every batch in batches { batch.times.is_empty() }
   claim every instant: Int { includes(result, instant) == @have_instant(batches, instant) }
 
+  claim @are_cited_rightly(result, batches)
+
   var firings = List<Firing>()
   for done, batch in batches {
+    invariant @are_cited_rightly(firings, batches)
     invariant every instant: Int {
       includes(firings, instant) == @have_instant(batches[..done], instant)
     }
 
     for times_done, time in batch.times {
+      invariant @are_cited_rightly(firings, batches)
       invariant every instant: Int {
         includes(firings, instant)
           == (@have_instant(batches[..done], instant) or any earlier in batch.times[..times_done] {
@@ -148,6 +152,17 @@ internal spec fn Timetable.have_instant(self, batches: [Batch], instant: Int) ->
   any batch in batches {
     any time in batch.times {
       @clocks.instant_of(batch.day * wall.day_seconds + time) == instant
+    }
+  }
+}
+
+// Whether the firings only cite times that are in the batches, and that fire when they do.
+internal spec fn Timetable.are_cited_rightly(self, firings: [Firing], batches: [Batch]) -> Bool {
+  every firing in firings {
+    every due: Int {
+      if firing.names(due) {
+        have_due(batches, due) and @clocks.instant_of(due) == firing.at.seconds()
+      }
     }
   }
 }

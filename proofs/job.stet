@@ -95,7 +95,7 @@ internal proof fn runs_of_day(job: Job, day: Int) {
   }
 }
 
-proof fn landing_fires(job: Job, due: Int, day: Int, instant: Int) {
+internal proof fn landing_fires(job: Job, due: Int, day: Int, instant: Int) {
   require job.lands_at(due, day, instant)
   claim job.fires(due, instant)
 
@@ -110,6 +110,67 @@ proof fn landing_fires(job: Job, due: Int, day: Int, instant: Int) {
   }
 
   prove job.moves_to(due, stop)
+}
+
+// A move that gets to a day and can't land there is merged into the first firing that it meets.
+internal proof fn merge_fires(job: Job, due: Int, day: Int, instant: Int) {
+  spec time = due.floor_mod(day_seconds)
+
+  require first_day <= day <= last_day, job.gets_to(due, day)
+  require not (job.has_room(day) and job.can_take(day, time))
+  require job.has_own_at(day, instant)
+  require every at: Int {
+    if job.has_own_at(day, at) { not job.precedes(at, instant) }
+  }
+
+  claim job.fires(due, instant)
+
+  target = day * day_seconds + time
+  prove every own: Int {
+    if job.stays(own) and job.clocks.firing_day(own) == day {
+      job.has_own_at(day, job.clocks.instant_of(own))
+    }
+  }
+
+  prove every own: Int {
+    if job.stays(own)
+        and job.clocks.firing_day(own) == day
+        and job.clocks.instant_of(own) == instant {
+      job.moves_to(due, own)
+    }
+  } by {
+    own_stops(job, due, own)
+  }
+
+  unfold job.has_own_at(day, instant)
+}
+
+proof fn own_stops(job: Job, due: Int, own: Int) {
+  spec day = job.clocks.firing_day(own)
+  spec instant = job.clocks.instant_of(own)
+  spec time = due.floor_mod(day_seconds)
+
+  require first_day <= day <= last_day, job.gets_to(due, day), job.stays(own)
+  require not (job.has_room(day) and job.can_take(day, time))
+  require every other: Int {
+    if job.stays(other) and job.clocks.firing_day(other) == day {
+      not job.precedes(job.clocks.instant_of(other), instant)
+    }
+  }
+
+  claim job.moves_to(due, own)
+
+  target = day * day_seconds + time
+  time_zone.firing_order(job.clocks, own, target)
+  prove if job.can_take(day, time) and job.cron.is_due_on(day) { job.stays(target) }
+  prove if job.can_take(day, time) { not job.precedes(job.clocks.instant_of(target), instant) }
+  prove every other: Int {
+    if job.is_stop(due, other) { not job.precedes(job.clocks.instant_of(other), instant) }
+  } by {
+    stop_blocks(job, due, other)
+    time_zone.firing_order(job.clocks, other, own)
+    time_zone.firing_order(job.clocks, own, other)
+  }
 }
 
 proof fn stop_blocks(job: Job, due: Int, stop: Int) {
