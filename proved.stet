@@ -1,6 +1,9 @@
 // This file is only here for its proofs, and the package's users can't import it.
 import time
-import ./holidaycron { DayKind, Expression, Firing, Policy, TimeZone }
+import ./firing { includes }
+import ./holidaycron { DayKind, Expression, Firing, Policy, TimeZone, TooFewFirings }
+import ./job { Job, due_times_run, move_ends, runs_are_due }
+import ./wall { day_seconds }
 
 // A function that takes a closure is proved for the closures that it's given. This one can stand
 // for any calendar that always gives a date the same answer, since the map may hold every date.
@@ -24,12 +27,157 @@ pub fn next_with_any_calendar(
     }
   }
 
-  holidaycron.next_firings(
-    cron,
-    clocks,
-    after,
-    count,
-    policy,
-    date => days.get(date) else :business,
-  )
+  next_without_harm(cron, clocks, after, count, policy, date => days.get(date) else :business)
 }
+
+pub data UnknownDate { date: time.Date }
+
+// This stands for any calendar that fails on some dates.
+pub fn next_with_failing_calendar(
+  cron: Expression,
+  clocks: TimeZone,
+  after: Moment,
+  count: Size,
+  policy: Policy,
+  days: Map<time.Date, DayKind>,
+) -> List<Firing> {
+  next_without_harm(cron, clocks, after, count, policy, date => {
+    days.get(date) else fail UnknownDate { date }
+  })
+}
+
+// States what must never happen to a job, without the rules in job.stet for where a move lands. So
+// a mistake in those wouldn't go unnoticed just because the code had it too.
+fn next_without_harm<E>(
+  cron: Expression,
+  clocks: TimeZone,
+  after: Moment,
+  count: Size,
+  policy: Policy,
+  calendar: readonly fn(time.Date) -> DayKind fails E,
+) -> List<Firing> fails TooFewFirings | E {
+  spec job = Job.of(cron, clocks, policy, calendar)
+
+  // The holidays and business days below are the calendar's.
+  claim every day: time.DayNumber {
+    if calendar(time.Date.from_day_number(day)) returns kind {
+      job.is_holiday(day) == (kind is :holiday(_))
+        and job.is_business_day(day) == (kind is :business)
+    }
+  }
+
+  // No due time vanishes, even in a gap. It fires as soon as the clocks show it or a later time.
+  claim if succeeds {
+    every due: Int {
+      every instant: Int {
+        if cron.is_due(due)
+            and clocks.first_reaches(instant, due)
+            and (policy is :keep or not job.is_holiday(clocks.day_at(instant)))
+            and covers(result, after, instant, instant) {
+          includes(result, instant)
+        }
+      }
+    }
+  }
+
+  // Unless the policy moves firings, there are no others. So a repeated time doesn't fire again.
+  claim if succeeds and policy is :keep | :skip {
+    every firing in result {
+      any due: Int {
+        cron.is_due(due) and clocks.first_reaches(firing.at.seconds(), due)
+      }
+    }
+  }
+
+  // Nothing is moved onto a weekend: a firing is on a business day, or was due when it is.
+  claim if succeeds {
+    every firing in result {
+      job.is_business_day(firing.local.date.day_number()) or any due: Int {
+        cron.is_due(due) and clocks.first_reaches(firing.at.seconds(), due)
+      }
+    }
+  }
+
+  // The merge rule: no unshifted firing lies between a due time and the firing that stands for it.
+  claim if succeeds {
+    every firing in result {
+      every due: Int {
+        every other: Int {
+          if firing.names(due) and job.stays(other) {
+            not is_between(clocks.instant_of(other), clocks.instant_of(due), firing.at.seconds())
+          }
+        }
+      }
+    }
+  }
+
+  // No two firings name the same due time.
+  claim if succeeds {
+    every a in result {
+      every b in result {
+        every due: Int {
+          if a.names(due) and b.names(due) { a.at == b.at }
+        }
+      }
+    }
+  }
+
+  // A payment that's due on a holiday is made by its time on any later business day.
+  claim if succeeds and policy is :next_business_day {
+    every due: Int {
+      every day: time.DayNumber {
+        from = clocks.instant_of(due)
+        deadline = clocks.instant_of(day * day_seconds + due.floor_mod(day_seconds))
+        if cron.is_due(due)
+            and job.is_holiday(clocks.day_at(from))
+            and day > clocks.day_at(from)
+            and job.is_business_day(day)
+            and clocks.day_at(deadline) == day
+            and covers(result, after, from, deadline) {
+          any firing in result { from < firing.at.seconds() <= deadline }
+        }
+      }
+    }
+  }
+
+  // One that moves back is made before the holiday, and not before its time on any business day.
+  claim if succeeds and policy is :previous_business_day {
+    every due: Int {
+      every day: time.DayNumber {
+        from = clocks.instant_of(due)
+        soonest = clocks.instant_of(day * day_seconds + due.floor_mod(day_seconds))
+        if cron.is_due(due)
+            and job.is_holiday(clocks.day_at(from))
+            and day < clocks.day_at(from)
+            and job.is_business_day(day)
+            and clocks.day_at(soonest) == day
+            and covers(result, after, soonest, from) {
+          any firing in result { soonest <= firing.at.seconds() < from }
+        }
+      }
+    }
+  }
+
+  prove every due: Int {
+    every day: time.DayNumber {
+      stop = day * day_seconds + due.floor_mod(day_seconds)
+      if job.moves(due) and job.is_stop(due, stop) {
+        job.runs_within(clocks.instant_of(due), clocks.instant_of(stop))
+      }
+    }
+  } by {
+    move_ends(job, due, day * day_seconds + due.floor_mod(day_seconds))
+  }
+
+  proof runs_are_due(job)
+  firings = holidaycron.next_firings(cron, clocks, after, count, policy, calendar)
+  proof due_times_run(job, firings)
+  firings
+}
+
+// Whether a call's firings reach over all the time between two instants.
+spec fn covers(firings: [Firing], after: Moment, from: Int, to: Int) -> Bool {
+  after.seconds() < from and any firing in firings { to <= firing.at.seconds() }
+}
+
+spec fn is_between(instant: Int, a: Int, b: Int) -> Bool { min(a, b) < instant < max(a, b) }

@@ -241,3 +241,99 @@ internal proof fn none_left(job: Job, firings: List<Firing>, after: Moment) {
 
   prove job.are_all_runs(firings, after)
 }
+
+// A move that has any stop has a first one, so it isn't lost.
+internal proof fn move_ends(job: Job, due: Int, stop: Int) {
+  spec from = job.clocks.instant_of(due)
+  spec limit = job.clocks.instant_of(stop)
+
+  require job.moves(due), job.is_stop(due, stop), -(1 << 60) <= stop <= 1 << 60
+  decreases (limit - from).abs()
+
+  claim job.runs_within(from, limit)
+
+  time_zone.firing_order(job.clocks, due, stop)
+  time_zone.firing_order(job.clocks, stop, due)
+  prove every other: Int {
+    if job.is_stop(due, other) and job.precedes(job.clocks.instant_of(other), limit) {
+      job.runs_within(from, limit)
+    }
+  } by {
+    time_zone.firing_order(job.clocks, due, other)
+    time_zone.firing_order(job.clocks, other, due)
+    move_ends(job, due, other)
+  }
+
+  prove if job.moves_to(due, stop) { job.fires(due, limit) and job.runs_at(limit) }
+}
+
+// Whether the job runs after a move has left `from`, and no further on than `limit`.
+internal spec fn Job.runs_within(self, from: Int, limit: Int) -> Bool {
+  any instant: Int {
+    @runs_at(instant) and @precedes(from, instant) and not @precedes(limit, instant)
+  }
+}
+
+// A due time fires at one instant at most, and passes no unshifted firing on the way there.
+proof fn fires_once(job: Job, due: Int, instant: Int) {
+  spec from = job.clocks.instant_of(due)
+
+  about job.fires(due, instant)
+
+  require job.fires(due, instant)
+
+  claim every again: Int {
+    if job.fires(due, again) { again == instant }
+  }
+
+  claim every other: Int {
+    if job.stays(other) {
+      not (min(from, instant) < job.clocks.instant_of(other) < max(from, instant))
+    }
+  }
+
+  unfold job.fires(due, instant)
+}
+
+// A job runs when it's due, or else it has been moved to a business day.
+internal proof fn runs_are_due(job: Job) {
+  claim every instant: Int {
+    if job.runs_at(instant)
+        and (job.policy is :keep | :skip or not job.is_business_day(job.clocks.day_at(instant))) {
+      any due: Int {
+        job.cron.is_due(due) and job.clocks.first_reaches(instant, due)
+      }
+    }
+  }
+
+  prove every due: Int { job.clocks.first_reaches(job.clocks.instant_of(due), due) }
+  prove every due: Int {
+    every instant: Int {
+      if job.fires(due, instant)
+          and (job.policy is :keep | :skip or not job.is_business_day(job.clocks.day_at(instant))) {
+        any own: Int { job.stays(own) and job.clocks.instant_of(own) == instant }
+      }
+    }
+  } by {
+    unfold job.fires(due, instant)
+  }
+}
+
+// A due time that isn't on a holiday makes the job run, unless the year 9999 has ended by then.
+internal proof fn due_times_run(job: Job, firings: [Firing]) {
+  require every firing in firings { firing.is_true_to(job.clocks) }
+  claim every due: Int {
+    every instant: Int {
+      if job.cron.is_due(due)
+          and job.clocks.first_reaches(instant, due)
+          and (job.policy is :keep or not job.is_holiday(job.clocks.day_at(instant)))
+          and any firing in firings { instant <= firing.at.seconds() } {
+        job.runs_at(instant)
+      }
+    }
+  } by {
+    prove instant == job.clocks.instant_of(due)
+    prove job.clocks.day_at(instant) <= last_day
+    prove job.fires(due, instant)
+  }
+}
