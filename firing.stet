@@ -1,4 +1,5 @@
 // The package's answers: fire times, and why each is when it is.
+import time
 import zone
 import ./time_zone { Reading, TimeZone }
 import ./wall
@@ -57,11 +58,14 @@ pub Cause is Shown {
 }
 
 internal fn Firing.reading(self) -> Reading {
+  proved require @offset_seconds.abs() <= time_zone.max_offset
+
   Reading { instant: @at.seconds(), wall: @at.seconds() + @offset_seconds }
 }
 
 // Makes the cause for one or more times of day that were due on a day.
-internal fn Cause.of(take reason: Reason, day: Int, times: [wall.TimeOfDay]) -> Cause {
+internal fn Cause.of(take reason: Reason, day: time.DayNumber, times: [wall.TimeOfDay]) -> Cause {
+  proved require not times.is_empty()
   claim every due: Int {
     result.names(due)
       == (due == day * wall.day_seconds + times[0]
@@ -79,6 +83,10 @@ internal fn Cause.of(take reason: Reason, day: Int, times: [wall.TimeOfDay]) -> 
 // Adds a cause to the firing at a reading, in a list that's in order of time. If there's no firing
 // at that instant, it makes one. So whatever lands on the same instant fires once.
 internal fn add_cause(edit firings: List<Firing>, reading: Reading, take cause: Cause) {
+  proved require wall.first_day <= reading.wall.floor_div(wall.day_seconds) <= wall.last_day
+  proved require have_causes(firings)
+  claim never panics except [add_counts]
+  claim have_causes(firings)
   claim if is_increasing(old firings) { is_increasing(firings) }
   claim every firing in firings {
     firing.is_at(reading) or any before in old firings { firing.has_time_of(before) }
@@ -106,14 +114,22 @@ internal fn add_cause(edit firings: List<Firing>, reading: Reading, take cause: 
     return
   }
 
+  prove not firings[index].causes.is_empty()
   edit causes = firings[index].causes
   edit latest = causes[causes.size - 1]
   if latest.reason == cause.reason {
     latest.last_due = cause.last_due
-    latest.count += cause.count
+    latest.count = add_counts(latest.count, cause.count)
   } else {
     causes.push(cause)
   }
+}
+
+// This is the one guard of a search that isn't proved. All of time has under 2^33 minutes to count.
+internal fn add_counts(a: Int, b: Int) -> Int { a + b }
+
+internal spec fn have_causes(firings: [Firing]) -> Bool {
+  every firing in firings { not firing.causes.is_empty() }
 }
 
 internal spec fn is_increasing(firings: [Firing]) -> Bool {
@@ -161,7 +177,7 @@ internal spec fn Firing.is_true_to(self, clocks: TimeZone) -> Bool {
 
 // Whether these could be the firings of a local day.
 internal spec fn fit_day(firings: [Firing], clocks: TimeZone, day: Int) -> Bool {
-  is_increasing(firings) and every firing in firings {
+  is_increasing(firings) and have_causes(firings) and every firing in firings {
     firing.is_true_to(clocks) and firing.local.date.day_number() == day
   }
 }

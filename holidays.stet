@@ -48,13 +48,13 @@ internal fn firings_on<E>(
   batches = timetable.batches_on(day)
   proof own_firings(job, timetable, day, batches)
   if policy is :keep or (policy is :skip and batches.is_empty()) {
-    return timetable.firings_of(batches)
+    return timetable.firings_of(batches, proof_only(day))
   }
 
   kind = ask(calendar, day)
   if kind is :holiday(_) { return [] }
 
-  var firings = timetable.firings_of(batches)
+  var firings = timetable.firings_of(batches, proof_only(day))
   if policy is :skip or (kind is :weekend and firings.is_empty()) { return firings }
 
   is_forward = policy is :next_business_day
@@ -172,6 +172,7 @@ fn land(
 ) {
   proved require fit_day(firings, timetable.clocks, day)
   proved require are_sorted(arrivals)
+  claim never panics except [firing.add_counts]
   claim fit_day(firings, timetable.clocks, day)
 
   spec has_room = is_business_day
@@ -187,7 +188,7 @@ fn land(
   spec landing = Landing { clocks: timetable.clocks, day, has_room, own: old firings, is_forward }
   claim landing.accounts_for(firings, arrivals)
 
-  unshifted = (if is_forward { firings.first() } else { firings.last() }).map(own => own.reading())
+  unshifted = (if is_forward { firings.first() } else { firings.last() })?.reading()
 
   // Every day that's due has the same times, so on such a day an arrival always meets a firing
   // before it gets to its own time. Any other day can only have one that a gap carried to its

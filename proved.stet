@@ -1,6 +1,6 @@
 // This file is only here for its proofs, and the package's users can't import it.
 import time
-import ./firing { includes }
+import ./firing { add_counts, includes }
 import ./holidaycron { DayKind, Expression, Firing, Policy, TimeZone, TooFewFirings }
 import ./job { Job, due_times_run, move_ends, runs_are_due }
 import ./wall { day_seconds }
@@ -57,6 +57,8 @@ fn next_without_harm<E>(
   calendar: readonly fn(time.Date) -> DayKind fails E,
 ) -> List<Firing> fails TooFewFirings | E {
   spec job = Job.of(cron, clocks, policy, calendar)
+
+  claim never panics except [add_counts]
 
   // The holidays and business days below are the calendar's.
   claim every day: time.DayNumber {

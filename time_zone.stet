@@ -65,6 +65,8 @@ internal data Reading { instant: Int, wall: Int } where -max_offset <= wall - in
 // Returns the first instant at which the clocks show `wall` or a later time. For a time that
 // repeats, that's its first occurrence. For one that's skipped, it's the first after the gap.
 internal fn TimeZone.first_reaching(self, wall: Int) -> Reading {
+  proved require wall.abs() <= 1 << 60
+  claim never panics
   claim result.wall == @shown_at(result.instant)
   claim @first_reaches(result.instant, wall)
   claim result.instant == @instant_of(wall)
@@ -93,6 +95,8 @@ internal fn TimeZone.first_reaching(self, wall: Int) -> Reading {
 
 // Returns the wall time that the clocks show at an instant.
 internal fn TimeZone.wall_at(self, instant: Int) -> Int {
+  proved require instant.abs() <= 1 << 60
+  claim never panics
   claim result == @shown_at(instant)
 
   instant + @offset_after(@count_passed(instant))

@@ -13,6 +13,7 @@ internal data Batch { day: time.DayNumber, times: [wall.TimeOfDay] }
 // Returns the due times that fire on a day, from earliest to latest. They're the day's own, unless
 // a gap reaches midnight, which carries the times in it over to the day on which it ends.
 internal fn Timetable.batches_on(self, day: time.DayNumber) -> List<Batch> {
+  claim never panics
   claim @all_fire_on(result, day)
   claim every batch in result { wall.are_sorted(batch.times) and not batch.times.is_empty() }
   claim every due: Int {
@@ -45,14 +46,16 @@ internal fn Timetable.batches_on(self, day: time.DayNumber) -> List<Batch> {
 }
 
 // Returns the firings for a day's batches, in order of time.
-internal fn Timetable.firings_of(self, batches: [Batch]) -> List<Firing> {
-  claim every day: Int {
-    if @all_fire_on(batches, day) { fit_day(result, @clocks, day) }
-  }
-
-  claim result.is_empty() == every batch in batches { batch.times.is_empty() }
+internal fn Timetable.firings_of(
+  self,
+  batches: [Batch],
+  day: ProofOnly<time.DayNumber>,
+) -> List<Firing> {
+  proved require @all_fire_on(batches, day)
+  claim never panics except [firing.add_counts]
+  claim fit_day(result, @clocks, day)
+  claim if batches.is_empty() { result.is_empty() }
   claim every instant: Int { includes(result, instant) == @have_instant(batches, instant) }
-
   claim @are_cited_rightly(result, batches)
 
   var firings = List<Firing>()
@@ -83,7 +86,7 @@ internal fn Timetable.firings_of(self, batches: [Batch]) -> List<Firing> {
 
 // Returns the time of day from which a gap carries a day's times over to a later day. Where there's
 // no such gap, it's the length of the day.
-internal fn Timetable.carried_from(self, day: Int) -> Int {
+internal fn Timetable.carried_from(self, day: time.DayNumber) -> Int {
   claim result <= wall.day_seconds
   claim every time: wall.TimeOfDay {
     (time < result) == (@clocks.firing_day(day * wall.day_seconds + time) == day)
@@ -94,6 +97,8 @@ internal fn Timetable.carried_from(self, day: Int) -> Int {
 
 // Returns the earliest whole minute of wall time that fires on this day or a later one.
 fn Timetable.start_of(self, day: Int) -> Int {
+  proved require wall.first_day <= day <= wall.last_day + 1
+  claim never panics
   claim result <= day * wall.day_seconds and result % wall.minute_seconds == 0
   claim every due: Int {
     if due % wall.minute_seconds == 0 { (due >= result) == (@clocks.firing_day(due) >= day) }

@@ -21,6 +21,7 @@ pub fn on_day(day: Int, seconds: Int) -> Int { day * day_seconds + seconds }
 
 // Returns the date and time that a clock shows at a wall time in the years 0 to 9999.
 pub fn label(wall: Int) -> zone.LocalTime {
+  proved require first_day <= wall.floor_div(day_seconds) <= last_day
   claim is_label(result, wall)
 
   zone.LocalTime {
