@@ -61,6 +61,8 @@ fn due_times(cron: zone.Cron, utc: zone.Zone, first: Moment) -> List<wall.TimeOf
 
 // Marks the kinds of date that are due, given the first time in the sample years.
 fn due_kinds(cron: zone.Cron, utc: zone.Zone, first: Moment) -> List<Bool> {
+  claim result.size == date_kinds
+
   var is_due = List.filled(date_kinds, false), date = time.date(first)
   while date.year <= last_sample_year {
     // If this kind has been met, so has a month just like this one, and the rest is known too.

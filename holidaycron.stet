@@ -67,6 +67,7 @@ pub fn next_firings<E>(
     }
   }
 
+  // They're the runs that job.stet describes, with none added and none left out.
   claim if succeeds { job.are_next_runs(result, after) and job.explains(result) }
 
   // It only gives up if the job has fewer runs left than were asked for, and it says how many.

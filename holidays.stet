@@ -67,6 +67,7 @@ internal fn firings_on<E>(
   firings
 }
 
+// Asks the calendar about a day. Its claim ties the answer to the rules in job.stet.
 fn ask<E>(calendar: readonly fn(time.Date) -> DayKind fails E, day: time.DayNumber) -> DayKind
     fails E {
   claim if succeeds { result == kinds_in(calendar)[day - wall.first_day] }
@@ -129,8 +130,8 @@ fn arrivals_on<E>(
   arrivals
 }
 
-// Adds a holiday's due times to the arrivals, leaving out the times of day before `from`.
-fn displace(edit arrivals: List<Displaced>, holiday: Str, take batches: List<Batch>, from: Int) {
+// Adds a holiday's due times to the arrivals, leaving out the times of day before `start`.
+fn displace(edit arrivals: List<Displaced>, holiday: Str, take batches: List<Batch>, start: Int) {
   from batches
 
   proved require every batch in batches { wall.are_sorted(batch.times) }
@@ -138,20 +139,20 @@ fn displace(edit arrivals: List<Displaced>, holiday: Str, take batches: List<Bat
   claim every due: Int {
     arrives(arrivals, due)
       == (arrives(old arrivals, due)
-        or (have_due(old batches, due) and due.floor_mod(wall.day_seconds) >= from))
+        or (have_due(old batches, due) and due.floor_mod(wall.day_seconds) >= start))
   }
 
   for done, batch in batches {
     invariant every due: Int {
       arrives(arrivals, due)
         == (arrives(old arrivals, due)
-          or (have_due(batches[..done], due) and due.floor_mod(wall.day_seconds) >= from))
+          or (have_due(batches[..done], due) and due.floor_mod(wall.day_seconds) >= start))
     }
 
-    times = times_between(batch.times, from, wall.day_seconds)
+    times = times_between(batch.times, start, wall.day_seconds)
     prove every due: Int {
       Batch { ..batch, times }.has(due)
-        == (batch.has(due) and due.floor_mod(wall.day_seconds) >= from)
+        == (batch.has(due) and due.floor_mod(wall.day_seconds) >= start)
     }
 
     if not times.is_empty() {
