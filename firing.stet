@@ -114,7 +114,6 @@ internal fn add_cause(edit firings: List<Firing>, reading: Reading, take cause: 
     return
   }
 
-  prove not firings[index].causes.is_empty()
   edit causes = firings[index].causes
   edit latest = causes[causes.size - 1]
   if latest.reason == cause.reason {

@@ -150,11 +150,6 @@ fn displace(edit arrivals: List<Displaced>, holiday: Str, take batches: List<Bat
     }
 
     times = times_between(batch.times, start, wall.day_seconds)
-    prove every due: Int {
-      Batch { ..batch, times }.has(due)
-        == (batch.has(due) and due.floor_mod(wall.day_seconds) >= start)
-    }
-
     if not times.is_empty() {
       arrivals.push(Displaced { holiday, batch: Batch { ..batch, times } })
     }

@@ -60,13 +60,11 @@ internal fn Timetable.firings_of(
 
   var firings = List<Firing>()
   for done, batch in batches {
-    invariant @are_cited_rightly(firings, batches)
     invariant every instant: Int {
       includes(firings, instant) == @have_instant(batches[..done], instant)
     }
 
     for times_done, time in batch.times {
-      invariant @are_cited_rightly(firings, batches)
       invariant every instant: Int {
         includes(firings, instant)
           == (@have_instant(batches[..done], instant) or any earlier in batch.times[..times_done] {

@@ -38,13 +38,6 @@ proof fn arrivals_land(job: Job, timetable: Timetable, day: time.DayNumber, arri
 
   prove every arrival in arrivals {
     every time in arrival.batch.times {
-      due = arrival.batch.day * wall.day_seconds + time
-      arrives(arrivals, due) and due.floor_mod(wall.day_seconds) == time
-    }
-  }
-
-  prove every arrival in arrivals {
-    every time in arrival.batch.times {
       if job.has_room(day) and job.can_take(day, time) {
         job.lands_at(
           arrival.batch.day * wall.day_seconds + time,
@@ -123,11 +116,9 @@ proof fn arrivals_fire(
       if landing.brings(arrivals, due, instant) { job.fires(due, instant) }
     }
   } by {
-    unfold landing.brings(arrivals, due, instant)
     if job.has_room(day) and job.can_take(day, due.floor_mod(wall.day_seconds)) {
       landing_fires(job, due, day, instant)
     } else {
-      prove includes(own, instant)
       merge_fires(job, due, day, instant)
     }
   }

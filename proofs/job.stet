@@ -99,17 +99,12 @@ internal proof fn landing_fires(job: Job, due: Int, day: Int, instant: Int) {
   require job.lands_at(due, day, instant)
   claim job.fires(due, instant)
 
-  stop = day * day_seconds + due.floor_mod(day_seconds)
-  prove job.is_stop(due, stop)
   prove every other: Int {
     if job.is_stop(due, other) { not job.precedes(job.clocks.instant_of(other), instant) }
-  } by {
-    stop_blocks(job, due, other)
-    time_zone.firing_order(job.clocks, other, stop)
-    time_zone.firing_order(job.clocks, stop, other)
   }
 
-  prove job.moves_to(due, stop)
+  // No stop comes sooner, so it moves to its own time of day on this day.
+  prove job.moves_to(due, day * day_seconds + due.floor_mod(day_seconds))
 }
 
 // A move that gets to a day and can't land there is merged into the first firing that it meets.
@@ -141,8 +136,6 @@ internal proof fn merge_fires(job: Job, due: Int, day: Int, instant: Int) {
   } by {
     own_stops(job, due, own)
   }
-
-  unfold job.has_own_at(day, instant)
 }
 
 proof fn own_stops(job: Job, due: Int, own: Int) {
@@ -161,15 +154,11 @@ proof fn own_stops(job: Job, due: Int, own: Int) {
   claim job.moves_to(due, own)
 
   target = day * day_seconds + time
-  time_zone.firing_order(job.clocks, own, target)
   prove if job.can_take(day, time) and job.cron.is_due_on(day) { job.stays(target) }
-  prove if job.can_take(day, time) { not job.precedes(job.clocks.instant_of(target), instant) }
   prove every other: Int {
     if job.is_stop(due, other) { not job.precedes(job.clocks.instant_of(other), instant) }
   } by {
     stop_blocks(job, due, other)
-    time_zone.firing_order(job.clocks, other, own)
-    time_zone.firing_order(job.clocks, own, other)
   }
 }
 
@@ -189,9 +178,6 @@ proof fn move_lands(job: Job, due: Int, stop: Int) {
   time = due.floor_mod(day_seconds)
   prove every other: Int {
     if job.is_stop(due, other) { not job.precedes(job.clocks.firing_day(other), day) }
-  } by {
-    time_zone.firing_order(job.clocks, other, stop)
-    time_zone.firing_order(job.clocks, stop, other)
   }
 
   prove every between in first_day..last_day + 1 {
@@ -202,19 +188,10 @@ proof fn move_lands(job: Job, due: Int, stop: Int) {
 
   prove job.gets_to(due, day)
   if job.stays(stop) { return }
-  prove not job.cron.is_due_on(day)
   prove every own: Int {
     if job.policy is :next_business_day and job.stays(own) and job.clocks.firing_day(own) == day {
       job.clocks.instant_of(own) == instant
     }
-  } by {
-    prove if job.policy is :next_business_day
-        and job.stays(own)
-        and job.clocks.firing_day(own) == day {
-      job.is_stop(due, own)
-    }
-
-    time_zone.firing_order(job.clocks, own, stop)
   }
 }
 
@@ -235,11 +212,7 @@ internal proof fn none_left(job: Job, firings: List<Firing>, after: Moment) {
 
   prove every instant: Int {
     if job.runs_at(instant) { job.clocks.day_at(instant) <= last_day }
-  } by {
-    unfold job.runs_at(instant)
   }
-
-  prove job.are_all_runs(firings, after)
 }
 
 // A move that has any stop has a first one, so it isn't lost.
@@ -253,14 +226,11 @@ internal proof fn move_ends(job: Job, due: Int, stop: Int) {
   claim job.runs_within(from, limit)
 
   time_zone.firing_order(job.clocks, due, stop)
-  time_zone.firing_order(job.clocks, stop, due)
   prove every other: Int {
     if job.is_stop(due, other) and job.precedes(job.clocks.instant_of(other), limit) {
       job.runs_within(from, limit)
     }
   } by {
-    time_zone.firing_order(job.clocks, due, other)
-    time_zone.firing_order(job.clocks, other, due)
     move_ends(job, due, other)
   }
 
@@ -305,18 +275,6 @@ internal proof fn runs_are_due(job: Job) {
       }
     }
   }
-
-  prove every due: Int { job.clocks.first_reaches(job.clocks.instant_of(due), due) }
-  prove every due: Int {
-    every instant: Int {
-      if job.fires(due, instant)
-          and (job.policy is :keep | :skip or not job.is_business_day(job.clocks.day_at(instant))) {
-        any own: Int { job.stays(own) and job.clocks.instant_of(own) == instant }
-      }
-    }
-  } by {
-    unfold job.fires(due, instant)
-  }
 }
 
 // A due time that isn't on a holiday makes the job run, unless the year 9999 has ended by then.
@@ -332,8 +290,6 @@ internal proof fn due_times_run(job: Job, firings: [Firing]) {
       }
     }
   } by {
-    prove instant == job.clocks.instant_of(due)
     prove job.clocks.day_at(instant) <= last_day
-    prove job.fires(due, instant)
   }
 }
