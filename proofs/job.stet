@@ -213,6 +213,9 @@ internal proof fn none_left(job: Job, firings: List<Firing>, after: Moment) {
   prove every instant: Int {
     if job.runs_at(instant) { job.clocks.day_at(instant) <= last_day }
   }
+
+  // So these firings are the list that has_runs_left asks for.
+  prove job.are_all_runs(firings, after)
 }
 
 // A move that has any stop has a first one, so it isn't lost.
