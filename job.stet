@@ -123,13 +123,20 @@ internal spec fn Job.explains(self, firings: [Firing]) -> Bool {
 
 // Whether the job runs exactly this many times after an instant.
 internal spec fn Job.has_runs_left(self, count: Int, after: Moment) -> Bool {
-  any all: List<Firing> {
-    all.size == count and is_increasing(all) and @are_all_runs(all, after)
-  }
+  any runs: Runs { runs.instants.size == count and @are_all_runs(runs, after) }
 }
 
-spec fn Job.are_all_runs(self, firings: [Firing], after: Moment) -> Bool {
-  (every firing in firings { firing.at.micros() % 1_000_000 == 0 }) and every instant: Int {
-    includes(firings, instant) == (instant > after.seconds() and @runs_at(instant))
+spec data Runs { instants: List<Int> }
+
+// Whether these are the instants after a start at which the job runs, each listed once.
+spec fn Job.are_all_runs(self, runs: Runs, after: Moment) -> Bool {
+  is_each_once = every j in 0..runs.instants.size {
+    every i in 0..j { runs.instants[i] < runs.instants[j] }
   }
+
+  is_each_once
+    and (every instant in runs.instants { instant > after.seconds() and @runs_at(instant) })
+    and every instant: Int {
+      if instant > after.seconds() and @runs_at(instant) { runs.instants.has(instant) }
+    }
 }

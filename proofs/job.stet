@@ -214,8 +214,9 @@ internal proof fn none_left(job: Job, firings: List<Firing>, after: Moment) {
     if job.runs_at(instant) { job.clocks.day_at(instant) <= last_day }
   }
 
-  // So these firings are the list that has_runs_left asks for.
-  prove job.are_all_runs(firings, after)
+  // So these firings' instants are the list that has_runs_left asks for.
+  runs = Runs { instants: firings.map(firing => firing.at.seconds()) }
+  prove job.are_all_runs(runs, after)
 }
 
 // A move that has any stop has a first one, so it isn't lost.
