@@ -199,3 +199,9 @@ test "a calendar may read the caller's lists and ports" with Regions = BavariaAt
 
   expect labels(firings) == ["2027-01-07T00:00:00+00:00"]
 }
+
+test "monday_to_friday has five business days and no holidays" {
+  monday = time.Date.of(2027, 1, 4) else panic("not a date")
+  week = monday.through(monday.with_day(10)).map(monday_to_friday)
+  expect week == [:business, :business, :business, :business, :business, :weekend, :weekend]
+}
