@@ -60,10 +60,6 @@ internal fn Timetable.firings_of(
 
   var firings = List<Firing>()
   for done, batch in batches {
-    invariant every instant: Int {
-      includes(firings, instant) == @have_instant(batches[..done], instant)
-    }
-
     for times_done, time in batch.times {
       invariant every instant: Int {
         includes(firings, instant)

@@ -175,19 +175,15 @@ proof fn move_lands(job: Job, due: Int, stop: Int) {
 
   claim job.has_own_at(day, instant) or job.lands_at(due, day, instant)
 
-  time = due.floor_mod(day_seconds)
   prove every other: Int {
     if job.is_stop(due, other) { not job.precedes(job.clocks.firing_day(other), day) }
   }
 
-  prove every between in first_day..last_day + 1 {
-    if job.precedes(job.clocks.firing_day(due), between) and job.can_take(between, time) {
-      job.is_stop(due, between * day_seconds + time)
-    }
-  }
-
   prove job.gets_to(due, day)
   if job.stays(stop) { return }
+
+  // The day isn't due, so a firing of its own was carried to its first instant. A forward move
+  // meets that first, and so it can only be at the same instant as the stop.
   prove every own: Int {
     if job.policy is :next_business_day and job.stays(own) and job.clocks.firing_day(own) == day {
       job.clocks.instant_of(own) == instant
