@@ -48,14 +48,24 @@ Each `Firing` has its instant `at`, its wall-clock label `local`, its `offset_se
 - The firings don't depend on where you start. One that was due before `after` and moved past it is returned. One that moved back to `after` or earlier isn't, since an earlier call returned it.
 
 ## What's proved
-The first four are proved for any calendar that never fails and always gives a date the same answer.
-- A call ends, and if it succeeds, it returns as many firings as were asked for.
-- They're strictly increasing, and each is after the starting instant.
-- Each label and offset is what the zone's table gives for that instant. No firing is in the second pass of a repeated hour, and no two have the same label.
+These hold of `next_firings` for any expression, zone, start and policy, and for any calendar that always gives a date the same answer. It may fail on some dates, but mustn't panic or hang. job.stet states when a job runs, and proved.stet states what must never happen to it.
+- A call ends. It returns as many firings as were asked for, unless the calendar fails or fewer are left before the year 10000. If too few are left, `TooFewFirings` says exactly how many.
+- They're strictly increasing, and each is after the starting instant. Each label and offset is what the zone's table gives for that instant.
+- They're the job's next runs, with none added and none left out. When a job runs doesn't depend on where you start.
+- Each due time that no holiday shifts or skips fires at the first instant at which the clocks show it or a later time. So a skipped time fires once, right after the gap. No firing is in the second pass of a repeated hour, and no two have the same label.
 - None is on a holiday, unless the policy is `:keep`.
-- A local time is turned into the first instant at which the clocks show it or a later time, for any table.
+- A move ends at its own time of day on the nearest business day whose gap wouldn't carry it over midnight, or at the first unshifted firing on the way. It's only lost if the years 0 to 9999 have neither in its direction.
+- The `first_due` and `last_due` of each cause are due times that lead to that firing and to no other. No unshifted firing lies between either of them and the firing.
+- A call doesn't panic, unless adding up a cause's `count` overflows. That sum is checked at run time.
+
+`TimeZone.new` is proved to accept exactly the tables that are in order, and to keep them as they are.
+
+The proofs start from the days and times that `Expression.parse` found, and from the zone's table. They assume the claims of Stet's own libraries.
 
 ## What's only tested
-That the right firings are returned, and that a call fails only when it should, are tested and not proved. That covers which times an expression matches, that each one fires and none is lost in a gap or a move, where a move lands, the merge rule, the explanations, and getting the same firings from any start. tests/model.tests compares these with a slow model, on random calendars and on clocks that skip or repeat whole days. Reporting an expression that never fires, `TimeZone.from_zone` and calendars that fail are tested by examples. test/large.stet asks for half a million firings, and searches through thousands of years of holidays.
+- **Reading an expression:** which days and times it matches, that it's refused exactly when no date does, and that parsing ends. expression.tests compares these with a model of cron, on random expressions and on those that come closest to never firing. Names, shorthands and malformed text are tested by examples.
+- **The rest of an explanation:** each cause's reason, holiday and count, their order, and that every due time is in one. tests/model.tests compares whole firings with a slow model. It draws minutes, weekdays, `L` and `#`, holidays around the ends of months and of time, offsets down to the second, and clocks that skip or repeat whole days.
+- **By examples:** `TimeZone.from_zone`, `monday_to_friday`, the printed text, that `:keep` never asks the calendar, and that a calendar's failure reaches you.
+- **Speed:** test/large.stet asks for half a million firings, and searches through thousands of years of holidays. test/rare.stet checks that a day takes about as long to search however seldom the expression is due.
 
-Some indexes and sums are checked at run time instead of being proved.
+Outside `next_firings`, some indexes and sums are checked at run time instead of being proved.
