@@ -38,9 +38,20 @@ fn main() {
   months = next_firings(monthly, berlin, new_year(0), 120_000, :previous_business_day, thirteenths)
   check("every month of 10,000 years", "{months[119_999]}" == "9999-12-10T02:30:00+01:00")
 
+  merge_start = Clock.monotonic()
   first = next_firings(minutely, berlin, new_year(2026), 1, :next_business_day, open_only_in_2027)
+  merge_time = Clock.monotonic() - merge_start
   closed_days = time.days_between(time.date(new_year(0)), time.date(new_year(2027)))
   check("2,027 years of holidays", first[0].causes[1].count == closed_days * 1440)
+
+  // 2027 opens on a Friday, which isn't due. So each minute moves to its own time, and isn't
+  // merged.
+  four_days = Expression.parse("* * * * mon-thu")
+  move_start = Clock.monotonic()
+  moved = next_firings(four_days, berlin, new_year(2026), 1, :next_business_day, open_only_in_2027)
+  move_time = Clock.monotonic() - move_start
+  check("2,027 years of moves", moved[0].causes[0].count == 423_056)
+  check("moving took {move_time}, and merging {merge_time}", move_time < merge_time * 20)
 
   _ = next_firings(minutely, berlin, new_year(2028), 1, :skip, open_only_in_2027) catch error {
     check("holidays until the year 10000", error.found == 0)
