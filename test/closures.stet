@@ -1,0 +1,65 @@
+// Checks that a long run of holidays takes about as long to cross, however many times a day the job
+// is due. The times are only compared with each other, so the machine's speed doesn't matter.
+import holidaycron { DayKind, Expression, Policy, TimeZone, next_firings }
+import time
+import tzdata
+
+data Wrong { what: Text }
+
+const closed_days = 100 * 365
+
+// A business day, which has a century of holidays on each side.
+data Opening { zone_name: Text, date: time.Date, policy: Policy }
+
+fn Opening.kind_of(self, date: time.Date) -> DayKind {
+  distance = time.days_between(@date, date).abs()
+  if 0 < distance <= closed_days { :holiday("closed") } else { :business }
+}
+
+// Returns how long it takes to find the day's first firing. The best of three leaves out a hiccup.
+fn Opening.time_to_find(self, text: Str) -> Duration {
+  cron = Expression.parse(text)
+  source = tzdata.load(@zone_name) else panic("not a zone")
+  clocks = TimeZone.from_zone(source)
+  after = source.start_of_day(@date) - 1s
+
+  var best = 1h
+  for _ in 0..3 {
+    start = Clock.monotonic()
+    _ = next_firings(cron, clocks, after, 1, @policy, date => @kind_of(date))
+    best = min(best, Clock.monotonic() - start)
+  }
+
+  best
+}
+
+fn main() {
+  // They're all Sundays. The first is ordinary, and then come a gap, a repeated hour, and a gap
+  // that carries Saturday's last hour over midnight, as it also does in each of the closed years.
+  days: List<(Text, Text)> = [
+    ("Europe/Berlin", "2027-01-10"),
+    ("Europe/Berlin", "2027-03-28"),
+    ("Europe/Berlin", "2027-10-31"),
+    ("America/Nuuk", "2027-03-28"),
+  ]
+
+  var slow = List<Text>()
+  for (zone_name, date) in days {
+    for policy in [Policy.previous_business_day, Policy.next_business_day] {
+      opening = Opening { zone_name, date: time.Date.parse(date) else panic("not a date"), policy }
+
+      // If Sunday is due, the holidays' firings are merged into its own. If not, they're moved.
+      for weekdays in ["*", "mon-sat"] {
+        daily = opening.time_to_find("0 9 * * {weekdays}")
+        minutely = opening.time_to_find("* * * * {weekdays}")
+        case = "{zone_name} {date} {policy.name} {weekdays}"
+        Console.print("{case}: every minute took {minutely}, and once a day took {daily}")
+
+        // Work that's done for each minute of each holiday would take hundreds of times as long.
+        if minutely > daily * 40 { slow.push(case) }
+      }
+    }
+  }
+
+  if not slow.is_empty() { fail Wrong { what: "slow to cross: {slow.join(", ")}" } }
+}
