@@ -6,7 +6,7 @@ import ./wall
 
 // One run of a job, at the instant `at`. The clocks then show `local`, and are `offset_seconds`
 // ahead of UTC. Its causes account for every due time that it stands for: first those that no
-// holiday shifted, and then those that one did, each from earliest to latest.
+// holiday shifted, and then those that one did, each in order of `first_due`.
 pub data Firing { at: Moment, local: zone.LocalTime, offset_seconds: Int, causes: List<Cause> }
 
 // Some times that the expression calls for, which led to a firing for the same reason. There are
@@ -115,12 +115,30 @@ internal fn add_cause(edit firings: List<Firing>, reading: Reading, take cause: 
   }
 
   edit causes = firings[index].causes
-  edit latest = causes[causes.size - 1]
-  if latest.reason == cause.reason {
-    latest.last_due = cause.last_due
-    latest.count = add_counts(latest.count, cause.count)
+  if find_joinable(causes, cause.reason) is some(found) {
+    edit joined = causes[found]
+    joined.last_due = cause.last_due
+    joined.count = add_counts(joined.count, cause.count)
   } else {
     causes.push(cause)
+  }
+}
+
+// Finds the cause that has this reason, unless one from another holiday has come since. It may not
+// be the last, because a holiday that's moved into a gap gives two reasons by turns.
+fn find_joinable(causes: [Cause], reason: Reason) -> Size? {
+  for index, cause in reverse causes {
+    if cause.reason == reason { return index }
+    if cause.reason.holiday() != reason.holiday() { break }
+  }
+
+  none
+}
+
+fn Reason.holiday(self) -> Str? {
+  match self {
+    :on_time | :after_gap => none
+    :moved(holiday) | :moved_after_gap(holiday) | :merged(holiday) => holiday
   }
 }
 

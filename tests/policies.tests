@@ -120,6 +120,19 @@ test "a firing that's moved into a gap fires right after it" {
     == ["due 2027-03-27T02:30:00: moved off a feast to this business day, after its gap"]
 }
 
+test "days of one holiday that move into a gap are explained together" {
+  cron = Expression.parse("0,30 2,3 25-27 3 *")
+  after = moment("2027-03-28T01:59:00+01:00")
+  firings = next_firings(cron, named("Europe/Berlin"), after, 1, :next_business_day, date => {
+    if date.month == 3 and 25 <= date.day <= 27 { :holiday("a feast") } else { :business }
+  })
+
+  expect firings[0].explain() == [
+    "due 6 times from 2027-03-25T02:00:00 to 2027-03-27T02:30:00: moved off a feast to this business day, after its gap",
+    "due 3 times from 2027-03-25T03:00:00 to 2027-03-27T03:00:00: moved off a feast to this business day",
+  ]
+}
+
 test "a move passes over a day whose gap would carry it back into the holiday" {
   expect "{around("2027-03-28", "30 23 28 3 *", "America/Nuuk", :previous_business_day)}"
     == "2027-03-26T23:30:00-02:00"
