@@ -63,20 +63,25 @@ internal fn Firing.reading(self) -> Reading {
   Reading { instant: @at.seconds(), wall: @at.seconds() + @offset_seconds }
 }
 
-// Makes the cause for one or more times of day that were due on a day.
-internal fn Cause.of(take reason: Reason, day: time.DayNumber, times: [wall.TimeOfDay]) -> Cause {
-  proved require not times.is_empty()
+// Makes the cause for some times of day that were due on each of some days. Both are in order.
+internal fn Cause.of(
+  take reason: Reason,
+  days: [time.DayNumber],
+  times: [wall.TimeOfDay],
+) -> Cause {
+  proved require not days.is_empty() and not times.is_empty() and wall.are_sorted(times)
   claim every due: Int {
     result.names(due)
-      == (due == day * wall.day_seconds + times[0]
-        or due == day * wall.day_seconds + times[times.size - 1])
+      == (due == days[0] * wall.day_seconds + times[0]
+        or due == days[days.size - 1] * wall.day_seconds + times[times.size - 1])
   }
 
+  proof wall.few_times(times)
   Cause {
     reason,
-    first_due: wall.label(wall.on_day(day, times[0])),
-    last_due: wall.label(wall.on_day(day, times[times.size - 1])),
-    count: times.size,
+    first_due: wall.label(wall.on_day(days[0], times[0])),
+    last_due: wall.label(wall.on_day(days[days.size - 1], times[times.size - 1])),
+    count: days.size * times.size,
   }
 }
 

@@ -20,8 +20,9 @@ pub type DayKind = business | weekend | holiday(Text)
 // would reach or pass a firing that isn't moved, it's merged into that one instead.
 pub type Policy = keep | skip | previous_business_day | next_business_day
 
-// Due times that have to leave a holiday.
-data Displaced { holiday: Text, batch: Batch }
+// Due times that have to leave a holiday: the same times of day, on one or more of its days.
+// They're moved together, so a long closure takes no more work to land than a single day.
+data Displaced { holiday: Text, days: List<time.DayNumber>, times: [wall.TimeOfDay] }
 
 // Returns the firings that a day has under a policy, in order of time.
 internal fn firings_on<E>(
@@ -90,7 +91,7 @@ fn arrivals_on<E>(
     every due: Int { arrives(result, due) == job.gets_to(due, day) }
   }
 
-  claim if succeeds { are_sorted(result) }
+  claim if succeeds { are_well_formed(result) }
 
   var arrivals = List<Displaced>()
 
@@ -126,7 +127,11 @@ fn arrivals_on<E>(
     displace(edit arrivals, holiday, batches, taken_until)
   }
 
-  if is_forward { arrivals.reverse() }
+  if is_forward {
+    arrivals.reverse()
+    for edit arrival in arrivals { arrival.days.reverse() }
+  }
+
   arrivals
 }
 
@@ -135,7 +140,7 @@ fn displace(edit arrivals: List<Displaced>, holiday: Str, take batches: List<Bat
   from batches
 
   proved require every batch in batches { wall.are_sorted(batch.times) }
-  claim if are_sorted(old arrivals) { are_sorted(arrivals) }
+  claim if are_well_formed(old arrivals) { are_well_formed(arrivals) }
   claim every due: Int {
     arrives(arrivals, due)
       == (arrives(old arrivals, due)
@@ -150,8 +155,13 @@ fn displace(edit arrivals: List<Displaced>, holiday: Str, take batches: List<Bat
     }
 
     times = times_between(batch.times, start, wall.day_seconds)
-    if not times.is_empty() {
-      arrivals.push(Displaced { holiday, batch: Batch { ..batch, times } })
+    if times.is_empty() { continue }
+    if edit arrivals.last() is some(latest)
+        and latest.holiday == holiday
+        and latest.times == times {
+      latest.days.push(batch.day)
+    } else {
+      arrivals.push(Displaced { holiday, days: [batch.day], times })
     }
   }
 }
@@ -167,7 +177,7 @@ fn land(
   arrivals: [Displaced],
 ) {
   proved require fit_day(firings, timetable.clocks, day)
-  proved require are_sorted(arrivals)
+  proved require are_well_formed(arrivals)
   claim never panics except [firing.add_counts]
   claim fit_day(firings, timetable.clocks, day)
 
@@ -178,7 +188,7 @@ fn land(
     includes(firings, instant)
       == (includes(old firings, instant)
         or (has_room
-          and any arrival in arrivals { would_land(timetable, arrival.batch.times, day, instant) }))
+          and any arrival in arrivals { would_land(timetable, arrival.times, day, instant) }))
   }
 
   spec landing = Landing { clocks: timetable.clocks, day, has_room, own: old firings, is_forward }
@@ -192,18 +202,21 @@ fn land(
   is_blocked = timetable.expression.is_due_on(day) or (is_forward and unshifted is not none)
   moves_until = if is_business_day and not is_blocked { timetable.carried_from(day) } else { 0 }
 
-  for done, Displaced { holiday, batch } in arrivals {
+  for done, Displaced { holiday, days, times } in arrivals {
     invariant landing.accounts_for(firings, arrivals)
     invariant every instant: Int {
       includes(firings, instant)
         == (includes(old firings, instant)
           or (has_room and any arrival in arrivals[..done] {
-            would_land(timetable, arrival.batch.times, day, instant)
+            would_land(timetable, arrival.times, day, instant)
           }))
     }
 
-    prove every time in batch.times { arrives(arrivals, batch.day * wall.day_seconds + time) }
-    moving = times_between(batch.times, 0, moves_until)
+    prove every due_day in days {
+      every time in times { arrives(arrivals, due_day * wall.day_seconds + time) }
+    }
+
+    moving = times_between(times, 0, moves_until)
     spec earlier = firings
     for moved, time_of_day in moving {
       invariant landing.accounts_for(firings, arrivals)
@@ -222,28 +235,41 @@ fn land(
         :moved_after_gap(holiday)
       }
 
-      prove landing.brings(arrivals, batch.day * wall.day_seconds + time_of_day, reading.instant)
-      add_cause(edit firings, reading, Cause.of(reason, batch.day, [time_of_day]))
-    }
-
-    merging = times_between(batch.times, moves_until, wall.day_seconds)
-    if unshifted is some(reading) and not merging.is_empty() {
-      prove includes(firings, reading.instant)
-      prove every time in merging {
-        landing.brings(arrivals, batch.day * wall.day_seconds + time, reading.instant)
+      prove every due_day in days {
+        landing.brings(arrivals, due_day * wall.day_seconds + time_of_day, reading.instant)
       }
 
-      add_cause(edit firings, reading, Cause.of(:merged(holiday), batch.day, merging))
+      add_cause(edit firings, reading, Cause.of(reason, days, [time_of_day]))
+    }
+
+    merging = times_between(times, moves_until, wall.day_seconds)
+    if unshifted is some(reading) and not merging.is_empty() {
+      prove includes(firings, reading.instant)
+      prove every due_day in days {
+        every time in merging {
+          landing.brings(arrivals, due_day * wall.day_seconds + time, reading.instant)
+        }
+      }
+
+      add_cause(edit firings, reading, Cause.of(:merged(holiday), days, merging))
     }
   }
 }
 
-spec fn are_sorted(arrivals: [Displaced]) -> Bool {
-  every arrival in arrivals { wall.are_sorted(arrival.batch.times) }
+spec fn are_well_formed(arrivals: [Displaced]) -> Bool {
+  every arrival in arrivals {
+    wall.are_sorted(arrival.times) and not arrival.days.is_empty()
+  }
 }
 
 spec fn arrives(arrivals: [Displaced], due: Int) -> Bool {
-  any arrival in arrivals { arrival.batch.has(due) }
+  any arrival in arrivals { arrival.has(due) }
+}
+
+spec fn Displaced.has(self, due: Int) -> Bool {
+  any day in @days {
+    any time in @times { due == day * wall.day_seconds + time }
+  }
 }
 
 // Whether one of these times of day would fire on a day, at this instant.

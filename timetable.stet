@@ -71,7 +71,7 @@ internal fn Timetable.firings_of(
       due = wall.on_day(batch.day, time)
       reading = @clocks.first_reaching(due)
       reason: Reason = if reading.wall == due { :on_time } else { :after_gap }
-      add_cause(edit firings, reading, Cause.of(reason, batch.day, [time]))
+      add_cause(edit firings, reading, Cause.of(reason, [batch.day], [time]))
     }
   }
 

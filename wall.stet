@@ -36,6 +36,14 @@ pub spec fn are_sorted(times: [TimeOfDay]) -> Bool {
   }
 }
 
+// Sorted times are at least a minute apart, so a day only has room for so many.
+pub proof fn few_times(times: [TimeOfDay]) {
+  require are_sorted(times)
+  claim if times.last() is some(last) { times.size <= last / minute_seconds + 1 }
+
+  if not times.is_empty() { few_times(times[..times.size - 1]) }
+}
+
 pub spec fn is_label(local: zone.LocalTime, wall: Int) -> Bool {
   local.date.day_number() == wall.floor_div(86_400)
     and local.time.ms_since_midnight() == wall.floor_mod(86_400) * 1000

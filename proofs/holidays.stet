@@ -28,19 +28,20 @@ proof fn own_firings(job: Job, timetable: Timetable, day: time.DayNumber, batche
 
 proof fn arrivals_land(job: Job, timetable: Timetable, day: time.DayNumber, arrivals: [Displaced]) {
   require every due: Int { arrives(arrivals, due) == job.gets_to(due, day) }
+  require are_well_formed(arrivals)
   require identical(job.clocks, timetable.clocks)
   claim every instant: Int {
     job.has_landing_at(day, instant)
       == (job.is_business_day(day)
         and job.has_room(day)
-        and any arrival in arrivals { would_land(timetable, arrival.batch.times, day, instant) })
+        and any arrival in arrivals { would_land(timetable, arrival.times, day, instant) })
   }
 
   prove every arrival in arrivals {
-    every time in arrival.batch.times {
+    every time in arrival.times {
       if job.has_room(day) and job.can_take(day, time) {
         job.lands_at(
-          arrival.batch.day * wall.day_seconds + time,
+          arrival.days[0] * wall.day_seconds + time,
           day,
           job.clocks.instant_of(day * wall.day_seconds + time),
         )
