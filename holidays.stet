@@ -147,13 +147,7 @@ fn displace(edit arrivals: List<Displaced>, holiday: Str, take batches: List<Bat
         or (have_due(old batches, due) and due.floor_mod(wall.day_seconds) >= start))
   }
 
-  for done, batch in batches {
-    invariant every due: Int {
-      arrives(arrivals, due)
-        == (arrives(old arrivals, due)
-          or (have_due(batches[..done], due) and due.floor_mod(wall.day_seconds) >= start))
-    }
-
+  for batch in batches {
     times = times_between(batch.times, start, wall.day_seconds)
     if times.is_empty() { continue }
     if edit arrivals.last() is some(latest)
