@@ -8,12 +8,13 @@ data Wrong { what: Text }
 
 const closed_days = 100 * 365
 
-// A business day, which has a century of holidays on each side.
-data Opening { zone_name: Text, date: time.Date, policy: Policy }
+// A business day, which has a century of holidays on each side. Their names go round by weekday.
+data Opening { zone_name: Text, date: time.Date, policy: Policy, names: List<Text> }
 
 fn Opening.kind_of(self, date: time.Date) -> DayKind {
   distance = time.days_between(@date, date).abs()
-  if 0 < distance <= closed_days { :holiday("closed") } else { :business }
+  if distance == 0 or distance > closed_days { return :business }
+  :holiday(@names[date.weekday() * @names.size / 8])
 }
 
 // Returns how long it takes to find the day's first firing. The best of three leaves out a hiccup.
@@ -33,6 +34,26 @@ fn Opening.time_to_find(self, text: Str) -> Duration {
   best
 }
 
+fn Opening.is_quick(self) -> Bool {
+  var is_quick = true
+
+  // If Sunday is due, the holidays' firings are merged into its own. If not, they're moved.
+  for weekdays in ["*", "mon-sat"] {
+    daily = @time_to_find("0 9 * * {weekdays}")
+    minutely = @time_to_find("* * * * {weekdays}")
+    Console.print("{self}, {weekdays}: every minute took {minutely}, and once a day took {daily}")
+
+    // Work that's done for each minute of each holiday would take hundreds of times as long.
+    if minutely > daily * 40 { is_quick = false }
+  }
+
+  is_quick
+}
+
+Opening is Shown {
+  fn text(self) -> Text { "{@zone_name} {@date} {@policy.name} {@names}" }
+}
+
 fn main() {
   // They're all Sundays. The first is ordinary, and then come a gap, a repeated hour, and a gap
   // that carries Saturday's last hour over midnight, as it also does in each of the closed years.
@@ -42,21 +63,15 @@ fn main() {
     ("Europe/Berlin", "2027-10-31"),
     ("America/Nuuk", "2027-03-28"),
   ]
+  namings: List<List<Text>> = [["closed"], ["closed", "stocktaking", "the weekend"]]
 
   var slow = List<Text>()
-  for (zone_name, date) in days {
+  for (zone_name, text) in days {
+    date = time.Date.parse(text) else panic("not a date")
     for policy in [Policy.previous_business_day, Policy.next_business_day] {
-      opening = Opening { zone_name, date: time.Date.parse(date) else panic("not a date"), policy }
-
-      // If Sunday is due, the holidays' firings are merged into its own. If not, they're moved.
-      for weekdays in ["*", "mon-sat"] {
-        daily = opening.time_to_find("0 9 * * {weekdays}")
-        minutely = opening.time_to_find("* * * * {weekdays}")
-        case = "{zone_name} {date} {policy.name} {weekdays}"
-        Console.print("{case}: every minute took {minutely}, and once a day took {daily}")
-
-        // Work that's done for each minute of each holiday would take hundreds of times as long.
-        if minutely > daily * 40 { slow.push(case) }
+      for names in namings {
+        opening = Opening { zone_name, date, policy, names }
+        if not opening.is_quick() { slow.push("{opening}") }
       }
     }
   }
