@@ -18,7 +18,7 @@
 - A holiday is judged by the local date on which a firing would really run. That's the date it was due, unless a gap carries it over midnight.
 - A move passes over a business day whose gap would carry that time of day into the next date.
 - A firing that's moved off the day of a gap keeps the time it was due (02:30), and not the time that the gap ended (03:00).
-- A firing has one cause for each reason, unless a holiday with another name comes between two of that reason's due times.
+- A firing has one cause for each reason. Holidays with the same name count as one, even if others come between them.
 - A skipped firing isn't listed or explained, and `:keep` never asks the calendar.
 - Firings have local dates in the years 0 to 9999. One that would be moved out of those years doesn't fire.
 - A table whose transitions aren't in increasing order is refused. A transition applies from the start of the second that it's in.

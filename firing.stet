@@ -5,8 +5,8 @@ import ./time_zone { Reading, TimeZone }
 import ./wall
 
 // One run of a job, at the instant `at`. The clocks then show `local`, and are `offset_seconds`
-// ahead of UTC. Its causes account for every due time that it stands for: first those that no
-// holiday shifted, and then those that one did, each in order of `first_due`.
+// ahead of UTC. Its causes account for every due time that it stands for, with one for each reason:
+// first those that no holiday shifted, and then those that one did, each in order of `first_due`.
 pub data Firing { at: Moment, local: zone.LocalTime, offset_seconds: Int, causes: List<Cause> }
 
 // Some times that the expression calls for, which led to a firing for the same reason. There are
@@ -129,8 +129,8 @@ internal fn add_cause(edit firings: List<Firing>, reading: Reading, take cause: 
   }
 }
 
-// Finds the cause that has this reason, unless one from another holiday has come since. It may not
-// be the last, because a holiday that's moved into a gap gives two reasons by turns.
+// Finds the cause that has this reason. A holiday's causes are added together, so it can only be
+// among the last few. There are two of those if the holiday is moved into a gap.
 fn find_joinable(causes: [Cause], reason: Reason) -> Size? {
   for index, cause in reverse causes {
     if cause.reason == reason { return index }
@@ -138,6 +138,23 @@ fn find_joinable(causes: [Cause], reason: Reason) -> Size? {
   }
 
   none
+}
+
+// Puts each firing's causes in the order that Firing gives.
+internal fn sort_causes(edit firings: [Firing]) {
+  claim firings.size == old firings.size
+  claim every i, firing in firings {
+    before = (old firings)[i]
+    firing.has_time_of(before)
+      and firing.causes.size == before.causes.size
+      and every due: Int { firing.names(due) == before.names(due) }
+  }
+
+  for edit firing in firings {
+    firing.causes.sort_by(cause => {
+      (cause.reason.holiday() is not none, cause.first_due.date, cause.first_due.time)
+    })
+  }
 }
 
 fn Reason.holiday(self) -> Str? {

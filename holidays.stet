@@ -76,8 +76,9 @@ fn ask<E>(calendar: readonly fn(time.Date) -> DayKind fails E, day: time.DayNumb
   calendar(time.Date.from_day_number(day))
 }
 
-// Returns the due times that get as far as `day` when they're moved, from earliest to latest.
-// They're those on the holidays between it and the nearest day that would stop them.
+// Returns the due times that get as far as `day` when they're moved. They're those on the holidays
+// between it and the nearest day that would stop them. Those whose holidays have the same name come
+// together, from earliest to latest.
 fn arrivals_on<E>(
   timetable: Timetable,
   day: time.DayNumber,
@@ -93,7 +94,7 @@ fn arrivals_on<E>(
 
   claim if succeeds { are_well_formed(result) }
 
-  var arrivals = List<Displaced>()
+  var by_holiday = Map<Text, List<Displaced>>()
 
   // The times of day before this are taken by a business day on the way. One nearly always takes
   // them all, but it can't take those that a gap would carry into the day after it.
@@ -103,8 +104,9 @@ fn arrivals_on<E>(
     spec edge = if is_forward { day - distance } else { day + distance }
 
     invariant every time: wall.TimeOfDay { job.is_clear(edge, day, time) == (time >= taken_until) }
+    invariant every _, listed in by_holiday { are_well_formed(listed) }
     invariant every due: Int {
-      arrives(arrivals, due)
+      (any _, listed in by_holiday { arrives(listed, due) })
         == (job.gets_to(due, day) and job.precedes(edge, job.clocks.firing_day(due)))
     }
 
@@ -124,7 +126,27 @@ fn arrivals_on<E>(
     }
 
     if is_forward { batches.reverse() }
-    displace(edit arrivals, holiday, batches, taken_until)
+    displace(edit by_holiday.get_or_insert(holiday, []), holiday, batches, taken_until)
+  }
+
+  line_up(by_holiday.values(), is_forward)
+}
+
+// Joins the holidays' lists. Forward moves were found by searching backward, so they're reversed.
+fn line_up(take lists: List<List<Displaced>>, is_forward: Bool) -> List<Displaced> {
+  claim if every listed in old lists { are_well_formed(listed) } { are_well_formed(result) }
+  claim every due: Int {
+    arrives(result, due) == any listed in old lists { arrives(listed, due) }
+  }
+
+  var arrivals = List<Displaced>()
+  for done, listed in take lists {
+    invariant if every each in old lists { are_well_formed(each) } { are_well_formed(arrivals) }
+    invariant every due: Int {
+      arrives(arrivals, due) == any earlier in (old lists)[..done] { arrives(earlier, due) }
+    }
+
+    arrivals.append(listed)
   }
 
   if is_forward {
@@ -135,7 +157,7 @@ fn arrivals_on<E>(
   arrivals
 }
 
-// Adds a holiday's due times to the arrivals, leaving out the times of day before `start`.
+// Adds a day's due times to its holiday's arrivals, leaving out the times of day before `start`.
 fn displace(edit arrivals: List<Displaced>, holiday: Str, take batches: List<Batch>, start: Int) {
   from batches
 
@@ -150,9 +172,7 @@ fn displace(edit arrivals: List<Displaced>, holiday: Str, take batches: List<Bat
   for batch in batches {
     times = times_between(batch.times, start, wall.day_seconds)
     if times.is_empty() { continue }
-    if edit arrivals.last() is some(latest)
-        and latest.holiday == holiday
-        and latest.times == times {
+    if edit arrivals.last() is some(latest) and latest.times == times {
       latest.days.push(batch.day)
     } else {
       arrivals.push(Displaced { holiday, days: [batch.day], times })
@@ -248,6 +268,8 @@ fn land(
       add_cause(edit firings, reading, Cause.of(:merged(holiday), days, merging))
     }
   }
+
+  firing.sort_causes(edit firings)
 }
 
 spec fn are_well_formed(arrivals: [Displaced]) -> Bool {

@@ -137,8 +137,8 @@ fn World.dues(self) -> List<Int> {
   dues.filter(due => @day_at(@wait_for(due)) <= last_day)
 }
 
-// What becomes of one due time, and the holiday that shifted it, if one did.
-data Fate { instant: Int, due: Int, reason: Reason, holiday: Text? }
+// What becomes of one due time.
+data Fate { instant: Int, due: Int, reason: Reason, is_shifted: Bool }
 
 fn World.fates(self) -> List<Fate> {
   dues = @dues()
@@ -150,7 +150,7 @@ fn World.fate_of(self, due: Int, unshifted: [Int]) -> Fate? {
   instant = @wait_for(due)
   holiday = @holiday_at(instant) else {
     reason: Reason = if @shown(instant) == due { :on_time } else { :after_gap }
-    return Fate { instant, due, reason, holiday: none }
+    return Fate { instant, due, reason, is_shifted: false }
   }
 
   if @policy == :skip { return none }
@@ -164,26 +164,23 @@ fn World.fate_of(self, due: Int, unshifted: [Int]) -> Fate? {
   target = @wait_for(day * day_size + time_of_day)
   met = unshifted.filter(other => min(instant, target) <= other <= max(instant, target))
   if met.min_by(other => (other - instant).abs()) is some(nearest) {
-    return Fate { instant: nearest, due, reason: :merged(holiday), holiday }
+    return Fate { instant: nearest, due, reason: :merged(holiday), is_shifted: true }
   }
 
   if day < first_day or day > last_day { return none }
   is_exact = @shown(target) == day * day_size + time_of_day
   reason: Reason = if is_exact { :moved(holiday) } else { :moved_after_gap(holiday) }
-  Fate { instant: target, due, reason, holiday }
+  Fate { instant: target, due, reason, is_shifted: true }
 }
 
 fn local(wall: Int) -> zone.LocalTime { zone.Zone.new_utc().to_local(Moment.from_seconds(wall)) }
 
 fn World.expected(self) -> List<Firing> {
-  fates = @fates().sorted_by(fate => (fate.instant, fate.holiday is not none, fate.due))
+  fates = @fates().sorted_by(fate => (fate.instant, fate.is_shifted, fate.due))
   var firings = List<Firing>()
   for together in fates.chunks_by(fate => fate.instant) {
     instant = together[0].instant
-    groups = together
-      .chunks_by(fate => copy fate.holiday)
-      .flat_map(stretch => stretch.group_by(fate => copy fate.reason).values())
-    causes = groups.map(alike => Cause {
+    causes = together.group_by(fate => copy fate.reason).values().map(alike => Cause {
       reason: alike[0].reason,
       first_due: local(alike[0].due),
       last_due: local(alike[alike.size - 1].due),

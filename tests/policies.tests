@@ -86,6 +86,21 @@ test "firings from several holidays that move to the same time fire once" {
     == [:moved("Good Friday"), :moved("Easter Monday")]
 }
 
+test "holidays with the same name are explained together, even with another between them" {
+  cron = Expression.parse("0 9 24-27 12 *")
+  after = moment("2027-12-01T00:00:00Z")
+  policy: Policy = each(:previous_business_day, :next_business_day)
+  firings = next_firings(cron, TimeZone.utc(), after, 1, policy, date => {
+    if date.weekday() > 5 { return :holiday("the weekend") }
+    if date.day is 24 | 27 { :holiday("Christmas") } else { :business }
+  })
+
+  expect firings[0].explain() == [
+    "due 2 times from 2027-12-24T09:00:00 to 2027-12-27T09:00:00: moved off Christmas to this business day",
+    "due 2 times from 2027-12-25T09:00:00 to 2027-12-26T09:00:00: moved off the weekend to this business day",
+  ]
+}
+
 test "a firing that moves forward isn't lost by starting after it was due" {
   expect labels(at_easter("0 9 26 * *", "UTC", "2027-03-30T08:59:59Z", 1, :next_business_day))
     == ["2027-03-30T09:00:00+00:00"]
