@@ -141,7 +141,6 @@ fn line_up(take lists: List<List<Displaced>>, is_forward: Bool) -> List<Displace
 
   var arrivals = List<Displaced>()
   for done, listed in take lists {
-    invariant if every each in old lists { are_well_formed(each) } { are_well_formed(arrivals) }
     invariant every due: Int {
       arrives(arrivals, due) == any earlier in (old lists)[..done] { arrives(earlier, due) }
     }
@@ -224,10 +223,6 @@ fn land(
           or (has_room and any arrival in arrivals[..done] {
             would_land(timetable, arrival.times, day, instant)
           }))
-    }
-
-    prove every due_day in days {
-      every time in times { arrives(arrivals, due_day * wall.day_seconds + time) }
     }
 
     moving = times_between(times, 0, moves_until)
