@@ -202,6 +202,32 @@ test "the calendar's failure reaches the caller, and keep never asks it" {
   expect next_firings(monthly, utc, after, 3, :keep, only_2027).size == 3
 }
 
+data UnknownDate { date: time.Date }
+
+// Returns the nearest business day before or after a date.
+fn business_day_from(date: time.Date, step: Int) -> time.Date {
+  next = time.Date.from_day_number(date.day_number() + step)
+  if easter(next) is :business { next } else { business_day_from(next, step) }
+}
+
+test "a calendar needs only the dates searched, and those that a firing could move from" {
+  policy: Policy = each(:skip, :previous_business_day, :next_business_day)
+  cron = Expression.parse(each("0 9 * * *", "0 9,17 * * mon-fri", "0 9 26,29 * *", "0 9 * * sat"))
+  after = moment("2027-03-20T12:00:00Z") + 24h * each(0..14)
+  expected = next_firings(cron, TimeZone.utc(), after, 2, policy, easter)
+
+  var first = time.date(after), last = expected[1].local.date
+  if policy is :next_business_day { first = business_day_from(first, -1) }
+  if policy is :previous_business_day { last = business_day_from(last, 1) }
+
+  firings = next_firings(cron, TimeZone.utc(), after, 2, policy, date => {
+    if not (first <= date <= last) { fail UnknownDate { date } }
+    easter(date)
+  })
+
+  expect firings == expected
+}
+
 port Regions {
   is_closed(region: Str, date: time.Date) readonly -> Bool
 }
