@@ -37,15 +37,17 @@ A scheduler waits until `firing.at`, runs the job, and passes that instant as th
 - **An expression** has five fields (minute, hour, day, month, weekday), with lists, ranges, steps and names, or is a shorthand such as `@daily`. `L` is the month's last day, `5L` its last Friday and `5#3` its third. As in cron, if neither the day nor the weekday begins with `*`, either may match. `Expression.parse` fails with `:malformed`, or with `:never_fires` for one such as `0 0 31 2 *`.
 - **A time zone** comes from your own table, by `TimeZone.new(offset_seconds, transitions)`, from a `zone.Zone` by `TimeZone.from_zone`, or from `TimeZone.utc()`. Make it once, and keep it. A table's last offset applies forever.
 - **A policy** is `:keep`, `:skip`, `:previous_business_day` or `:next_business_day`.
-- **A calendar** is your function or closure, which says whether a local date is `:business`, `:weekend` or `:holiday(name)`. It can read your tables, but the compiler won't let it change anything. It may fail, and the call then fails too. To move firings, the package also asks it about the days just before and after those that it returns.
+- **A calendar** is your function or closure, which says whether a local date is `:business`, `:weekend` or `:holiday(name)`. It can read your tables and write to a log, but the compiler won't let it change anything.
+  - It may fail, and the call then fails too. It has to know the dates from that of `after` to that of the last firing. `:next_business_day` also looks back to the business day before those, and `:previous_business_day` on to the one after. So a table for one year isn't enough at either end of that year.
+  - Keep its answers the same from call to call, for past dates too. The package remembers nothing, so if you add or drop a holiday while a firing is being moved off it, that firing can be lost or run twice.
 
 ## What you get
-Each `Firing` has its instant `at`, its wall-clock label `local`, its `offset_seconds`, and `causes`, which say which due times it stands for and why. `explain()` puts the shifts in words. If the year 9999 ends before there are enough firings, as when they're all skipped, the call fails with `TooFewFirings`.
+Each `Firing` has its instant `at`, its wall-clock label `local`, its `offset_seconds`, and `causes`, which say which due times it stands for and why. There's one cause for each reason and holiday name, so give a long closure a few names, and not a new one each day. `explain()` puts the shifts in words. If the year 9999 ends before there are enough firings, as when they're all skipped, the call fails with `TooFewFirings`.
 
 - A time that the clocks skip fires at the first instant after the gap, and one that repeats fires only the first time. That includes `0 * * * *`, which classic cron would run in both of two repeated hours.
 - A moved firing keeps its time of day. If it would reach or pass a firing that isn't moved, it's merged into that one. Whatever lands on one instant fires once.
-- Nothing is moved onto a weekend, but a firing that's due on one stays there. To move those too, have the calendar return `:holiday("the weekend")`.
-- The firings don't depend on where you start. One that was due before `after` and moved past it is returned. One that moved back to `after` or earlier isn't, since an earlier call returned it.
+- Nothing is moved onto a weekend, but a firing that's due on one stays there, and a move that meets it is merged into it. To move those too, have the calendar return `:holiday("the weekend")`.
+- The firings don't depend on where you start. One that was due before `after` and moved past it is returned. One that moved back to `after` or earlier isn't, since an earlier call returned it. So a new job misses a firing that would have moved back to before its first call.
 
 ## What's proved
 These hold of `next_firings` for any expression, zone, start and policy, and for any calendar that always gives a date the same answer. It may fail on some dates, but mustn't panic or hang. job.stet states when a job runs, and proved.stet states what must never happen to it.
@@ -60,12 +62,12 @@ These hold of `next_firings` for any expression, zone, start and policy, and for
 
 `TimeZone.new` is proved to accept exactly the tables that are in order, and to keep them as they are.
 
-The proofs start from the days and times that `Expression.parse` found, and from the zone's table. They assume the claims of Stet's own libraries.
+The proofs start from the days and times that an `Expression` says are due, and from the zone's table. They assume the claims of Stet's own libraries.
 
 ## What's only tested
 - **Reading an expression:** which days and times it matches, that it's refused exactly when no date does, and that parsing ends. expression.tests compares these with a model of cron, on random expressions and on those that come closest to never firing. Names, shorthands and malformed text are tested by examples.
 - **The rest of an explanation:** each cause's reason, holiday and count, their order, and that every due time is in one. tests/model.tests compares whole firings with a slow model. It draws minutes, weekdays, `L` and `#`, holidays around the ends of months and of time, offsets down to the second, and clocks that skip or repeat whole days.
-- **By examples:** `TimeZone.from_zone`, `monday_to_friday`, the printed text, that `:keep` never asks the calendar, and that a calendar's failure reaches you.
-- **Speed:** test/large.stet asks for half a million firings, and searches through thousands of years of holidays. test/rare.stet checks that a day takes about as long to search however seldom the expression is due.
+- **By examples:** `TimeZone.from_zone`, `monday_to_friday`, the printed text, which dates the calendar is asked about, that `:keep` never asks it, and that its failure reaches you.
+- **Speed:** test/large.stet asks for half a million firings, and searches through thousands of years of holidays. test/rare.stet checks that a day takes about as long to search however seldom the expression is due, and test/closures.stet that a run of holidays takes about as long to cross however often it's due.
 
 Outside `next_firings`, some indexes and sums are checked at run time instead of being proved.
