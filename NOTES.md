@@ -1,26 +1,32 @@
 # Notes
 
 ## Open questions
-- **Are weekends business days?** SPEC.md doesn't say, and it differs by country, so the caller's calendar says: each day is a business day, a weekend day or a holiday. Nothing is moved onto a weekend day, but a firing that's due on one stays there. So by the merge rule, a daily job's Good Friday firing joins Saturday's, and doesn't wait for a business day.
-- **What is "the next unshifted firing"?** It's taken as the next firing that the policy leaves where it is. So two firings on one holiday may both move to the next business day, and stay two.
-- **Does the merge rule apply backward?** It's taken to. A firing that moves to the previous business day never passes the previous unshifted firing, and is merged into it instead.
-- **What if a firing moves back to before the starting instant?** It isn't returned, since a call with an earlier start has returned it and it would run twice. So a job that's first scheduled between the moved time and the holiday misses that firing.
-- **What if the calendar changes between calls?** Each call goes by the calendar that it's given. With `:previous_business_day`, a holiday that's declared after the moved time loses that firing, and one that's withdrawn then runs it twice. With `:next_business_day`, dropping a holiday once it's past loses a firing that hasn't landed yet. To prevent those, a call would have to be told which due times have been run.
-- **Should a calendar that only knows some years work up to their ends?** The call fails if the calendar does, even on a date that turns out not to matter. With a table of 2027 alone, `:previous_business_day` can't return a firing on 31 December, since it asks about 1 January 2028. The alternative is to take an unknown date as a business day, which could lose a firing.
+- **Which due time has a merged time met, if a gap puts several on one instant?** It matters with an offset, which parts them again. It's taken as the one that the move would meet on an ordinary day: the earliest going forward, and the latest going back.
+- **Does an offset count a date that the clocks skip altogether,** as Samoa's did 30 December 2011? It's taken to, if the calendar calls that date a business day. Nothing can fire on it, so a firing that reaches it goes further.
 
 ## Rules that must always hold
-1. My job never runs twice at once or in the past: fire times are strictly increasing, and each is after the starting instant.
-2. A time that the clocks skip fires once, at the first instant after the gap. A time that they repeat fires only the first time.
+1. My job never runs twice at once or in the past: wherever I start asking, fire times are strictly increasing, and each is after the starting instant.
+2. A time that the clocks skip fires once, at the first instant after the gap. A time that they repeat fires only the first time. If a firing is shifted, that goes by the day that it reaches.
 3. Nothing fires on a holiday, unless my policy keeps it.
 4. A moved firing never passes an unshifted one. The two are merged.
 5. No firing is lost or doubled, wherever I start asking: unless my policy skips it, each time that's due belongs to exactly one firing, which explains it.
 6. I always get an answer. A schedule that can't fire is reported, and not searched forever.
+7. Asked with a roll, my job only runs on business days, and a modified roll never leaves the month if a business day in it can take the firing.
+8. A firing is exactly the offset's number of business days from the date that it's counted from, unless a gap over midnight sends it further.
 
 ## Other rules
-- A holiday is judged by the local date on which a firing would really run. That's the date it was due, unless a gap carries it over midnight.
-- A move passes over a business day whose gap would carry that time of day into the next date.
-- A firing that's moved off the day of a gap keeps the time it was due (02:30), and not the time that the gap ended (03:00).
-- A firing has one cause for each reason. Holidays with the same name count as one, even if others come between them.
+- The caller's calendar says which days are the weekend. Nothing is moved onto one. Under a policy, a firing that's due on one stays there, so a daily job's Good Friday firing joins Saturday's. Under a roll, it's moved too.
+- An unshifted firing is one that the policy or the roll leaves where it is. So two firings on one holiday may both move to the same business day, and stay two.
+- The merge rule applies backward too: a firing that moves back is merged into the first unshifted one that it would reach or pass.
+- A firing that moves back to the starting instant or earlier isn't returned, since a call with an earlier start has returned it. So a job that's first scheduled after the moved time misses that firing.
+- Each call goes by the calendar that it's given. If that changes between calls, a firing that's being shifted can be lost or run twice.
+- A call fails if the calendar does, even on a date that turns out not to matter. An unknown date is never guessed at.
+- Closed days, months and counting go by the local date on which a firing would really run. That's the date it was due, unless a gap carries it over midnight.
+- A move passes over a business day whose gap would carry that time of day into the next date. If an offset reaches such a day, it goes on in its own direction.
+- A firing that's moved or counted from the day of a gap keeps the time it was due (02:30), and not the time that the gap ended (03:00). A time that the roll merged goes wherever the due time that it met goes.
+- A modified roll turns round if it wouldn't end in the same month, even if the whole month is closed. Its explanation says whether that kept it in the month.
+- An offset outside -366 to 366 is refused, even if no firings are asked for.
+- A firing has one cause for each reason. Holidays with the same name count as one, even if others come between them, and so do weekends.
 - A skipped firing isn't listed or explained, and `:keep` never asks the calendar.
-- Firings have local dates in the years 0 to 9999. One that would be moved out of those years doesn't fire.
+- Firings have local dates in the years 0 to 9999. One that a policy, a roll or an offset takes out of those years doesn't fire, even if the offset would bring it back.
 - A table whose transitions aren't in increasing order is refused. A transition applies from the start of the second that it's in.
