@@ -26,12 +26,14 @@ pub type Reason =
 
 // Prints the local time with its offset, as in 2027-03-28T03:00:00+02:00.
 pub Firing is Shown {
-  fn text(self) -> Text {
-    sign = if @offset_seconds < 0 { "-" } else { "+" }
-    size = @offset_seconds.abs()
-    seconds = if size % 60 == 0 { "" } else { ":{(size % 60).zero_pad(2)}" }
-    "{@local}{sign}{(size / 3600).zero_pad(2)}:{(size / 60 % 60).zero_pad(2)}{seconds}"
-  }
+  fn text(self) -> Text { with_offset(@local, @offset_seconds) }
+}
+
+internal fn with_offset(local: zone.LocalTime, offset_seconds: Int) -> Text {
+  sign = if offset_seconds < 0 { "-" } else { "+" }
+  size = offset_seconds.abs()
+  seconds = if size % 60 == 0 { "" } else { ":{(size % 60).zero_pad(2)}" }
+  "{local}{sign}{(size / 3600).zero_pad(2)}:{(size / 60 % 60).zero_pad(2)}{seconds}"
 }
 
 // Returns a line for each shift that led to this firing. An ordinary firing has none.
@@ -41,12 +43,7 @@ pub fn Firing.explain(self) -> List<Text> {
 
 pub Cause is Shown {
   fn text(self) -> Text {
-    due = if @count == 1 {
-      "due {@first_due}"
-    } else {
-      "due {@count} times from {@first_due} to {@last_due}"
-    }
-
+    due = describe_dues(@first_due, @last_due, @count)
     match @reason {
       :on_time => "{due}: on time"
       :after_gap => "{due}: skipped by the clocks, so it fires right after the gap"
@@ -55,6 +52,10 @@ pub Cause is Shown {
       :merged(holiday) => "{due}: moved off {holiday} and merged into this firing"
     }
   }
+}
+
+internal fn describe_dues(first: zone.LocalTime, last: zone.LocalTime, count: Int) -> Text {
+  if count == 1 { "due {first}" } else { "due {count} times from {first} to {last}" }
 }
 
 internal fn Firing.reading(self) -> Reading {

@@ -3,10 +3,12 @@
 pub module
 
 import time
+import ./business_firing
 import ./expression
 import ./firing
 import ./holidays
 import ./job { Job, none_left }
+import ./roll { rolled_to }
 import ./time_zone
 import ./timetable { Timetable }
 import ./wall
@@ -24,6 +26,14 @@ pub type Policy = holidays.Policy
 pub type Firing = firing.Firing
 pub type Cause = firing.Cause
 pub type Reason = firing.Reason
+
+pub type Roll = roll.Roll
+
+pub type BusinessFiring = business_firing.BusinessFiring
+pub type BusinessCause = business_firing.BusinessCause
+pub type Shift = business_firing.Shift
+pub type Move = business_firing.Move
+pub type ClosedDay = business_firing.ClosedDay
 
 // The year 9999 ended after only this many of the firings that were asked for.
 pub data TooFewFirings { found: Size }
@@ -101,6 +111,34 @@ pub fn next_firings<E>(
     todays.retain(each => each.at > after)
     todays.truncate(count - firings.size)
     firings.append(todays)
+    day += 1
+  }
+
+  firings
+}
+
+// Like next_firings, but the job only runs on business days. A time that's due on a holiday or a
+// weekend is moved by the roll.
+pub fn next_business_firings<E>(
+  cron: Expression,
+  clocks: TimeZone,
+  after: Moment,
+  count: Size,
+  roll: Roll,
+  calendar: readonly fn(time.Date) -> DayKind fails E,
+) -> List<BusinessFiring> fails TooFewFirings | E {
+  timetable = Timetable { expression: cron, clocks }
+  var firings = List<BusinessFiring>()
+  var day = max(wall.day_of(clocks.wall_at(after.seconds())), wall.first_day)
+  while firings.size < count {
+    if day > wall.last_day { fail TooFewFirings { found: firings.size } }
+    if holidays.ask(calendar, day) is :business {
+      var todays = business_firing.gather(clocks, rolled_to(timetable, day, roll, calendar))
+      todays.retain(each => each.at > after)
+      todays.truncate(count - firings.size)
+      firings.append(todays)
+    }
+
     day += 1
   }
 

@@ -12,8 +12,9 @@ import ./timetable { Batch, Timetable, have_due, times_between }
 import ./time_zone { TimeZone }
 import ./wall
 
-// What a calendar says of a local date. The policy applies only to firings on a holiday, whose name
+// What a calendar says of a local date. A policy applies only to firings on a holiday, whose name
 // is used to explain their shifts. A weekend day keeps its own firings, but none is moved onto it.
+// A roll moves firings off both.
 pub type DayKind = business | weekend | holiday(Text)
 
 // What to do with a firing that falls on a holiday. One that's moved keeps its time of day. If it
@@ -69,8 +70,10 @@ internal fn firings_on<E>(
 }
 
 // Asks the calendar about a day. Its claim ties the answer to the rules in job.stet.
-fn ask<E>(calendar: readonly fn(time.Date) -> DayKind fails E, day: time.DayNumber) -> DayKind
-    fails E {
+internal fn ask<E>(
+  calendar: readonly fn(time.Date) -> DayKind fails E,
+  day: time.DayNumber,
+) -> DayKind fails E {
   claim if succeeds { result == kinds_in(calendar)[day - wall.first_day] }
 
   calendar(time.Date.from_day_number(day))

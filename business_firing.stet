@@ -1,0 +1,130 @@
+// The answers to a search by business days: fire times, and why each is when it is.
+//
+// They aren't Firings, since a new case or field in one of those would break its callers' patterns.
+import zone
+import ./firing { add_counts }
+import ./time_zone { TimeZone }
+import ./wall
+
+// One run of a job, at the instant `at`. The clocks then show `local`, and are `offset_seconds`
+// ahead of UTC. Its causes account for every due time that it stands for, with one for each shift:
+// first those that the roll left alone, and then those that it moved, each in order of `first_due`.
+pub data BusinessFiring {
+  at: Moment,
+  local: zone.LocalTime,
+  offset_seconds: Int,
+  causes: List<BusinessCause>,
+}
+
+// Some times that the expression calls for, which were shifted to a firing in the same way. There
+// are `count` of them, from `first_due` to `last_due`.
+pub data BusinessCause {
+  shift: Shift,
+  first_due: zone.LocalTime,
+  last_due: zone.LocalTime,
+  count: Int,
+}
+
+// All that happened to a due time, in order. For one that fires on time, it's `Shift {}`.
+pub data Shift {
+  // What the roll did, if it was due on a closed day.
+  move: Move? = none,
+  // The clocks skip its time on the day that it reached, so it fires right after the gap.
+  is_after_gap: Bool = false,
+}
+
+// If `is_merged`, it met a firing that the roll left alone, and became part of that one.
+pub data Move { off: ClosedDay, is_merged: Bool = false }
+
+pub type ClosedDay = weekend | holiday(Text)
+
+// Prints the local time with its offset, as in 2027-03-28T03:00:00+02:00.
+pub BusinessFiring is Shown {
+  fn text(self) -> Text { firing.with_offset(@local, @offset_seconds) }
+}
+
+// Returns a line for each shift that led to this firing. An ordinary firing has none.
+pub fn BusinessFiring.explain(self) -> List<Text> {
+  @causes.filter(cause => cause.shift != Shift {}).map(cause => "{cause}")
+}
+
+pub BusinessCause is Shown {
+  fn text(self) -> Text {
+    "{firing.describe_dues(@first_due, @last_due, @count)}: {@shift}"
+  }
+}
+
+pub Shift is Shown {
+  fn text(self) -> Text {
+    var steps = List<Text>()
+    if @move is some(move) {
+      steps.push("moved off {move.off}")
+      if move.is_merged { steps.push("merged into the firing that it met") }
+    }
+
+    if @is_after_gap {
+      steps.push("skipped by the clocks, so it fires right after the gap")
+    }
+
+    if steps.is_empty() { "on time" } else { steps.join(", ") }
+  }
+}
+
+pub ClosedDay is Shown {
+  fn text(self) -> Text {
+    match self {
+      :weekend => "the weekend"
+      :holiday(name) => name
+    }
+  }
+}
+
+// A cause on its way to a firing, and the wall time that it's bound for. The clocks may skip that.
+internal data Placed { target: Int, cause: BusinessCause }
+
+// Makes a day's firings, in order of time. Whatever lands on the same instant fires once.
+internal fn gather(clocks: TimeZone, take placed: List<Placed>) -> List<BusinessFiring> {
+  var firings = List<BusinessFiring>()
+  for each in take placed {
+    reading = clocks.first_reaching(each.target)
+    var cause = take each.cause
+    cause.shift.is_after_gap = reading.wall != each.target
+
+    at = Moment.from_seconds(reading.instant)
+    index = firings.partition_point(firing => firing.at < at)
+    if index < firings.size and firings[index].at == at {
+      firings[index].causes.push(cause)
+    } else {
+      offset_seconds = reading.wall - reading.instant
+      local = wall.label(reading.wall)
+      firings.insert(index, BusinessFiring { at, local, offset_seconds, causes: [cause] })
+    }
+  }
+
+  for edit firing in firings {
+    if firing.causes.size > 1 { firing.causes = join_alike(firing.causes) }
+  }
+
+  firings
+}
+
+// Makes one cause of those that have the same shift, and puts them in BusinessFiring's order.
+fn join_alike(take causes: List<BusinessCause>) -> List<BusinessCause> {
+  causes.sort_by(
+    cause => (cause.shift.move is not none, cause.first_due.date, cause.first_due.time)
+  )
+
+  var by_shift = Map<Shift, BusinessCause>()
+  for cause in take causes {
+    if edit by_shift.get(cause.shift) is some(joined) {
+      if is_earlier(joined.last_due, cause.last_due) { joined.last_due = cause.last_due }
+      joined.count = add_counts(joined.count, cause.count)
+    } else {
+      by_shift[cause.shift] = cause
+    }
+  }
+
+  by_shift.values()
+}
+
+fn is_earlier(a: zone.LocalTime, b: zone.LocalTime) -> Bool { (a.date, a.time) < (b.date, b.time) }
