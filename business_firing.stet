@@ -34,9 +34,15 @@ pub data Shift {
 }
 
 // If `is_merged`, it met a firing that the roll left alone, and became part of that one.
-pub data Move { off: ClosedDay, is_merged: Bool = false }
+pub data Move { off: ClosedDay, turn: Turn? = none, is_merged: Bool = false }
 
 pub type ClosedDay = weekend | holiday(Text)
+
+// A modified roll went the other way, since it wouldn't have ended in the same month.
+pub type Turn =
+  | to_stay_in_month
+  // It left the month all the same, since no day in it could take the firing.
+  | out_of_month
 
 // Prints the local time with its offset, as in 2027-03-28T03:00:00+02:00.
 pub BusinessFiring is Shown {
@@ -59,6 +65,7 @@ pub Shift is Shown {
     var steps = List<Text>()
     if @move is some(move) {
       steps.push("moved off {move.off}")
+      if move.turn is some(turn) { steps.push("{turn}") }
       if move.is_merged { steps.push("merged into the firing that it met") }
     }
 
@@ -75,6 +82,15 @@ pub ClosedDay is Shown {
     match self {
       :weekend => "the weekend"
       :holiday(name) => name
+    }
+  }
+}
+
+pub Turn is Shown {
+  fn text(self) -> Text {
+    match self {
+      :to_stay_in_month => "turned round to stay in the month"
+      :out_of_month => "turned round, though no day in the month could take it"
     }
   }
 }

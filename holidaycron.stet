@@ -34,6 +34,7 @@ pub type BusinessCause = business_firing.BusinessCause
 pub type Shift = business_firing.Shift
 pub type Move = business_firing.Move
 pub type ClosedDay = business_firing.ClosedDay
+pub type Turn = business_firing.Turn
 
 // The year 9999 ended after only this many of the firings that were asked for.
 pub data TooFewFirings { found: Size }

@@ -3,7 +3,7 @@
 // As in holidays.stet, each business day works out what lands on it by looking at the days around
 // it. So the answer doesn't depend on where a search began.
 import time
-import ./business_firing { BusinessCause, ClosedDay, Move, Placed, Shift }
+import ./business_firing { BusinessCause, ClosedDay, Move, Placed, Shift, Turn }
 import ./holidays { DayKind, ask }
 import ./timetable { Batch, Timetable, times_between }
 import ./wall
@@ -11,7 +11,14 @@ import ./wall
 // Where a time that's due on a holiday or a weekend goes: to the next business day, or to the
 // previous one. It keeps its time of day. If it would reach or pass a firing that isn't moved, it's
 // merged into that one instead.
-pub type Roll = following | preceding
+//
+// A modified roll turns round and goes the other way if it wouldn't end in the same month.
+pub table Roll       | is_forward: Bool | is_modified: Bool {
+  following          | true             | false
+  preceding          | false            | false
+  modified_following | true             | true
+  modified_preceding | false            | true
+}
 
 // Due times that have to leave closed days: the same times of day, on `day_count` days from
 // `first_day` to `last_day`. They're moved together, so a long closure lands as quickly as one day.
@@ -36,10 +43,12 @@ internal fn rolled_to<E>(
   batches = timetable.batches_on(day)
   var placed = unshifted(batches)
 
-  is_forward = roll is :following
-  room = Room.on(timetable, day, batches, is_forward)
-  for move, listed in arrivals_on(timetable, day, is_forward, calendar) {
-    for arrival in listed { room.land(edit placed, move, arrival) }
+  for is_turned in [false, true] {
+    if is_turned and not roll.is_modified { break }
+    room = Room.on(timetable, day, batches, roll.is_forward != is_turned)
+    for move, listed in arrivals_on(timetable, day, roll, is_turned, calendar) {
+      for arrival in listed { room.land(edit placed, move, arrival) }
+    }
   }
 
   placed
@@ -59,23 +68,41 @@ fn unshifted(batches: [Batch]) -> List<Placed> {
   placed
 }
 
-// Returns the due times whose moves get as far as a business day, by what they left.
+// Returns the due times whose moves get as far as a business day, by what they left. They're those
+// that go the roll's own way, or else those that turn round.
 fn arrivals_on<E>(
   timetable: Timetable,
   day: time.DayNumber,
-  is_forward: Bool,
+  roll: Roll,
+  is_turned: Bool,
   calendar: readonly fn(time.Date) -> DayKind fails E,
 ) -> Map<Move, List<Displaced>> fails E {
-  var arrivals = Map<Move, List<Displaced>>()
+  // The search goes against the moves.
+  is_searching_on = roll.is_forward == is_turned
+  month_edge = wall.edge_of_month(day, is_searching_on)
+  furthest = if roll.is_modified and not is_turned {
+    month_edge
+  } else {
+    wall.edge_of_time(is_searching_on)
+  }
 
-  // A business day on the way stops the times of day before `start`, and this one those before
-  // `end`.
+  // Other business days stop the times of day before `start`, and this one those before `end`.
   var start = 0
   end = stops_until(timetable, day)
-  days_left = if is_forward { day - wall.first_day } else { wall.last_day - day }
-  for distance in 1..days_left + 1 {
+
+  var arrivals = Map<Move, List<Displaced>>(), turn: Turn? = none
+  for distance in 1..(furthest - day).abs() + 1 {
+    source = if is_searching_on { day + distance } else { day - distance }
+
+    // A time doesn't turn round if any day in the rest of its month would stop it.
+    if is_turned
+        and start < end
+        and (distance == 1 or source == wall.edge_of_month(source, not is_searching_on)) {
+      start = max(start, month_stops_until(timetable, source, is_searching_on, calendar))
+      turn = if distance <= (month_edge - day).abs() { :to_stay_in_month } else { :out_of_month }
+    }
+
     if start >= end { break }
-    source = if is_forward { day - distance } else { day + distance }
     off = closed_as(ask(calendar, source)) else {
       start = max(start, stops_until(timetable, source))
       continue
@@ -83,9 +110,8 @@ fn arrivals_on<E>(
 
     for batch in timetable.batches_on(source) {
       times = times_between(batch.times, start, end)
-      if not times.is_empty() {
-        displace(edit arrivals.get_or_insert(Move { off }, []), batch.day, times)
-      }
+      if times.is_empty() { continue }
+      displace(edit arrivals.get_or_insert(Move { off, turn }, []), batch.day, times)
     }
   }
 
@@ -109,6 +135,23 @@ fn stops_until(timetable: Timetable, day: time.DayNumber) -> Int {
   } else {
     wall.day_seconds
   }
+}
+
+// Returns the time of day before which some day stops a move, from `from` to the edge of its month.
+fn month_stops_until<E>(
+  timetable: Timetable,
+  from: time.DayNumber,
+  is_forward: Bool,
+  calendar: readonly fn(time.Date) -> DayKind fails E,
+) -> Int fails E {
+  var until = 0
+  for distance in 0..(wall.edge_of_month(from, is_forward) - from).abs() + 1 {
+    day = if is_forward { from + distance } else { from - distance }
+    if ask(calendar, day) is :business { until = max(until, stops_until(timetable, day)) }
+    if until == wall.day_seconds { break }
+  }
+
+  until
 }
 
 // Adds a day's due times to those that leave for the same reason.

@@ -19,6 +19,17 @@ pub fn day_of(wall: Int) -> Int { wall.floor_div(day_seconds) }
 // Returns the wall time that is `seconds` into a day.
 pub fn on_day(day: Int, seconds: Int) -> Int { day * day_seconds + seconds }
 
+// Returns the last day of the year 9999, or going backward the first of the year 0.
+pub fn edge_of_time(is_forward: Bool) -> time.DayNumber {
+  if is_forward { last_day } else { first_day }
+}
+
+// Returns the last day of a day's month, or going backward its first.
+pub fn edge_of_month(day: time.DayNumber, is_forward: Bool) -> time.DayNumber {
+  month = time.Date.from_day_number(day).year_month()
+  (if is_forward { month.last_day() } else { month.first_day() }).day_number()
+}
+
 // Returns the date and time that a clock shows at a wall time in the years 0 to 9999.
 pub fn label(wall: Int) -> zone.LocalTime {
   proved require first_day <= wall.floor_div(day_seconds) <= last_day

@@ -92,3 +92,47 @@ test "a roll into a gap fires right after it" {
     "  due 2027-03-27T02:30:00: moved off the weekend, skipped by the clocks, so it fires right after the gap",
   ]
 }
+
+test "modified following keeps a month-end job in its month" {
+  job = Job { cron: "0 9 L * *", roll: :modified_following }
+  firings = job.next("2027-10-01T00:00:00+02:00", 3)
+  expect firings[2].causes[0].shift
+    == Shift { move: Move { off: :holiday("New Year's Eve"), turn: :to_stay_in_month } }
+
+  expect story(firings) == [
+    "2027-10-29T09:00:00+02:00",
+    "  due 2027-10-31T09:00:00: moved off the weekend, turned round to stay in the month",
+    "2027-11-30T09:00:00+01:00",
+    "2027-12-30T09:00:00+01:00",
+    "  due 2027-12-31T09:00:00: moved off New Year's Eve, turned round to stay in the month",
+  ]
+}
+
+test "modified preceding keeps the first of the month in its month" {
+  job = Job { cron: "0 9 1 * *", roll: :modified_preceding }
+  expect story(job.next("2027-04-15T00:00:00+02:00", 1)) == [
+    "2027-05-03T09:00:00+02:00",
+    "  due 2027-05-01T09:00:00: moved off the weekend, turned round to stay in the month",
+  ]
+}
+
+test "a weekend that spans two months is split between them" {
+  roll: Roll = each(:modified_following, :modified_preceding)
+  firings = Job { cron: "0 9 * * sat,sun", roll }.next("2027-07-28T00:00:00+02:00", 2)
+  expect firings.map(firing => ("{firing.local.date}", "{firing.causes[0].first_due.date}"))
+    == [("2027-07-30", "2027-07-31"), ("2027-08-02", "2027-08-01")]
+}
+
+test "a modified roll turns round even if the whole month is closed" {
+  job = Job { cron: "0 9 15 * *", roll: :modified_following }
+  firings = job.next_with("2027-07-01T00:00:00+02:00", 3, date => {
+    if date.month == 8 { :holiday("August") } else { bank(date) }
+  })
+
+  expect story(firings) == [
+    "2027-07-15T09:00:00+02:00",
+    "2027-07-30T09:00:00+02:00",
+    "  due 2027-08-15T09:00:00: moved off August, turned round, though no day in the month could take it",
+    "2027-09-15T09:00:00+02:00",
+  ]
+}
