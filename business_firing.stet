@@ -1,6 +1,7 @@
 // The answers to a search by business days: fire times, and why each is when it is.
 //
 // They aren't Firings, since a new case or field in one of those would break its callers' patterns.
+import time
 import zone
 import ./firing { add_counts }
 import ./time_zone { TimeZone }
@@ -29,6 +30,10 @@ pub data BusinessCause {
 pub data Shift {
   // What the roll did, if it was due on a closed day.
   move: Move? = none,
+  // The business day that it was on after the roll, unless the offset is 0.
+  counted_from: time.Date? = none,
+  // A gap would have carried it over midnight on the day that the offset reached, so it went on.
+  is_sent_further: Bool = false,
   // The clocks skip its time on the day that it reached, so it fires right after the gap.
   is_after_gap: Bool = false,
 }
@@ -69,6 +74,8 @@ pub Shift is Shown {
       if move.is_merged { steps.push("merged into the firing that it met") }
     }
 
+    if @counted_from is some(date) { steps.push("counted from {date}") }
+    if @is_sent_further { steps.push("sent further by a gap over midnight") }
     if @is_after_gap {
       steps.push("skipped by the clocks, so it fires right after the gap")
     }

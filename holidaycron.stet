@@ -8,7 +8,8 @@ import ./expression
 import ./firing
 import ./holidays
 import ./job { Job, none_left }
-import ./roll { rolled_to }
+import ./offset { Hops, Offset, counted_to, max_offset }
+import ./roll
 import ./time_zone
 import ./timetable { Timetable }
 import ./wall
@@ -42,6 +43,14 @@ pub data TooFewFirings { found: Size }
 pub TooFewFirings is Shown {
   fn text(self) -> Text {
     "the schedule has only {@found.with_noun("firing", "firings")} left before the year 10000"
+  }
+}
+
+pub data OffsetOutOfRange { offset: Int }
+
+pub OffsetOutOfRange is Shown {
+  fn text(self) -> Text {
+    "the offset is {@offset} business days, but has to be from -{max_offset} to {max_offset}"
   }
 }
 
@@ -118,29 +127,31 @@ pub fn next_firings<E>(
   firings
 }
 
-// Like next_firings, but the job only runs on business days. A time that's due on a holiday or a
-// weekend is moved by the roll.
+// Like next_firings, but the job only runs on business days. First the roll moves each time that's
+// due on a holiday or a weekend. Then the offset moves every firing that many business days: later
+// if it's positive, and earlier if it's negative. It has to be from -366 to 366.
 pub fn next_business_firings<E>(
   cron: Expression,
   clocks: TimeZone,
   after: Moment,
   count: Size,
   roll: Roll,
+  offset: Int,
   calendar: readonly fn(time.Date) -> DayKind fails E,
-) -> List<BusinessFiring> fails TooFewFirings | E {
-  timetable = Timetable { expression: cron, clocks }
-  var firings = List<BusinessFiring>()
-  var day = max(wall.day_of(clocks.wall_at(after.seconds())), wall.first_day)
-  while firings.size < count {
-    if day > wall.last_day { fail TooFewFirings { found: firings.size } }
-    if holidays.ask(calendar, day) is :business {
-      var todays = business_firing.gather(clocks, rolled_to(timetable, day, roll, calendar))
-      todays.retain(each => each.at > after)
-      todays.truncate(count - firings.size)
-      firings.append(todays)
-    }
+) -> List<BusinessFiring> fails OffsetOutOfRange | TooFewFirings | E {
+  business_days = Offset.of(offset) else fail OffsetOutOfRange { offset }
+  if count == 0 { return [] }
 
-    day += 1
+  timetable = Timetable { expression: cron, clocks }
+  start = max(wall.day_of(clocks.wall_at(after.seconds())), wall.first_day)
+  var hops = Hops.starting(start, business_days, calendar)
+  var firings = List<BusinessFiring>()
+  while firings.size < count {
+    hop = hops.next(calendar) else fail TooFewFirings { found: firings.size }
+    var todays = business_firing.gather(clocks, counted_to(timetable, hop, roll, calendar))
+    todays.retain(each => each.at > after)
+    todays.truncate(count - firings.size)
+    firings.append(todays)
   }
 
   firings

@@ -1,5 +1,5 @@
 import holidaycron { BusinessFiring, DayKind, Expression, Move, Roll, Shift, TooFewFirings }
-import holidaycron { monday_to_friday, next_business_firings }
+import holidaycron { OffsetOutOfRange, monday_to_friday, next_business_firings }
 import time
 import ./helpers { moment, named }
 
@@ -13,16 +13,16 @@ fn bank(date: time.Date) -> DayKind {
 }
 
 // A job in Berlin, unless it says otherwise.
-data Job { cron: Text, roll: Roll, zone: Text = "Europe/Berlin" }
+data Job { cron: Text, roll: Roll, offset: Int = 0, zone: Text = "Europe/Berlin" }
 
 fn Job.next_with<E>(
   self,
   after: Str,
   count: Size,
   calendar: readonly fn(time.Date) -> DayKind fails E,
-) -> List<BusinessFiring> fails TooFewFirings | E {
+) -> List<BusinessFiring> fails OffsetOutOfRange | TooFewFirings | E {
   cron = Expression.parse(@cron) catch _ { panic("not an expression") }
-  next_business_firings(cron, named(@zone), moment(after), count, @roll, calendar)
+  next_business_firings(cron, named(@zone), moment(after), count, @roll, @offset, calendar)
 }
 
 fn Job.next(self, after: Str, count: Size) -> List<BusinessFiring> {
@@ -135,4 +135,110 @@ test "a modified roll turns round even if the whole month is closed" {
     "  due 2027-08-15T09:00:00: moved off August, turned round, though no day in the month could take it",
     "2027-09-15T09:00:00+02:00",
   ]
+}
+
+data UnknownYear { year: Int }
+
+fn only_2027(date: time.Date) -> DayKind {
+  if date.year != 2027 { fail UnknownYear { year: date.year } }
+  bank(date)
+}
+
+test "the bank file goes two business days before payday" {
+  job = Job { cron: "0 9 30 * *", roll: :preceding, offset: -2 }
+  firings = job.next("2027-03-01T00:00:00+01:00", 3)
+  expect firings[2].causes[0].shift
+    == Shift { move: Move { off: :weekend }, counted_from: time.Date.of(2027, 5, 28) }
+
+  expect story(firings) == [
+    "2027-03-24T09:00:00+01:00",
+    "  due 2027-03-30T09:00:00: counted from 2027-03-30",
+    "2027-04-28T09:00:00+02:00",
+    "  due 2027-04-30T09:00:00: counted from 2027-04-30",
+    "2027-05-26T09:00:00+02:00",
+    "  due 2027-05-30T09:00:00: moved off the weekend, counted from 2027-05-28",
+  ]
+
+  expect job.next("2027-03-24T09:00:00+01:00", 1) == [firings[1]]
+  expect job.next_with("2027-03-01T00:00:00+01:00", 3, only_2027) == firings
+  expect job.next_with("2027-03-01T00:00:00+01:00", 11, only_2027) fails UnknownYear { year: 2028 }
+}
+
+test "the third business day is returned, though it was due before the start" {
+  job = Job { cron: "0 9 1 * *", roll: :following, offset: 2 }
+  expect story(job.next("2027-05-04T12:00:00+02:00", 3)) == [
+    "2027-05-05T09:00:00+02:00",
+    "  due 2027-05-01T09:00:00: moved off the weekend, counted from 2027-05-03",
+    "2027-06-03T09:00:00+02:00",
+    "  due 2027-06-01T09:00:00: counted from 2027-06-01",
+    "2027-07-05T09:00:00+02:00",
+    "  due 2027-07-01T09:00:00: counted from 2027-07-01",
+  ]
+}
+
+test "merged times go wherever the due time that they met goes" {
+  job = Job { cron: "0 9,17 * * *", roll: :following, offset: -1 }
+  firings = job.next("2027-03-24T12:00:00+01:00", 3)
+  expect firings.map(firing => "{firing.local}")
+    == ["2027-03-24T17:00:00", "2027-03-25T09:00:00", "2027-03-25T17:00:00"]
+
+  tuesday = time.Date.of(2027, 3, 30)
+  expect firings[1].causes.map(cause => (cause.count, cause.shift.counted_from))
+    == [(1, tuesday), (2, tuesday), (4, tuesday), (2, tuesday)]
+}
+
+test "gaps and repeated hours apply on the day that the offset reaches" {
+  job = Job { cron: "30 2 * * *", roll: :following, offset: 1 }
+  expect story(job.next_with("2027-03-27T12:00:00+01:00", 2, _ => :business)) == [
+    "2027-03-28T03:00:00+02:00",
+    "  due 2027-03-27T02:30:00: counted from 2027-03-27, skipped by the clocks, so it fires right after the gap",
+    "2027-03-29T02:30:00+02:00",
+    "  due 2027-03-28T02:30:00: counted from 2027-03-28",
+  ]
+
+  expect job.next_with("2027-10-30T12:00:00+02:00", 2, _ => :business).map(firing => "{firing}")
+    == ["2027-10-31T02:30:00+02:00", "2027-11-01T02:30:00+01:00"]
+}
+
+test "of several due times in a gap, a move meets the one that it would on any other day" {
+  (roll, met): (Roll, Text) = each((:following, "02:00:00"), (:preceding, "02:30:00"))
+  job = Job { cron: "0,30 2 27-29 3 *", roll, offset: 1 }
+  firings = job.next_with("2027-03-30T00:00:00+02:00", 2, date => {
+    if date.day is 27 | 29 { :weekend } else { :business }
+  })
+
+  expect firings
+      .filter(firing => firing.causes.any(cause => cause.shift.move?.is_merged == true))
+      .map(firing => "{firing.local}")
+    == ["2027-03-30T{met}"]
+}
+
+test "a gap over midnight sends a firing further, where it may join another" {
+  job = Job { cron: "30 23 * * *", roll: :following, offset: -2, zone: "America/Nuuk" }
+  expect story(job.next_with("2027-03-26T12:00:00Z", 2, _ => :business)) == [
+    "2027-03-26T23:30:00-02:00",
+    "  due 2 times from 2027-03-27T23:30:00 to 2027-03-28T23:30:00: counted from 2027-03-28",
+    "  due 2027-03-29T23:30:00: counted from 2027-03-29, sent further by a gap over midnight",
+    "2027-03-28T23:30:00-01:00",
+    "  due 2027-03-30T23:30:00: counted from 2027-03-30",
+  ]
+}
+
+test "an offset may be up to 366 business days" {
+  (offset, payday): (Int, Text) = each((366, "2026-05-31"), (-366, "2028-06-01"))
+  job = Job { cron: "0 9 * * *", roll: :following, offset }
+  firings = job.next_with("2027-06-01T00:00:00+02:00", 1, _ => :business)
+  expect story(firings)
+    == ["2027-06-01T09:00:00+02:00", "  due {payday}T09:00:00: counted from {payday}"]
+}
+
+test "any other offset is refused" {
+  offset = each(367, -367, Int.min_value(), Int.max_value())
+  job = Job { cron: "0 9 * * *", roll: :following, offset }
+  expect job.next("2027-01-01T00:00:00Z", each(0, 1)) fails OffsetOutOfRange { offset }
+}
+
+test "a calendar with no business day is reported" {
+  job = Job { cron: "0 9 * * *", roll: each(Roll.all), offset: each(-2, 0, 2) }
+  expect job.next_with("2027-01-01T00:00:00Z", 1, _ => :weekend) fails TooFewFirings { found: 0 }
 }
