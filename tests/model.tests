@@ -8,16 +8,16 @@ import zone
 import ./schedule { Schedule, Term, random_days, random_weekdays }
 
 const hour_size = 3600
-const day_size = 24 * hour_size
-const first_day = day_number(0, 1, 1)
-const last_day = day_number(9999, 12, 31)
+pub const day_size = 24 * hour_size
+pub const first_day = day_number(0, 1, 1)
+pub const last_day = day_number(9999, 12, 31)
 
 fn day_number(year: Int, month: Int, day: Int) -> Int {
   (time.Date.of(year, month, day) else panic("not a date")).day_number()
 }
 
 // Nothing is unusual but the nine days from `start`, and the clocks in the two weeks from then.
-data World {
+pub data World {
   start: Int,
   schedule: Schedule,
   calendar: List<DayKind>,
@@ -27,7 +27,7 @@ data World {
 }
 
 // The unusual days are few, so that holidays, due times and clock changes often meet.
-fn random_world(edit rng: random.Rng) -> World {
+pub fn random_world(edit rng: random.Rng) -> World {
   // They're around the end of a month, or at either end of time.
   start = match rng.below(12) {
     0 => first_day
@@ -99,9 +99,9 @@ fn some_of(edit rng: random.Rng, choices: [Int]) -> List<Term> {
   shuffled.first_items(1 + rng.below(1 + rng.below(choices.size))).map(Term.just)
 }
 
-fn World.kind_of(self, day: Int) -> DayKind { @calendar.get(day - @start) else :business }
+pub fn World.kind_of(self, day: Int) -> DayKind { @calendar.get(day - @start) else :business }
 
-fn World.shown(self, instant: Int) -> Int {
+pub fn World.shown(self, instant: Int) -> Int {
   var offset = @initial_offset
   for (at, next) in @changes {
     if at <= instant { offset = next }
@@ -110,11 +110,11 @@ fn World.shown(self, instant: Int) -> Int {
   instant + offset
 }
 
-fn World.day_at(self, instant: Int) -> Int { @shown(instant).floor_div(day_size) }
+pub fn World.day_at(self, instant: Int) -> Int { @shown(instant).floor_div(day_size) }
 
 // Returns when the clock first shows a time or jumps over it. It gets there by ticking under one of
 // its offsets, or else at a change.
-fn World.wait_for(self, wall: Int) -> Int {
+pub fn World.wait_for(self, wall: Int) -> Int {
   var chances: List<Int> = [wall - @initial_offset]
   for (at, offset) in @changes { chances.extend([at, wall - offset]) }
   chances.filter(instant => @shown(instant) >= wall).min() else panic("the clock stopped")
@@ -173,7 +173,9 @@ fn World.fate_of(self, due: Int, unshifted: [Int]) -> Fate? {
   Fate { instant: target, due, reason, is_shifted: true }
 }
 
-fn local(wall: Int) -> zone.LocalTime { zone.Zone.new_utc().to_local(Moment.from_seconds(wall)) }
+pub fn local(wall: Int) -> zone.LocalTime {
+  zone.Zone.new_utc().to_local(Moment.from_seconds(wall))
+}
 
 fn World.expected(self) -> List<Firing> {
   fates = @fates().sorted_by(fate => (fate.instant, fate.is_shifted, fate.due))
@@ -198,14 +200,24 @@ fn World.expected(self) -> List<Firing> {
   firings
 }
 
-fn World.actual(self, cron: Expression, after: Moment, count: Size) -> List<Firing> {
+pub fn World.clocks(self) -> TimeZone {
   transitions = @changes.map(((at, offset)) => Transition {
     at: Moment.from_seconds(at),
     offset_seconds: offset,
   })
 
-  clocks = TimeZone.new(@initial_offset, transitions)
-  holidaycron.next_firings(cron, clocks, after, count, @policy, date => @kind_of(date.day_number()))
+  TimeZone.new(@initial_offset, transitions)
+}
+
+fn World.actual(self, cron: Expression, after: Moment, count: Size) -> List<Firing> {
+  holidaycron.next_firings(
+    cron,
+    @clocks(),
+    after,
+    count,
+    @policy,
+    date => @kind_of(date.day_number()),
+  )
 }
 
 // Checks all the firings from a start. At the end of time, it checks that there are no more.
