@@ -1,6 +1,7 @@
 // Checks that a long run of holidays takes about as long to cross, however many times a day the job
 // is due. The times are only compared with each other, so the machine's speed doesn't matter.
-import holidaycron { DayKind, Expression, Policy, TimeZone, next_firings }
+import holidaycron { DayKind, Expression, Policy, Roll, TimeZone }
+import holidaycron { next_business_firings, next_firings }
 import time
 import tzdata
 
@@ -8,8 +9,10 @@ data Wrong { what: Text }
 
 const closed_days = 100 * 365
 
+type Way = policy(Policy) | roll(Roll, offset: Int)
+
 // A business day, which has a century of holidays on each side. Their names go round by weekday.
-data Opening { zone_name: Text, date: time.Date, policy: Policy, names: List<Text> }
+data Opening { zone_name: Text, date: time.Date, way: Way, names: List<Text> }
 
 fn Opening.kind_of(self, date: time.Date) -> DayKind {
   distance = time.days_between(@date, date).abs()
@@ -27,7 +30,13 @@ fn Opening.time_to_find(self, text: Str) -> Duration {
   var best = 1h
   for _ in 0..3 {
     start = Clock.monotonic()
-    _ = next_firings(cron, clocks, after, 1, @policy, date => @kind_of(date))
+    match @way {
+      :policy(policy) => _ = next_firings(cron, clocks, after, 1, policy, date => @kind_of(date))
+      :roll(roll, offset) => {
+        _ = next_business_firings(cron, clocks, after, 1, roll, offset, date => @kind_of(date))
+      }
+    }
+
     best = min(best, Clock.monotonic() - start)
   }
 
@@ -51,7 +60,7 @@ fn Opening.is_quick(self) -> Bool {
 }
 
 Opening is Shown {
-  fn text(self) -> Text { "{@zone_name} {@date} {@policy.name} {@names}" }
+  fn text(self) -> Text { "{@zone_name} {@date} {@way} {@names}" }
 }
 
 fn main() {
@@ -65,12 +74,21 @@ fn main() {
   ]
   namings: List<List<Text>> = [["closed"], ["closed", "stocktaking", "the weekend"]]
 
+  ways: List<Way> = [
+    :policy(:previous_business_day),
+    :policy(:next_business_day),
+    :roll(:preceding, 0),
+    :roll(:following, 1),
+    :roll(:modified_preceding, -1),
+    :roll(:modified_following, 0),
+  ]
+
   var slow = List<Text>()
   for (zone_name, text) in days {
     date = time.Date.parse(text) else panic("not a date")
-    for policy in [Policy.previous_business_day, Policy.next_business_day] {
+    for way in ways {
       for names in namings {
-        opening = Opening { zone_name, date, policy, names }
+        opening = Opening { zone_name, date, way, names }
         if not opening.is_quick() { slow.push("{opening}") }
       }
     }

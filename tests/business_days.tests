@@ -242,3 +242,33 @@ test "a calendar with no business day is reported" {
   job = Job { cron: "0 9 * * *", roll: each(Roll.all), offset: each(-2, 0, 2) }
   expect job.next_with("2027-01-01T00:00:00Z", 1, _ => :weekend) fails TooFewFirings { found: 0 }
 }
+
+data UnknownDate { date: time.Date }
+
+// Returns the date that's this many business days after another, or before it.
+fn counted(date: time.Date, days: Int) -> time.Date {
+  if days == 0 { return date }
+  next = time.Date.from_day_number(date.day_number() + days.sign())
+  counted(next, if bank(next) is :business { days - days.sign() } else { days })
+}
+
+test "a calendar needs only the dates searched, counted over, and rolled from" {
+  roll = each(Roll.all)
+  offset = each(-20, -1, 0, 1, 20)
+  cron = Expression.parse(each("0 9 * * *", "0 9 26,L * *", "0 9 * * sat"))
+  after = moment("2027-03-22T12:00:00Z") + 24h * each(0..14)
+  utc = holidaycron.TimeZone.utc()
+  expected = next_business_firings(cron, utc, after, 2, roll, offset, bank)
+
+  var first = counted(time.date(after), -max(offset, 0))
+  var last = counted(expected[1].local.date, max(-offset, 0))
+  if roll is not :preceding { first = counted(first, -1) }
+  if roll is not :following { last = counted(last, 1) }
+
+  firings = next_business_firings(cron, utc, after, 2, roll, offset, date => {
+    if not (first <= date <= last) { fail UnknownDate { date } }
+    bank(date)
+  })
+
+  expect firings == expected
+}
