@@ -103,12 +103,31 @@ pub Turn is Shown {
 }
 
 // A cause on its way to a firing, and the wall time that it's bound for. The clocks may skip that.
-internal data Placed { target: Int, cause: BusinessCause }
+internal data Placed { target: Int, cause: BusinessCause } where target % wall.minute_seconds == 0
+
+internal fn Placed.time_of_day(self) -> wall.TimeOfDay { @target.floor_mod(wall.day_seconds) }
 
 // Makes a day's firings, in order of time. Whatever lands on the same instant fires once.
-internal fn gather(clocks: TimeZone, take placed: List<Placed>) -> List<BusinessFiring> {
+internal fn gather(
+  clocks: TimeZone,
+  take placed: List<Placed>,
+  day: ProofOnly<time.DayNumber>,
+) -> List<BusinessFiring> {
+  proved require all_fire_on(placed, clocks, day)
+  claim fit_day(result, clocks, day)
+  claim every instant: Int {
+    includes(result, instant) == have_instant(old placed, clocks, instant)
+  }
+
+  claim come_from(result, old placed, clocks)
+
   var firings = List<BusinessFiring>()
-  for each in take placed {
+  for done, each in take placed {
+    invariant fit_day(firings, clocks, day) and come_from(firings, old placed, clocks)
+    invariant every instant: Int {
+      includes(firings, instant) == have_instant((old placed)[..done], clocks, instant)
+    }
+
     reading = clocks.first_reaching(each.target)
     var cause = take each.cause
     cause.shift.is_after_gap = reading.wall != each.target
@@ -133,12 +152,24 @@ internal fn gather(clocks: TimeZone, take placed: List<Placed>) -> List<Business
 
 // Makes one cause of those that have the same shift, and puts them in BusinessFiring's order.
 fn join_alike(take causes: List<BusinessCause>) -> List<BusinessCause> {
+  claim result.is_empty() == (old causes).is_empty()
+  claim every cause in result {
+    cite(old causes, cause.first_due, cause.shift) and cite(old causes, cause.last_due, cause.shift)
+  }
+
   causes.sort_by(
     cause => (cause.shift.move is not none, cause.first_due.date, cause.first_due.time)
   )
 
   var by_shift = Map<Shift, BusinessCause>()
-  for cause in take causes {
+  for done, cause in take causes {
+    invariant by_shift.is_empty() == (done == 0)
+    invariant every shift, each in by_shift {
+      each.shift == shift
+        and cite(old causes, each.first_due, shift)
+        and cite(old causes, each.last_due, shift)
+    }
+
     if edit by_shift.get(cause.shift) is some(joined) {
       if is_earlier(joined.last_due, cause.last_due) { joined.last_due = cause.last_due }
       joined.count = add_counts(joined.count, cause.count)
@@ -151,3 +182,76 @@ fn join_alike(take causes: List<BusinessCause>) -> List<BusinessCause> {
 }
 
 fn is_earlier(a: zone.LocalTime, b: zone.LocalTime) -> Bool { (a.date, a.time) < (b.date, b.time) }
+
+spec fn cite(causes: [BusinessCause], due: zone.LocalTime, shift: Shift) -> Bool {
+  any cause in causes { cause.names(due) and cause.shift == shift }
+}
+
+internal spec fn BusinessCause.names(self, due: zone.LocalTime) -> Bool {
+  due == @first_due or due == @last_due
+}
+
+internal spec fn Placed.is_uncounted(self) -> Bool {
+  @cause.shift.counted_from is none and not @cause.shift.is_sent_further
+}
+
+internal spec fn all_fire_on(placed: [Placed], clocks: TimeZone, day: Int) -> Bool {
+  every each in placed { clocks.firing_day(each.target) == day }
+}
+
+internal spec fn have_instant(placed: [Placed], clocks: TimeZone, instant: Int) -> Bool {
+  any each in placed { clocks.instant_of(each.target) == instant }
+}
+
+// Whether each due time that the firings name was placed there, and counted in the same way.
+internal spec fn come_from(firings: [BusinessFiring], placed: [Placed], clocks: TimeZone) -> Bool {
+  every firing in firings {
+    every cause in firing.causes {
+      brings(placed, clocks, cause.first_due, cause.shift, firing.at.seconds())
+        and brings(placed, clocks, cause.last_due, cause.shift, firing.at.seconds())
+    }
+  }
+}
+
+spec fn brings(
+  placed: [Placed],
+  clocks: TimeZone,
+  due: zone.LocalTime,
+  shift: Shift,
+  instant: Int,
+) -> Bool {
+  any each in placed {
+    clocks.instant_of(each.target) == instant
+      and each.cause.names(due)
+      and each.cause.shift.counted_from == shift.counted_from
+      and each.cause.shift.is_sent_further == shift.is_sent_further
+  }
+}
+
+internal spec fn is_increasing(firings: [BusinessFiring]) -> Bool {
+  every j in 0..firings.size {
+    every i in 0..j { firings[i].at < firings[j].at }
+  }
+}
+
+internal spec fn includes(firings: [BusinessFiring], instant: Int) -> Bool {
+  any firing in firings { firing.at.seconds() == instant }
+}
+
+// Whether the label and the offset are what the clocks show, and they show it for the first time.
+internal spec fn BusinessFiring.is_true_to(self, clocks: TimeZone) -> Bool {
+  shown = clocks.shown_at(@at.seconds())
+  @at.micros() == @at.seconds() * 1_000_000
+    and wall.is_label(@local, shown)
+    and @offset_seconds == shown - @at.seconds()
+    and clocks.first_reaches(@at.seconds(), shown)
+}
+
+internal spec fn BusinessFiring.day(self) -> Int { @local.date.day_number() }
+
+// Whether these could be the firings of a local day.
+internal spec fn fit_day(firings: [BusinessFiring], clocks: TimeZone, day: Int) -> Bool {
+  is_increasing(firings) and every firing in firings {
+    firing.is_true_to(clocks) and firing.day() == day and not firing.causes.is_empty()
+  }
+}

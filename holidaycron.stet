@@ -4,6 +4,7 @@ pub module
 
 import time
 import ./business_firing
+import ./business_job { BusinessDays }
 import ./expression
 import ./firing
 import ./holidays
@@ -139,16 +140,55 @@ pub fn next_business_firings<E>(
   offset: Int,
   calendar: readonly fn(time.Date) -> DayKind fails E,
 ) -> List<BusinessFiring> fails OffsetOutOfRange | TooFewFirings | E {
+  spec open = BusinessDays.of(calendar)
+
+  claim terminates
+  claim if not -366 <= offset <= 366 { fails OffsetOutOfRange }
+  claim if fails OffsetOutOfRange(_) { not -366 <= offset <= 366 }
+  claim if succeeds {
+    result.size == count and business_firing.is_increasing(result)
+  }
+
+  claim if succeeds {
+    every each in result {
+      each.at > after and each.is_true_to(clocks) and open.has(each.day())
+    }
+  }
+
+  claim if succeeds {
+    every each in result {
+      every cause in each.causes { open.is_counted_rightly(cause.shift, each.day(), offset) }
+    }
+  }
+
   business_days = Offset.of(offset) else fail OffsetOutOfRange { offset }
   if count == 0 { return [] }
 
   timetable = Timetable { expression: cron, clocks }
   start = max(wall.day_of(clocks.wall_at(after.seconds())), wall.first_day)
+  if start > wall.last_day { fail TooFewFirings { found: 0 } }
+
   var hops = Hops.starting(start, business_days, calendar)
   var firings = List<BusinessFiring>()
   while firings.size < count {
+    invariant hops.is_in_step(open) and hops.offset == offset
+    invariant business_firing.is_increasing(firings)
+    invariant every each in firings {
+      each.at > after
+        and each.is_true_to(clocks)
+        and open.has(each.day())
+        and open.rank(each.day()) < hops.next_rank(open)
+    }
+
+    invariant every each in firings {
+      every cause in each.causes { open.is_counted_rightly(cause.shift, each.day(), offset) }
+    }
+
+    decreases wall.last_day + 1 - hops.next_day
+
     hop = hops.next(calendar) else fail TooFewFirings { found: firings.size }
-    var todays = business_firing.gather(clocks, counted_to(timetable, hop, roll, calendar))
+    placed = counted_to(timetable, hop, roll, calendar)
+    var todays = business_firing.gather(clocks, placed, proof_only(hop.to))
     todays.retain(each => each.at > after)
     todays.truncate(count - firings.size)
     firings.append(todays)

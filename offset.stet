@@ -1,6 +1,7 @@
 // Moves rolled firings by a number of business days.
 import time
 import ./business_firing { Placed }
+import ./business_job { BusinessDays }
 import ./holidays { DayKind, ask }
 import ./roll { Roll, rolled_to }
 import ./timetable { Timetable }
@@ -16,20 +17,27 @@ internal data Hop { from: time.DayNumber, to: time.DayNumber }
 // Walks along the calendar with both ends of a hop at once, so each day is only counted once,
 // however large the offset is.
 internal type Hops {
-  offset: Offset,
-  next_day: Int,
+  internal readonly offset: Offset,
+  internal readonly next_day: Int,
   // The latest business days before `next_day`. Each will be the earlier end of a hop.
   waiting: Deque<time.DayNumber>,
 }
 
 // Begins with the first hop that leads to `start` or a later day.
 internal fn Hops.starting<E>(
-  start: Int,
+  start: time.DayNumber,
   offset: Offset,
   calendar: readonly fn(time.Date) -> DayKind fails E,
 ) -> Hops fails E {
+  spec open = BusinessDays.of(calendar)
+
+  claim if succeeds { result.offset == offset and result.is_in_step(open) }
+  claim if succeeds { result.next_rank(open) == max(open.rank(start), offset) }
+
   var next_day = start
-  for _ in 0..offset {
+  for counted in 0..offset {
+    invariant open.rank(next_day) == open.rank(start) - counted
+
     next_day = business_day_from(next_day, false, calendar) else break
   }
 
@@ -39,7 +47,30 @@ internal fn Hops.starting<E>(
 // Returns the next hop, or none if there are no more before the year 10000.
 internal fn Hops.next<E>(edit self, calendar: readonly fn(time.Date) -> DayKind fails E) -> Hop?
     fails E {
+  spec open = BusinessDays.of(calendar)
+  spec rank = (old self).next_rank(open)
+
+  proved require @is_in_step(open)
+  claim @offset == old @offset
+  claim if succeeds and result is some(hop) {
+    hop.spans(open, @offset) and open.rank(hop.to) == rank
+  }
+
+  claim if succeeds and result is not none {
+    @is_in_step(open) and @next_rank(open) == rank + 1 and @next_day > old @next_day
+  }
+
+  claim if succeeds and result is none {
+    every day: Int {
+      if open.has(day) { open.rank(day) < rank + max(-@offset, 0) }
+    }
+  }
+
   while @waiting.size <= @offset.abs() {
+    invariant @is_waiting_in_order(open) and @next_rank(open) == rank
+    invariant @waiting.size <= @offset.abs() + 1
+    invariant @next_day - old @next_day >= @waiting.size - (old self).waiting.size
+
     day = try business_day_from(@next_day - 1, true, calendar)
     @waiting.push_back(day)
     @next_day = day + 1
@@ -57,6 +88,18 @@ internal fn counted_to<E>(
   roll: Roll,
   calendar: readonly fn(time.Date) -> DayKind fails E,
 ) -> List<Placed> fails E {
+  spec open = BusinessDays.of(calendar)
+  spec offset = open.rank(hop.to) - open.rank(hop.from)
+
+  proved require open.has(hop.from) and open.has(hop.to)
+  claim if succeeds {
+    business_firing.all_fire_on(result, timetable.clocks, hop.to)
+  }
+
+  claim if succeeds {
+    every each in result { open.is_counted_rightly(each.cause.shift, hop.to, offset) }
+  }
+
   if hop.from == hop.to { return rolled_to(timetable, hop.from, roll, calendar) }
 
   // A gap may have stopped earlier hops from taking the times of day from `start` on, and those
@@ -67,21 +110,26 @@ internal fn counted_to<E>(
   is_backward = hop.to < hop.from
   var placed = List<Placed>(), source = hop.from, reached = hop.to
   while start < end {
-    for each in take rolled_to(timetable, source, roll, calendar) {
-      time_of_day = each.target.floor_mod(wall.day_seconds)
-      if not (start <= time_of_day < end) { continue }
+    invariant open.has(source) and open.has(reached)
+    invariant open.rank(reached) - open.rank(source) == offset
+    invariant if is_backward { reached >= hop.to } else { reached <= hop.to }
+    invariant business_firing.all_fire_on(placed, timetable.clocks, hop.to)
+    invariant every each in placed { open.is_counted_rightly(each.cause.shift, hop.to, offset) }
+    decreases if is_backward { wall.last_day - reached } else { reached - wall.first_day }
 
-      var cause = take each.cause
-      cause.shift.counted_from = time.Date.from_day_number(source)
-      cause.shift.is_sent_further = reached != hop.to
-      placed.push(Placed { target: wall.on_day(hop.to, time_of_day), cause })
+    var rolled = rolled_to(timetable, source, roll, calendar)
+    rolled.retain(each => start <= each.time_of_day() < end)
+    for edit each in rolled {
+      each.target = wall.on_day(hop.to, each.time_of_day())
+      each.cause.shift.counted_from = time.Date.from_day_number(source)
+      each.cause.shift.is_sent_further = reached != hop.to
     }
 
+    placed.append(rolled)
     reached = business_day_from(reached, is_backward, calendar) else break
     start = max(start, timetable.carried_from(reached))
-    if start < end {
-      source = business_day_from(source, is_backward, calendar) else break
-    }
+    if start >= end { break }
+    source = business_day_from(source, is_backward, calendar) else break
   }
 
   placed
@@ -93,12 +141,59 @@ fn business_day_from<E>(
   is_forward: Bool,
   calendar: readonly fn(time.Date) -> DayKind fails E,
 ) -> time.DayNumber? fails E {
+  spec open = BusinessDays.of(calendar)
+
+  proved require wall.first_day - 1 <= start <= wall.last_day
+  claim if succeeds and result is some(day) {
+    open.has(day)
+      and if is_forward {
+        day > start and open.rank(day) == open.rank(start + 1)
+      } else {
+        day < start and open.rank(day) == open.rank(start) - 1
+      }
+  }
+
+  claim if succeeds and result is none {
+    if is_forward {
+      open.rank(wall.last_day + 1) == open.rank(start + 1)
+    } else {
+      open.rank(start) == 0
+    }
+  }
+
   step = if is_forward { 1 } else { -1 }
   var day = start + step
   while wall.first_day <= day <= wall.last_day {
+    invariant if is_forward {
+      start < day <= wall.last_day + 1 and open.rank(day) == open.rank(start + 1)
+    } else {
+      day < start and open.rank(day + 1) == open.rank(start)
+    }
+
+    decreases if is_forward { wall.last_day - day } else { day - wall.first_day }
+
     if ask(calendar, day) is :business { return day }
     day += step
   }
 
   none
+}
+
+internal spec fn Hop.spans(self, open: BusinessDays, offset: Int) -> Bool {
+  open.has(@from) and open.has(@to) and open.rank(@to) - open.rank(@from) == offset
+}
+
+// How many business days come before the one that the next hop leads to.
+internal spec fn Hops.next_rank(self, open: BusinessDays) -> Int {
+  open.rank(@next_day) - @waiting.size + max(@offset, 0)
+}
+
+internal spec fn Hops.is_in_step(self, open: BusinessDays) -> Bool {
+  @waiting.size <= @offset.abs() and @is_waiting_in_order(open)
+}
+
+spec fn Hops.is_waiting_in_order(self, open: BusinessDays) -> Bool {
+  wall.first_day <= @next_day <= wall.last_day + 1 and every i, day in @waiting.items() {
+    open.has(day) and open.rank(day) == open.rank(@next_day) - @waiting.size + i
+  }
 }

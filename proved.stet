@@ -2,6 +2,7 @@
 import time
 import ./firing { add_counts, includes }
 import ./holidaycron { DayKind, Expression, Firing, Policy, TimeZone, TooFewFirings }
+import ./holidaycron { BusinessFiring, Roll }
 import ./job { Job, due_times_run, move_ends, runs_are_due }
 import ./wall { day_seconds }
 
@@ -183,3 +184,47 @@ spec fn covers(firings: [Firing], after: Moment, from: Int, to: Int) -> Bool {
 }
 
 spec fn is_between(instant: Int, a: Int, b: Int) -> Bool { min(a, b) < instant < max(a, b) }
+
+// As above, these two stand for any calendar that next_business_firings may be given.
+pub fn next_business_with_any_calendar(
+  cron: Expression,
+  clocks: TimeZone,
+  after: Moment,
+  count: Size,
+  roll: Roll,
+  offset: Int,
+  days: Map<time.Date, DayKind>,
+) -> List<BusinessFiring> {
+  // No job runs on a day that the calendar lists as closed.
+  claim if succeeds {
+    every firing in result { days.get(firing.local.date) is none | some(:business) }
+  }
+
+  holidaycron.next_business_firings(
+    cron,
+    clocks,
+    after,
+    count,
+    roll,
+    offset,
+    date => days.get(date) else :business,
+  )
+}
+
+pub fn next_business_with_failing_calendar(
+  cron: Expression,
+  clocks: TimeZone,
+  after: Moment,
+  count: Size,
+  roll: Roll,
+  offset: Int,
+  days: Map<time.Date, DayKind>,
+) -> List<BusinessFiring> {
+  claim if succeeds {
+    every firing in result { days.get(firing.local.date) is some(:business) }
+  }
+
+  holidaycron.next_business_firings(cron, clocks, after, count, roll, offset, date => {
+    days.get(date) else fail UnknownDate { date }
+  })
+}

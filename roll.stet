@@ -5,7 +5,8 @@
 import time
 import ./business_firing { BusinessCause, ClosedDay, Move, Placed, Shift, Turn }
 import ./holidays { DayKind, ask }
-import ./timetable { Batch, Timetable, times_between }
+import ./timetable { Batch, Timetable, have_due, times_between }
+import ./time_zone { TimeZone }
 import ./wall
 
 // Where a time that's due on a holiday or a weekend goes: to the next business day, or to the
@@ -40,10 +41,14 @@ internal fn rolled_to<E>(
   roll: Roll,
   calendar: readonly fn(time.Date) -> DayKind fails E,
 ) -> List<Placed> fails E {
+  claim if succeeds { are_rolled_to(result, timetable.clocks, day) }
+
   batches = timetable.batches_on(day)
   var placed = unshifted(batches)
 
   for is_turned in [false, true] {
+    invariant are_rolled_to(placed, timetable.clocks, day)
+
     if is_turned and not roll.is_modified { break }
     room = Room.on(timetable, day, batches, roll.is_forward != is_turned)
     for move, listed in arrivals_on(timetable, day, roll, is_turned, calendar) {
@@ -55,6 +60,8 @@ internal fn rolled_to<E>(
 }
 
 fn unshifted(batches: [Batch]) -> List<Placed> {
+  claim every each in result { each.is_uncounted() and have_due(batches, each.target) }
+
   var placed = List<Placed>()
   for batch in batches {
     for time in batch.times {
@@ -77,6 +84,10 @@ fn arrivals_on<E>(
   is_turned: Bool,
   calendar: readonly fn(time.Date) -> DayKind fails E,
 ) -> Map<Move, List<Displaced>> fails E {
+  claim if succeeds {
+    every _, listed in result { are_well_formed(listed) }
+  }
+
   // The search goes against the moves.
   is_searching_on = roll.is_forward == is_turned
   month_edge = wall.edge_of_month(day, is_searching_on)
@@ -169,6 +180,9 @@ fn displace(edit listed: List<Displaced>, day: time.DayNumber, times: [wall.Time
 
 // Works out the room that a business day's own batches leave.
 fn Room.on(timetable: Timetable, day: time.DayNumber, batches: [Batch], is_forward: Bool) -> Room {
+  proved require timetable.all_fire_on(batches, day)
+  claim result.is_on(timetable.clocks, day)
+
   free_until = timetable.carried_from(day)
   batch = (if is_forward { batches.first() } else { batches.last() })
     else return Room { day, free_from: 0, free_until, met: none }
@@ -191,6 +205,12 @@ fn Room.on(timetable: Timetable, day: time.DayNumber, batches: [Batch], is_forwa
 
 // Moves or merges the due times that have arrived.
 fn Room.land(self, edit placed: List<Placed>, move: Move, arrival: Displaced) {
+  proved require wall.are_sorted(arrival.times)
+  claim every each in placed {
+    (any before in old placed { identical(before, each) })
+      or (each.is_uncounted() and @has(each.target))
+  }
+
   for time in times_between(arrival.times, @free_from, @free_until) {
     placed.push(Placed { target: wall.on_day(@day, time), cause: arrival.cause(move, [time]) })
   }
@@ -210,5 +230,28 @@ fn Displaced.cause(self, take move: Move, times: [wall.TimeOfDay]) -> BusinessCa
     first_due: wall.label(wall.on_day(@first_day, times[0])),
     last_due: wall.label(wall.on_day(@last_day, times[times.size - 1])),
     count: @day_count * times.size,
+  }
+}
+
+spec fn are_well_formed(listed: [Displaced]) -> Bool {
+  every arrival in listed { wall.are_sorted(arrival.times) }
+}
+
+spec fn Room.has(self, target: Int) -> Bool {
+  @met == target or any time: wall.TimeOfDay {
+    @free_from <= time < @free_until and target == @day * wall.day_seconds + time
+  }
+}
+
+spec fn Room.is_on(self, clocks: TimeZone, day: Int) -> Bool {
+  every target: Int {
+    if @has(target) { clocks.firing_day(target) == day }
+  }
+}
+
+// Whether they all fire on a day, and no offset has been counted yet.
+internal spec fn are_rolled_to(placed: [Placed], clocks: TimeZone, day: Int) -> Bool {
+  every each in placed {
+    clocks.firing_day(each.target) == day and each.is_uncounted()
   }
 }
