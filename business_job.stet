@@ -2,9 +2,12 @@
 // a time, and none of this is ever run.
 import time
 import ./business_firing { Shift }
+import ./expression { Expression }
 import ./holidays { DayKind }
 import ./job { kinds_in }
-import ./wall { first_day }
+import ./roll { Roll }
+import ./time_zone { TimeZone }
+import ./wall { day_seconds, first_day, last_day, month_of, precedes }
 
 // The days that a calendar calls business days. `kinds` has its answer for every date, in order.
 internal spec data BusinessDays { kinds: List<DayKind> }
@@ -16,7 +19,7 @@ internal spec fn BusinessDays.of<E>(
 }
 
 internal spec fn BusinessDays.has(self, day: Int) -> Bool {
-  day <= wall.last_day and @kinds.get(day - first_day) is some(:business)
+  day <= last_day and @kinds.get(day - first_day) is some(:business)
 }
 
 // How many business days come before a day.
@@ -62,4 +65,115 @@ internal spec fn BusinessDays.is_counted_rightly(
     and @has(date.day_number())
     and overshoot >= 0
     and shift.is_sent_further == (overshoot > 0)
+}
+
+// A business day, as a move finds it.
+internal spec data OpenDay { cron: Expression, clocks: TimeZone, day: Int }
+
+// Whether a wall time is one of its unshifted firings.
+internal spec fn OpenDay.has_own(self, due: Int) -> Bool {
+  @cron.is_due(due) and @clocks.firing_day(due) == @day
+}
+
+internal spec fn OpenDay.wall_at(self, time: Int) -> Int { @day * day_seconds + time }
+
+// Whether a time of day would fire on it.
+internal spec fn OpenDay.can_take(self, time: Int) -> Bool {
+  @clocks.firing_day(@wall_at(time)) == @day
+}
+
+// Whether a move with this time of day can't go past it.
+internal spec fn OpenDay.stops(self, time: Int) -> Bool {
+  @can_take(time) or any own: Int { @has_own(own) }
+}
+
+// Whether a move gets to its own time of day without reaching an unshifted firing.
+internal spec fn OpenDay.is_free(self, time: Int, is_forward: Bool) -> Bool {
+  @can_take(time) and every own: Int {
+    if @has_own(own) {
+      precedes(@clocks.instant_of(@wall_at(time)), @clocks.instant_of(own), is_forward)
+    }
+  }
+}
+
+// Whether this is the first of its due times that a move would meet.
+internal spec fn OpenDay.is_met(self, own: Int, is_forward: Bool) -> Bool {
+  @has_own(own) and every other: Int {
+    if @has_own(other) { not precedes(other, own, is_forward) }
+  }
+}
+
+// Whether a move that stops on this day ends at the wall time `target`.
+internal spec fn OpenDay.puts(self, time: Int, is_forward: Bool, target: Int) -> Bool {
+  opaque
+  if @is_free(time, is_forward) { target == @wall_at(time) } else { @is_met(target, is_forward) }
+}
+
+// All that a caller says about a job, apart from its offset.
+internal spec data BusinessJob {
+  cron: Expression,
+  clocks: TimeZone,
+  roll: Roll,
+  open: BusinessDays,
+}
+
+internal spec fn BusinessJob.of<E>(
+  cron: Expression,
+  clocks: TimeZone,
+  roll: Roll,
+  calendar: readonly fn(time.Date) -> DayKind fails E,
+) -> BusinessJob {
+  BusinessJob { cron, clocks, roll, open: BusinessDays.of(calendar) }
+}
+
+internal spec fn BusinessJob.on(self, day: Int) -> OpenDay {
+  OpenDay { cron: @cron, clocks: @clocks, day }
+}
+
+internal spec fn BusinessJob.stops(self, day: Int, time: Int) -> Bool {
+  opaque
+  @open.has(day) and @on(day).stops(time)
+}
+
+// Whether no day between these two stops the moves that have this time of day.
+internal spec fn BusinessJob.is_clear(self, from: Int, to: Int, time: Int) -> Bool {
+  every day in min(from, to) + 1..max(from, to) { not @stops(day, time) }
+}
+
+// Whether the roll is modified, and wouldn't end in the same month if it went its own way.
+internal spec fn BusinessJob.turns(self, from: Int, time: Int) -> Bool {
+  @roll.is_modified and every day in first_day..last_day + 1 {
+    if precedes(from, day, @roll.is_forward) and month_of(day) == month_of(from) {
+      not @stops(day, time)
+    }
+  }
+}
+
+// Whether a time of day is moved off the closed day `from` and stops on `day`, by turning or not.
+internal spec fn BusinessJob.moves(self, from: Int, time: Int, day: Int, is_turned: Bool) -> Bool {
+  opaque
+  first_day <= from <= last_day
+    and not @open.has(from)
+    and @turns(from, time) == is_turned
+    and precedes(from, day, @roll.is_forward != is_turned)
+    and @is_clear(from, day, time)
+    and @stops(day, time)
+}
+
+internal spec fn BusinessJob.gets_to(self, due: Int, day: Int, is_turned: Bool) -> Bool {
+  @cron.is_due(due) and @moves(@clocks.firing_day(due), due.floor_mod(day_seconds), day, is_turned)
+}
+
+internal spec fn BusinessJob.is_moved_to(self, due: Int, target: Int, is_turned: Bool) -> Bool {
+  day = @clocks.firing_day(target)
+  @gets_to(due, day, is_turned)
+    and @on(day).puts(due.floor_mod(day_seconds), @roll.is_forward != is_turned, target)
+}
+
+// Whether the roll leaves a due time at the wall time `target`.
+internal spec fn BusinessJob.rolls_to(self, due: Int, target: Int) -> Bool {
+  opaque
+  (@cron.is_due(due) and @open.has(@clocks.firing_day(due)) and target == due)
+    or @is_moved_to(due, target, false)
+    or @is_moved_to(due, target, true)
 }

@@ -2,12 +2,16 @@
 //
 // As in holidays.stet, each business day works out what lands on it by looking at the days around
 // it. So the answer doesn't depend on where a search began.
+
+part proofs/roll
+
 import time
 import ./business_firing { BusinessCause, ClosedDay, Move, Placed, Shift, Turn }
+import ./business_job { BusinessDays, BusinessJob, OpenDay }
 import ./holidays { DayKind, ask }
-import ./timetable { Batch, Timetable, have_due, times_between }
-import ./time_zone { TimeZone }
-import ./wall
+import ./timetable { Batch, Timetable, are_in_order, have_due, times_between }
+import ./time_zone
+import ./wall { month_of, precedes }
 
 // Where a time that's due on a holiday or a weekend goes: to the next business day, or to the
 // previous one. It keeps its time of day. If it would reach or pass a firing that isn't moved, it's
@@ -24,11 +28,16 @@ pub table Roll       | is_forward: Bool | is_modified: Bool {
 // Due times that have to leave closed days: the same times of day, on `day_count` days from
 // `first_day` to `last_day`. They're moved together, so a long closure lands as quickly as one day.
 data Displaced {
+  move: Move,
   times: [wall.TimeOfDay],
   first_day: time.DayNumber,
   last_day: time.DayNumber,
   day_count: Int,
 }
+
+// The days on one side of `day`, as far as `reach`. Their business days stop any move whose time of
+// day is before `until`.
+data Barrier { day: time.DayNumber, is_onward: Bool, reach: time.DayNumber, until: Int }
 
 // What a move finds on a business day. It keeps its time of day if that's at least `free_from` and
 // less than `free_until`. Otherwise it's merged into the due time `met`, if there is one.
@@ -41,30 +50,52 @@ internal fn rolled_to<E>(
   roll: Roll,
   calendar: readonly fn(time.Date) -> DayKind fails E,
 ) -> List<Placed> fails E {
-  claim if succeeds { are_rolled_to(result, timetable.clocks, day) }
+  spec job = BusinessJob.of(timetable.expression, timetable.clocks, roll, calendar)
+
+  proved require job.open.has(day)
+  claim if succeeds { are_rolled_rightly(result, job, day) }
+  claim if succeeds {
+    every due: Int {
+      every target: Int {
+        if job.rolls_to(due, target) and job.clocks.firing_day(target) == day {
+          have_target(result, target)
+        }
+      }
+    }
+  }
 
   batches = timetable.batches_on(day)
   var placed = unshifted(batches)
-
-  for is_turned in [false, true] {
-    invariant are_rolled_to(placed, timetable.clocks, day)
-
-    if is_turned and not roll.is_modified { break }
-    room = Room.on(timetable, day, batches, roll.is_forward != is_turned)
-    for move, listed in arrivals_on(timetable, day, roll, is_turned, calendar) {
-      for arrival in listed { room.land(edit placed, move, arrival) }
-    }
+  placed.append(moved_to(timetable, day, batches, roll, false, calendar))
+  if roll.is_modified {
+    placed.append(moved_to(timetable, day, batches, roll, true, calendar))
   }
 
   placed
 }
 
 fn unshifted(batches: [Batch]) -> List<Placed> {
-  claim every each in result { each.is_uncounted() and have_due(batches, each.target) }
+  claim every each in result { is_unshifted(each) and have_due(batches, each.target) }
+  claim every due: Int {
+    if have_due(batches, due) { have_target(result, due) }
+  }
 
   var placed = List<Placed>()
-  for batch in batches {
-    for time in batch.times {
+  for done, batch in batches {
+    invariant every due: Int {
+      if have_due(batches[..done], due) { have_target(placed, due) }
+    }
+
+    spec earlier = placed
+    for times_done, time in batch.times {
+      invariant every due: Int {
+        if have_target(earlier, due) { have_target(placed, due) }
+      }
+
+      invariant every each in batch.times[..times_done] {
+        have_target(placed, batch.day * wall.day_seconds + each)
+      }
+
       target = wall.on_day(batch.day, time)
       due = wall.label(target)
       cause = BusinessCause { shift: Shift {}, first_due: due, last_due: due, count: 1 }
@@ -75,58 +106,143 @@ fn unshifted(batches: [Batch]) -> List<Placed> {
   placed
 }
 
-// Returns the due times whose moves get as far as a business day, by what they left. They're those
-// that go the roll's own way, or else those that turn round.
+// Returns the due times that are moved to a business day, given its own batches. They're those that
+// go the roll's own way, or else those that turn round.
+fn moved_to<E>(
+  timetable: Timetable,
+  day: time.DayNumber,
+  batches: [Batch],
+  roll: Roll,
+  is_turned: Bool,
+  calendar: readonly fn(time.Date) -> DayKind fails E,
+) -> List<Placed> fails E {
+  spec job = BusinessJob.of(timetable.expression, timetable.clocks, roll, calendar)
+
+  proved require job.open.has(day) and are_batches_of(batches, job.on(day))
+  proved require roll.is_modified or not is_turned
+  claim if succeeds { are_rolled_rightly(result, job, day) }
+  claim if succeeds {
+    every due: Int {
+      every target: Int {
+        if job.is_moved_to(due, target, is_turned) and job.clocks.firing_day(target) == day {
+          have_target(result, target)
+        }
+      }
+    }
+  }
+
+  room = Room.on(timetable, day, batches, roll.is_forward != is_turned)
+  arrivals = arrivals_on(timetable, day, roll, is_turned, calendar)
+  var placed = List<Placed>()
+  for done, arrival in arrivals {
+    invariant every each in placed {
+      any arrival in arrivals { room.accounts_for(each, arrival) }
+    }
+
+    invariant every time: wall.TimeOfDay {
+      if have_time(arrivals[..done], time) { room.has_placed(time, placed) }
+    }
+
+    placed.append(room.land(arrival))
+  }
+
+  proof landings_are_right(job, room, arrivals, placed, is_turned)
+  placed
+}
+
+// Returns the due times whose moves stop on a business day.
 fn arrivals_on<E>(
   timetable: Timetable,
   day: time.DayNumber,
   roll: Roll,
   is_turned: Bool,
   calendar: readonly fn(time.Date) -> DayKind fails E,
-) -> Map<Move, List<Displaced>> fails E {
+) -> List<Displaced> fails E {
+  spec job = BusinessJob.of(timetable.expression, timetable.clocks, roll, calendar)
+
+  proved require job.open.has(day) and (roll.is_modified or not is_turned)
+  claim if succeeds { all_get_to(result, job, day, is_turned) }
   claim if succeeds {
-    every _, listed in result { are_well_formed(listed) }
+    every due: Int {
+      if job.gets_to(due, day, is_turned) { have_time(result, due.floor_mod(wall.day_seconds)) }
+    }
   }
 
   // The search goes against the moves.
-  is_searching_on = roll.is_forward == is_turned
-  month_edge = wall.edge_of_month(day, is_searching_on)
+  is_onward = roll.is_forward == is_turned
+  month_edge = wall.edge_of_month(day, is_onward)
   furthest = if roll.is_modified and not is_turned {
     month_edge
   } else {
-    wall.edge_of_time(is_searching_on)
+    wall.edge_of_time(is_onward)
   }
 
-  // Other business days stop the times of day before `start`, and this one those before `end`.
-  var start = 0
+  // This day stops the times of day before `end`, unless the barrier has stopped them already.
   end = stops_until(timetable, day)
+  var barrier = Barrier { day, is_onward, reach: day, until: 0 }
 
-  var arrivals = Map<Move, List<Displaced>>(), turn: Turn? = none
+  var by_move = Map<Move, List<Displaced>>()
   for distance in 1..(furthest - day).abs() + 1 {
-    source = if is_searching_on { day + distance } else { day - distance }
+    spec next = away(day, distance, is_onward)
 
-    // A time doesn't turn round if any day in the rest of its month would stop it.
-    if is_turned
-        and start < end
-        and (distance == 1 or source == wall.edge_of_month(source, not is_searching_on)) {
-      start = max(start, month_stops_until(timetable, source, is_searching_on, calendar))
-      turn = if distance <= (month_edge - day).abs() { :to_stay_in_month } else { :out_of_month }
+    invariant barrier.day == day and barrier.is_onward == is_onward
+    invariant barrier.is_true_to(timetable, job.open)
+    invariant barrier.reach == away(next, -1, is_onward)
+      or (is_turned and wall.is_month_edge(barrier.reach, next, is_onward))
+    invariant every _, listed in by_move { all_get_to(listed, job, day, is_turned) }
+    invariant every due: Int {
+      if job.gets_to(due, day, is_turned)
+          and precedes(job.clocks.firing_day(due), next, is_onward) {
+        any _, listed in by_move { have_time(listed, due.floor_mod(wall.day_seconds)) }
+      }
     }
 
-    if start >= end { break }
-    off = closed_as(ask(calendar, source)) else {
-      start = max(start, stops_until(timetable, source))
-      continue
+    source = if is_onward { day + distance } else { day - distance }
+    if barrier.until >= end {
+      proof none_from_beyond(job, timetable, barrier, source, is_turned)
+      break
     }
 
-    for batch in timetable.batches_on(source) {
-      times = times_between(batch.times, start, end)
-      if times.is_empty() { continue }
-      displace(edit arrivals.get_or_insert(Move { off, turn }, []), batch.day, times)
+    // A time only turns round if no day in the rest of its month would stop it.
+    if (barrier.reach - day).abs() < distance {
+      reach = if is_turned { wall.edge_of_month(source, is_onward) } else { source }
+      barrier.extend(timetable, reach, calendar)
+    }
+
+    off = closed_as(ask(calendar, source)) else continue
+    var move = Move { off }
+    if is_turned {
+      move.turn = if barrier.reach == month_edge { :to_stay_in_month } else { :out_of_month }
+    }
+
+    proof moves_from(job, timetable, barrier, source, is_turned)
+    batches = timetable.batches_on(source)
+    prove every due: Int {
+      (have_due(batches, due) and barrier.until <= due.floor_mod(wall.day_seconds) < end)
+        == (job.gets_to(due, day, is_turned) and job.clocks.firing_day(due) == source)
+    }
+
+    displace(edit by_move.get_or_insert(move, []), move, batches, barrier.until, end)
+  }
+
+  proof none_from_outside(job, day, furthest, is_turned)
+  line_up(by_move.values())
+}
+
+fn line_up(take lists: List<List<Displaced>>) -> List<Displaced> {
+  claim every arrival in result {
+    any listed in old lists {
+      any each in listed { identical(each, arrival) }
     }
   }
 
-  arrivals
+  claim every listed in old lists {
+    every time: Int {
+      if have_time(listed, time) { have_time(result, time) }
+    }
+  }
+
+  lists.flat_map(listed => listed)
 }
 
 fn closed_as(take kind: DayKind) -> ClosedDay? {
@@ -140,6 +256,9 @@ fn closed_as(take kind: DayKind) -> ClosedDay? {
 // Returns the time of day before which a business day stops a move. That's nearly always the whole
 // day, but one with no firing of its own lets through the times that a gap would carry off it.
 fn stops_until(timetable: Timetable, day: time.DayNumber) -> Int {
+  claim result <= wall.day_seconds
+  claim every time: wall.TimeOfDay { (time < result) == open_day(timetable, day).stops(time) }
+
   carried_from = timetable.carried_from(day)
   if carried_from < wall.day_seconds and timetable.batches_on(day).is_empty() {
     carried_from
@@ -148,110 +267,152 @@ fn stops_until(timetable: Timetable, day: time.DayNumber) -> Int {
   }
 }
 
-// Returns the time of day before which some day stops a move, from `from` to the edge of its month.
-fn month_stops_until<E>(
+// Takes in the days as far as `reach`.
+fn Barrier.extend<E>(
+  edit self,
   timetable: Timetable,
-  from: time.DayNumber,
-  is_forward: Bool,
+  reach: time.DayNumber,
   calendar: readonly fn(time.Date) -> DayKind fails E,
-) -> Int fails E {
-  var until = 0
-  for distance in 0..(wall.edge_of_month(from, is_forward) - from).abs() + 1 {
-    day = if is_forward { from + distance } else { from - distance }
-    if ask(calendar, day) is :business { until = max(until, stops_until(timetable, day)) }
-    if until == wall.day_seconds { break }
+) fails E {
+  spec open = BusinessDays.of(calendar)
+
+  proved require @is_true_to(timetable, open) and precedes(@reach, reach, @is_onward)
+  claim @day == old @day and @is_onward == old @is_onward
+  claim if succeeds { @reach == reach and @is_true_to(timetable, open) }
+
+  // Once every time of day is stopped, the calendar needn't know the rest.
+  while @reach != reach and @until < wall.day_seconds {
+    invariant @is_true_to(timetable, open) and not precedes(reach, @reach, @is_onward)
+    decreases (reach - @reach).abs()
+
+    @reach += if @is_onward { 1 } else { -1 }
+    if ask(calendar, @reach) is :business { @until = max(@until, stops_until(timetable, @reach)) }
   }
 
-  until
+  @reach = reach
 }
 
-// Adds a day's due times to those that leave for the same reason.
-fn displace(edit listed: List<Displaced>, day: time.DayNumber, times: [wall.TimeOfDay]) {
-  from times
+// Adds a day's due times to those that make the same move, if they're from `start` to before `end`.
+fn displace(
+  edit listed: List<Displaced>,
+  move: Move,
+  take batches: List<Batch>,
+  start: Int,
+  end: Int,
+) {
+  from batches
 
-  if edit listed.first_where(each => each.times == times) is some(alike) {
-    alike.first_day = min(alike.first_day, day)
-    alike.last_day = max(alike.last_day, day)
-    alike.day_count += 1
-  } else {
-    listed.push(Displaced { times, first_day: day, last_day: day, day_count: 1 })
+  proved require every batch in batches { wall.are_sorted(batch.times) }
+  claim if are_well_formed(old listed) { are_well_formed(listed) }
+  claim every due: Int {
+    if cite(listed, due) {
+      cite(old listed, due)
+        or (have_due(old batches, due) and start <= due.floor_mod(wall.day_seconds) < end)
+    }
+  }
+
+  claim every time: Int {
+    if have_time(old listed, time) { have_time(listed, time) }
+  }
+
+  claim every due: Int {
+    time = due.floor_mod(wall.day_seconds)
+    if have_due(old batches, due) and start <= time < end { have_time(listed, time) }
+  }
+
+  for batch in batches {
+    times = times_between(batch.times, start, end)
+    if times.is_empty() { continue }
+    if edit listed.first_where(each => each.times == times) is some(alike) {
+      alike.first_day = min(alike.first_day, batch.day)
+      alike.last_day = max(alike.last_day, batch.day)
+      alike.day_count += 1
+    } else {
+      listed.push(Displaced {
+        move,
+        times,
+        first_day: batch.day,
+        last_day: batch.day,
+        day_count: 1,
+      })
+    }
   }
 }
 
 // Works out the room that a business day's own batches leave.
 fn Room.on(timetable: Timetable, day: time.DayNumber, batches: [Batch], is_forward: Bool) -> Room {
-  proved require timetable.all_fire_on(batches, day)
-  claim result.is_on(timetable.clocks, day)
+  spec open = open_day(timetable, day)
+
+  proved require are_batches_of(batches, open)
+  claim result.is_of(open, is_forward)
 
   free_until = timetable.carried_from(day)
   batch = (if is_forward { batches.first() } else { batches.last() })
     else return Room { day, free_from: 0, free_until, met: none }
 
+  met = wall.on_day(batch.day, batch.times[if is_forward { 0 } else { batch.times.size - 1 }])
+  prove have_due(batches, met)
+  prove open.is_met(met, is_forward)
+  proof free_times(open, met, is_forward)
+
   // No time comes before a day's first firing, since every day that's due has the same times, and
   // any other can only have one that a gap carried to its first instant.
-  if is_forward {
-    return Room {
-      day,
-      free_from: free_until,
-      free_until,
-      met: wall.on_day(batch.day, batch.times[0]),
-    }
-  }
+  if is_forward { return Room { day, free_from: free_until, free_until, met } }
 
-  met = wall.on_day(batch.day, batch.times[batch.times.size - 1])
   free_from = timetable.clocks.first_reaching(met).wall - wall.on_day(day, 0) + 1
   Room { day, free_from: min(free_from, free_until), free_until, met }
 }
 
-// Moves or merges the due times that have arrived.
-fn Room.land(self, edit placed: List<Placed>, move: Move, arrival: Displaced) {
-  proved require wall.are_sorted(arrival.times)
-  claim every each in placed {
-    (any before in old placed { identical(before, each) })
-      or (each.is_uncounted() and @has(each.target))
+// Moves or merges due times that have arrived.
+fn Room.land(self, arrival: Displaced) -> List<Placed> {
+  proved require wall.are_sorted(arrival.times) and @free_from <= max(@free_until, 0)
+  claim every each in result { @accounts_for(each, arrival) }
+  claim every time in arrival.times { @has_placed(time, result) }
+
+  var placed = times_between(arrival.times, @free_from, @free_until).map(time => {
+    Placed { target: wall.on_day(@day, time), cause: arrival.cause([time], false) }
+  })
+
+  target = @met else return placed
+  earlier = times_between(arrival.times, 0, @free_from)
+  later = times_between(arrival.times, @free_until, wall.day_seconds)
+  if not earlier.is_empty() {
+    placed.push(Placed { target, cause: arrival.cause(earlier, true) })
   }
 
-  for time in times_between(arrival.times, @free_from, @free_until) {
-    placed.push(Placed { target: wall.on_day(@day, time), cause: arrival.cause(move, [time]) })
+  if not later.is_empty() {
+    placed.push(Placed { target, cause: arrival.cause(later, true) })
   }
 
-  target = @met else return
-  for (from, until) in [(0, @free_from), (@free_until, wall.day_seconds)] {
-    times = times_between(arrival.times, from, until)
-    if times.is_empty() { continue }
-    placed.push(Placed { target, cause: arrival.cause(Move { ..move, is_merged: true }, times) })
-  }
+  placed
 }
 
 // Makes the cause for some of its times of day.
-fn Displaced.cause(self, take move: Move, times: [wall.TimeOfDay]) -> BusinessCause {
+fn Displaced.cause(self, times: [wall.TimeOfDay], is_merged: Bool) -> BusinessCause {
+  proved require not times.is_empty()
+  proved require every time in times { @times.has(time) }
+  claim @has(wall.unlabel(result.first_due), times[0])
+  claim @has(wall.unlabel(result.last_due), times[times.size - 1])
+  claim result.shift.counted_from is none and not result.shift.is_sent_further
+
   BusinessCause {
-    shift: Shift { move },
+    shift: Shift { move: Move { ..@move, is_merged } },
     first_due: wall.label(wall.on_day(@first_day, times[0])),
     last_due: wall.label(wall.on_day(@last_day, times[times.size - 1])),
     count: @day_count * times.size,
   }
 }
 
-spec fn are_well_formed(listed: [Displaced]) -> Bool {
-  every arrival in listed { wall.are_sorted(arrival.times) }
-}
-
-spec fn Room.has(self, target: Int) -> Bool {
-  @met == target or any time: wall.TimeOfDay {
-    @free_from <= time < @free_until and target == @day * wall.day_seconds + time
-  }
-}
-
-spec fn Room.is_on(self, clocks: TimeZone, day: Int) -> Bool {
-  every target: Int {
-    if @has(target) { clocks.firing_day(target) == day }
-  }
-}
-
-// Whether they all fire on a day, and no offset has been counted yet.
-internal spec fn are_rolled_to(placed: [Placed], clocks: TimeZone, day: Int) -> Bool {
+// Whether the roll leaves each one's first and last due times at its target, which is on `day`.
+internal spec fn are_rolled_rightly(placed: [Placed], job: BusinessJob, day: Int) -> Bool {
   every each in placed {
-    clocks.firing_day(each.target) == day and each.is_uncounted()
+    each.is_uncounted()
+      and job.clocks.firing_day(each.target) == day
+      and job.rolls_to(wall.unlabel(each.cause.first_due), each.target)
+      and job.rolls_to(wall.unlabel(each.cause.last_due), each.target)
   }
+}
+
+internal spec fn have_target(placed: [Placed], target: Int) -> Bool {
+  any each in placed { each.target == target }
 }

@@ -20,11 +20,13 @@ internal fn Timetable.batches_on(self, day: time.DayNumber) -> List<Batch> {
     have_due(result, due) == (@expression.is_due(due) and @clocks.firing_day(due) == day)
   }
 
+  claim are_in_order(result)
   claim result.is_empty() == not @is_due_to_fire_on(day)
 
   start = @start_of(day)
   var batches = List<Batch>()
   for due_day in max(wall.day_of(start), wall.first_day)..day + 1 {
+    invariant are_in_order(batches) and every batch in batches { batch.day < due_day }
     invariant every due: Int {
       have_due(batches, due)
         == (@expression.is_due(due)
@@ -140,6 +142,12 @@ internal spec fn Timetable.is_due_to_fire_on(self, day: Int) -> Bool {
 // Whether a wall time is one of the batch's.
 internal spec fn Batch.has(self, due: Int) -> Bool {
   any time in @times { due == @day * wall.day_seconds + time }
+}
+
+internal spec fn are_in_order(batches: [Batch]) -> Bool {
+  every j in 0..batches.size {
+    every i in 0..j { batches[i].day < batches[j].day }
+  }
 }
 
 internal spec fn have_due(batches: [Batch], due: Int) -> Bool {

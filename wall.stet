@@ -26,8 +26,12 @@ pub fn edge_of_time(is_forward: Bool) -> time.DayNumber {
 
 // Returns the last day of a day's month, or going backward its first.
 pub fn edge_of_month(day: time.DayNumber, is_forward: Bool) -> time.DayNumber {
+  claim is_month_edge(result, day, is_forward)
+
   month = time.Date.from_day_number(day).year_month()
-  (if is_forward { month.last_day() } else { month.first_day() }).day_number()
+  edge = if is_forward { month.last_day() } else { month.first_day() }
+  proof month_ends(day, edge, is_forward)
+  edge.day_number()
 }
 
 // Returns the date and time that a clock shows at a wall time in the years 0 to 9999.
@@ -39,6 +43,68 @@ pub fn label(wall: Int) -> zone.LocalTime {
     date: time.Date.from_day_number(day_of(wall)),
     time: time.TimeOfDay.from_ms_since_midnight(wall.floor_mod(day_seconds) * 1000),
   }
+}
+
+// Whether something that goes forward, or else backward, would get to `a` before `b`.
+pub spec fn precedes(a: Int, b: Int, is_forward: Bool) -> Bool {
+  if is_forward { a < b } else { a > b }
+}
+
+// Numbers the months in order.
+pub spec fn month_of(day: Int) -> Int {
+  opaque
+  if not (first_day <= day <= last_day) { return -1 }
+  date = time.Date.from_day_number(day)
+  date.year * 12 + date.month
+}
+
+pub proof fn months_rise(a: Int, b: Int) {
+  about month_of(a), month_of(b)
+  claim if first_day <= a <= b <= last_day { month_of(a) <= month_of(b) }
+
+  if first_day <= a <= b <= last_day {
+    time.date_round_trip_from_day(a)
+    time.date_round_trip_from_day(b)
+    time.epoch_day_is_monotonic(time.Date.from_day_number(b), time.Date.from_day_number(a))
+    unfold month_of(a)
+    unfold month_of(b)
+  }
+}
+
+// Whether `edge` is the furthest day that's in the same month as `day`.
+pub spec fn is_month_edge(edge: Int, day: Int, is_forward: Bool) -> Bool {
+  first_day <= edge <= last_day
+    and month_of(edge) == month_of(day)
+    and not precedes(edge, day, is_forward)
+    and every other in first_day..last_day + 1 {
+      if month_of(other) == month_of(day) { not precedes(edge, other, is_forward) }
+    }
+}
+
+proof fn month_ends(day: time.DayNumber, edge: time.Date, is_forward: Bool) {
+  spec date = time.Date.from_day_number(day)
+
+  require edge.year == date.year and edge.month == date.month
+  require edge.day == if is_forward { time.days_in_month(date.year, date.month) } else { 1 }
+
+  claim is_month_edge(edge.day_number(), day, is_forward)
+
+  time.epoch_day_round_trip(edge)
+  unfold month_of(edge.day_number())
+  unfold month_of(day)
+  prove every other in first_day..last_day + 1 {
+    if month_of(other) == month_of(day) { not precedes(edge.day_number(), other, is_forward) }
+  } by {
+    unfold month_of(other)
+    time.date_round_trip_from_day(other)
+    time.epoch_day_is_monotonic(edge, time.Date.from_day_number(other))
+    time.epoch_day_is_monotonic(time.Date.from_day_number(other), edge)
+  }
+}
+
+// Returns the wall time that a label stands for.
+pub spec fn unlabel(local: zone.LocalTime) -> Int {
+  local.date.day_number() * 86_400 + local.time.ms_since_midnight() / 1000
 }
 
 pub spec fn are_sorted(times: [TimeOfDay]) -> Bool {

@@ -1,0 +1,246 @@
+// Relates the lists that roll.stet works with to the rules in business_job.stet.
+part of roll
+
+spec fn open_day(timetable: Timetable, day: Int) -> OpenDay {
+  OpenDay { cron: timetable.expression, clocks: timetable.clocks, day }
+}
+
+spec fn away(day: Int, distance: Int, is_forward: Bool) -> Int {
+  if is_forward { day + distance } else { day - distance }
+}
+
+spec fn Barrier.is_true_to(self, timetable: Timetable, open: BusinessDays) -> Bool {
+  opaque
+  not precedes(@reach, @day, @is_onward) and every time: wall.TimeOfDay {
+    (time < @until) == any day in min(@day + 1, @reach)..max(@day, @reach + 1) {
+      day != @day and open.has(day) and open_day(timetable, day).stops(time)
+    }
+  }
+}
+
+// A barrier lets through the times for which the way is clear.
+proof fn barrier_clears(job: BusinessJob, timetable: Timetable, barrier: Barrier) {
+  require identical(job.cron, timetable.expression), identical(job.clocks, timetable.clocks)
+  require barrier.is_true_to(timetable, job.open)
+  claim every time: wall.TimeOfDay {
+    job.is_clear(barrier.day, away(barrier.reach, 1, barrier.is_onward), time)
+      == (time >= barrier.until)
+  }
+}
+
+spec fn is_unshifted(each: Placed) -> Bool {
+  each.is_uncounted()
+    and wall.unlabel(each.cause.first_due) == each.target
+    and wall.unlabel(each.cause.last_due) == each.target
+}
+
+spec fn are_batches_of(batches: [Batch], open: OpenDay) -> Bool {
+  are_in_order(batches)
+    and (every batch in batches { wall.are_sorted(batch.times) and not batch.times.is_empty() })
+    and every due: Int { have_due(batches, due) == open.has_own(due) }
+}
+
+spec fn are_well_formed(arrivals: [Displaced]) -> Bool {
+  every arrival in arrivals { wall.are_sorted(arrival.times) }
+}
+
+// Whether a due time has this one of its times of day, on its first or last day.
+spec fn Displaced.has(self, due: Int, time: Int) -> Bool {
+  time == due.floor_mod(wall.day_seconds)
+    and (any each in @times { each == time })
+    and (due == @first_day * wall.day_seconds + time or due == @last_day * wall.day_seconds + time)
+}
+
+spec fn cite(arrivals: [Displaced], due: Int) -> Bool {
+  any arrival in arrivals { arrival.has(due, due.floor_mod(wall.day_seconds)) }
+}
+
+spec fn have_time(arrivals: [Displaced], time: Int) -> Bool {
+  any arrival in arrivals {
+    any each in arrival.times { each == time }
+  }
+}
+
+spec fn all_get_to(arrivals: [Displaced], job: BusinessJob, day: Int, is_turned: Bool) -> Bool {
+  are_well_formed(arrivals) and every due: Int {
+    if cite(arrivals, due) { job.gets_to(due, day, is_turned) }
+  }
+}
+
+// Whether a move with this time of day ends at the wall time `target`.
+spec fn Room.puts(self, time: Int, target: Int) -> Bool {
+  if @free_from <= time < @free_until {
+    target == @day * wall.day_seconds + time
+  } else {
+    @met is some(met) and target == met
+  }
+}
+
+spec fn Room.is_of(self, open: OpenDay, is_forward: Bool) -> Bool {
+  @day == open.day
+    and @free_from <= max(@free_until, 0)
+    and (every time in open.cron.times {
+      (@free_from <= time < @free_until) == open.is_free(time, is_forward)
+    })
+    and if @met is some(met) {
+      open.is_met(met, is_forward)
+    } else {
+      every own: Int { not open.has_own(own) }
+    }
+}
+
+// Whether its first and last due times have arrived, and belong at its target.
+spec fn Room.accounts_for(self, each: Placed, arrival: Displaced) -> Bool {
+  each.is_uncounted()
+    and @brings(arrival, wall.unlabel(each.cause.first_due), each.target)
+    and @brings(arrival, wall.unlabel(each.cause.last_due), each.target)
+}
+
+spec fn Room.brings(self, arrival: Displaced, due: Int, target: Int) -> Bool {
+  time = due.floor_mod(wall.day_seconds)
+  arrival.has(due, time) and @puts(time, target)
+}
+
+spec fn Room.has_placed(self, time: Int, placed: [Placed]) -> Bool {
+  if @free_from <= time < @free_until {
+    have_target(placed, @day * wall.day_seconds + time)
+  } else if @met is some(met) {
+    have_target(placed, met)
+  } else {
+    true
+  }
+}
+
+// The only times that a day's own firings leave free are those after the last, going backward.
+proof fn free_times(open: OpenDay, met: Int, is_forward: Bool) {
+  spec shown = open.clocks.shown_at(open.clocks.instant_of(met))
+
+  require open.is_met(met, is_forward), wall.first_day <= open.day <= wall.last_day
+
+  claim every time in open.cron.times {
+    open.is_free(time, is_forward)
+      == (not is_forward and open.can_take(time) and open.wall_at(time) > shown)
+  }
+
+  prove every time in open.cron.times {
+    if is_forward { not open.is_free(time, is_forward) }
+  } by {
+    time_zone.firing_order(open.clocks, met, open.wall_at(time))
+    prove if open.cron.is_due_on(open.day) and open.can_take(time) {
+      open.has_own(open.wall_at(time))
+    }
+  }
+}
+
+// What a room does with its arrivals is what the rules say.
+proof fn landings_are_right(
+  job: BusinessJob,
+  room: Room,
+  arrivals: [Displaced],
+  placed: [Placed],
+  is_turned: Bool,
+) {
+  spec day = room.day
+  spec is_forward = job.roll.is_forward != is_turned
+
+  require room.is_of(job.on(day), is_forward), all_get_to(arrivals, job, day, is_turned)
+  require every each in placed {
+    any arrival in arrivals { room.accounts_for(each, arrival) }
+  }
+
+  require every due: Int {
+    if job.gets_to(due, day, is_turned) { room.has_placed(due.floor_mod(wall.day_seconds), placed) }
+  }
+
+  claim are_rolled_rightly(placed, job, day)
+  claim every due: Int {
+    every target: Int {
+      if job.is_moved_to(due, target, is_turned) and job.clocks.firing_day(target) == day {
+        have_target(placed, target)
+      }
+    }
+  }
+
+  prove every due: Int {
+    every target: Int {
+      if job.gets_to(due, day, is_turned) and room.puts(due.floor_mod(wall.day_seconds), target) {
+        job.clocks.firing_day(target) == day and job.rolls_to(due, target)
+      }
+    }
+  }
+}
+
+// A search has come to the closed day `source`, and its barrier reaches as far as matters.
+proof fn moves_from(
+  job: BusinessJob,
+  timetable: Timetable,
+  barrier: Barrier,
+  source: time.DayNumber,
+  is_turned: Bool,
+) {
+  spec day = barrier.day
+
+  require identical(job.cron, timetable.expression), identical(job.clocks, timetable.clocks)
+  require barrier.is_true_to(timetable, job.open),
+    barrier.is_onward == (job.roll.is_forward == is_turned)
+  require precedes(day, source, barrier.is_onward), not job.open.has(source)
+  require if is_turned {
+    job.roll.is_modified and wall.is_month_edge(barrier.reach, source, barrier.is_onward)
+  } else {
+    barrier.reach == source and (not job.roll.is_modified or month_of(source) == month_of(day))
+  }
+
+  claim every time: wall.TimeOfDay {
+    job.moves(source, time, day, is_turned) == (job.stops(day, time) and time >= barrier.until)
+  }
+
+  barrier_clears(job, timetable, barrier)
+  prove every time: wall.TimeOfDay { not job.stops(source, time) }
+}
+
+// Once the barrier stops all that its day does, nothing more gets there.
+proof fn none_from_beyond(
+  job: BusinessJob,
+  timetable: Timetable,
+  barrier: Barrier,
+  source: time.DayNumber,
+  is_turned: Bool,
+) {
+  spec is_onward = barrier.is_onward
+
+  require identical(job.cron, timetable.expression), identical(job.clocks, timetable.clocks)
+  require barrier.is_true_to(timetable, job.open), is_onward == (job.roll.is_forward == is_turned)
+  require precedes(barrier.day, source, is_onward)
+  require barrier.reach == away(source, -1, is_onward)
+    or (is_turned and wall.is_month_edge(barrier.reach, source, is_onward))
+  require every time: wall.TimeOfDay {
+    if job.stops(barrier.day, time) { time < barrier.until }
+  }
+
+  claim every from: Int {
+    every time: wall.TimeOfDay {
+      if job.moves(from, time, barrier.day, is_turned) { precedes(from, source, is_onward) }
+    }
+  }
+
+  barrier_clears(job, timetable, barrier)
+}
+
+// A modified roll only comes from another month by turning round.
+proof fn none_from_outside(job: BusinessJob, day: time.DayNumber, furthest: Int, is_turned: Bool) {
+  spec is_onward = job.roll.is_forward == is_turned
+
+  require if job.roll.is_modified and not is_turned {
+    wall.is_month_edge(furthest, day, is_onward)
+  } else {
+    furthest == wall.edge_of_time(is_onward)
+  }
+
+  claim every from: Int {
+    every time: wall.TimeOfDay {
+      if job.moves(from, time, day, is_turned) {
+        precedes(day, from, is_onward) and not precedes(furthest, from, is_onward)
+      }
+    }
+  }
+}
