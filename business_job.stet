@@ -1,10 +1,13 @@
 // The rules for when a job runs, as next_business_firings claims them. They follow one due time at
 // a time, and none of this is ever run.
+
+part proofs/business_job
+
 import time
-import ./business_firing { Shift }
+import ./business_firing { BusinessCause, BusinessFiring, Shift, includes }
 import ./expression { Expression }
 import ./holidays { DayKind }
-import ./job { kinds_in }
+import ./job { Runs, kinds_in }
 import ./roll { Roll }
 import ./time_zone { TimeZone }
 import ./wall { day_seconds, first_day, last_day, month_of, precedes }
@@ -176,4 +179,111 @@ internal spec fn BusinessJob.rolls_to(self, due: Int, target: Int) -> Bool {
   (@cron.is_due(due) and @open.has(@clocks.firing_day(due)) and target == due)
     or @is_moved_to(due, target, false)
     or @is_moved_to(due, target, true)
+}
+
+// Whether an offset that isn't 0 takes a time of day from the business day `from` to `day`. That's
+// the first business day that can take it, from the one that the offset leads to.
+internal spec fn BusinessJob.counts_to(self, from: Int, time: Int, offset: Int, day: Int) -> Bool {
+  opaque
+  @open.has(from)
+    and @is_far_enough(from, time, offset, day)
+    and every other in first_day..last_day + 1 {
+      if precedes(other, day, offset > 0) { not @is_far_enough(from, time, offset, other) }
+    }
+}
+
+internal spec fn BusinessJob.is_far_enough(
+  self,
+  from: Int,
+  time: Int,
+  offset: Int,
+  day: Int,
+) -> Bool {
+  @open.has(day) and @on(day).can_take(time) and @open.overshoot(from, day, offset) >= 0
+}
+
+// Whether what the roll left at the wall time `rolled` fires at an instant.
+internal spec fn BusinessJob.lands_at(self, rolled: Int, offset: Int, instant: Int) -> Bool {
+  if offset == 0 { return @clocks.instant_of(rolled) == instant }
+
+  day = @clocks.day_at(instant)
+  time = rolled.floor_mod(day_seconds)
+  @counts_to(@clocks.firing_day(rolled), time, offset, day)
+    and @clocks.instant_of(@on(day).wall_at(time)) == instant
+}
+
+// Whether the roll leaves a due time on the day `from`, and it then makes the job run at an
+// instant.
+internal spec fn BusinessJob.fires(self, due: Int, from: Int, offset: Int, instant: Int) -> Bool {
+  opaque
+  any rolled: Int {
+    @rolls_to(due, rolled)
+      and @clocks.firing_day(rolled) == from
+      and @lands_at(rolled, offset, instant)
+  }
+}
+
+internal spec fn BusinessJob.runs_at(self, offset: Int, instant: Int) -> Bool {
+  opaque
+  any due: Int {
+    any from: Int { @fires(due, from, offset, instant) }
+  }
+}
+
+// The day that a shift says the roll led to, for a firing on `day`.
+internal spec fn rolled_day(shift: Shift, day: Int) -> Int {
+  if shift.counted_from is some(date) { date.day_number() } else { day }
+}
+
+// Whether a cause's first and last due times really make the job run at an instant, as it says.
+internal spec fn BusinessJob.is_explained(
+  self,
+  cause: BusinessCause,
+  offset: Int,
+  instant: Int,
+) -> Bool {
+  from = rolled_day(cause.shift, @clocks.day_at(instant))
+  @fires(wall.unlabel(cause.first_due), from, offset, instant)
+    and @fires(wall.unlabel(cause.last_due), from, offset, instant)
+}
+
+internal spec fn BusinessJob.explains(self, firings: [BusinessFiring], offset: Int) -> Bool {
+  every firing in firings {
+    not firing.causes.is_empty()
+      and every cause in firing.causes { @is_explained(cause, offset, firing.at.seconds()) }
+  }
+}
+
+// Whether the job runs at no other time from `after` to the last of these firings.
+internal spec fn BusinessJob.has_no_other_runs(
+  self,
+  firings: [BusinessFiring],
+  offset: Int,
+  after: Moment,
+) -> Bool {
+  every firing in firings {
+    every instant in after.seconds() + 1..firing.at.seconds() {
+      if @runs_at(offset, instant) { includes(firings, instant) }
+    }
+  }
+}
+
+// Whether the job runs exactly this many times after an instant.
+internal spec fn BusinessJob.has_runs_left(self, count: Int, offset: Int, after: Moment) -> Bool {
+  any runs: Runs {
+    runs.instants.size == count and @are_all_runs(runs, offset, after)
+  }
+}
+
+// Whether these are the instants after a start at which the job runs, each listed once.
+spec fn BusinessJob.are_all_runs(self, runs: Runs, offset: Int, after: Moment) -> Bool {
+  is_each_once = every j in 0..runs.instants.size {
+    every i in 0..j { runs.instants[i] < runs.instants[j] }
+  }
+
+  is_each_once
+    and (every instant in runs.instants { instant > after.seconds() and @runs_at(offset, instant) })
+    and every instant: Int {
+      if instant > after.seconds() and @runs_at(offset, instant) { runs.instants.has(instant) }
+    }
 }

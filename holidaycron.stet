@@ -4,7 +4,7 @@ pub module
 
 import time
 import ./business_firing
-import ./business_job { BusinessDays }
+import ./business_job { BusinessJob, no_runs_left, runs_are_counted, still_explained }
 import ./expression
 import ./firing
 import ./holidays
@@ -140,7 +140,8 @@ pub fn next_business_firings<E>(
   offset: Int,
   calendar: readonly fn(time.Date) -> DayKind fails E,
 ) -> List<BusinessFiring> fails OffsetOutOfRange | TooFewFirings | E {
-  spec open = BusinessDays.of(calendar)
+  spec job = BusinessJob.of(cron, clocks, roll, calendar)
+  spec open = job.open
 
   claim terminates
   claim if not -366 <= offset <= 366 { fails OffsetOutOfRange }
@@ -161,12 +162,25 @@ pub fn next_business_firings<E>(
     }
   }
 
+  // They're the runs that business_job.stet describes, with none added and none left out.
+  claim if succeeds {
+    job.explains(result, offset) and job.has_no_other_runs(result, offset, after)
+  }
+
+  claim if fails TooFewFirings { found } {
+    found < count and job.has_runs_left(found, offset, after)
+  }
+
   business_days = Offset.of(offset) else fail OffsetOutOfRange { offset }
   if count == 0 { return [] }
 
   timetable = Timetable { expression: cron, clocks }
   start = max(wall.day_of(clocks.wall_at(after.seconds())), wall.first_day)
-  if start > wall.last_day { fail TooFewFirings { found: 0 } }
+  proof runs_are_counted(job, offset)
+  if start > wall.last_day {
+    proof no_runs_left(job, [], offset, after)
+    fail TooFewFirings { found: 0 }
+  }
 
   var hops = Hops.starting(start, business_days, calendar)
   var firings = List<BusinessFiring>()
@@ -184,11 +198,28 @@ pub fn next_business_firings<E>(
       every cause in each.causes { open.is_counted_rightly(cause.shift, each.day(), offset) }
     }
 
+    invariant job.explains(firings, offset) and job.has_no_other_runs(firings, offset, after)
+    invariant if firings.size < count {
+      every instant: Int {
+        if job.runs_at(offset, instant)
+            and instant > after.seconds()
+            and open.rank(clocks.day_at(instant)) < hops.next_rank(open) {
+          business_firing.includes(firings, instant)
+        }
+      }
+    }
+
     decreases wall.last_day + 1 - hops.next_day
 
-    hop = hops.next(calendar) else fail TooFewFirings { found: firings.size }
+    hop = hops.next(calendar) else {
+      proof no_runs_left(job, firings, offset, after)
+      fail TooFewFirings { found: firings.size }
+    }
+
     placed = counted_to(timetable, hop, roll, calendar)
+    spec before = placed
     var todays = business_firing.gather(clocks, placed, proof_only(hop.to))
+    proof still_explained(job, offset, before, todays)
     todays.retain(each => each.at > after)
     todays.truncate(count - firings.size)
     firings.append(todays)

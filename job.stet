@@ -126,7 +126,7 @@ internal spec fn Job.has_runs_left(self, count: Int, after: Moment) -> Bool {
   any runs: Runs { runs.instants.size == count and @are_all_runs(runs, after) }
 }
 
-spec data Runs { instants: List<Int> }
+internal spec data Runs { instants: List<Int> }
 
 // Whether these are the instants after a start at which the job runs, each listed once.
 spec fn Job.are_all_runs(self, runs: Runs, after: Moment) -> Bool {

@@ -1,9 +1,12 @@
 // Moves rolled firings by a number of business days.
+
+part proofs/offset
+
 import time
-import ./business_firing { Placed }
-import ./business_job { BusinessDays }
+import ./business_firing { Placed, have_instant }
+import ./business_job { BusinessDays, BusinessJob, counts_from, counts_past, sends_on_further }
 import ./holidays { DayKind, ask }
-import ./roll { Roll, rolled_to }
+import ./roll { Roll, have_target, rolled_to }
 import ./timetable { Timetable }
 import ./wall
 
@@ -88,16 +91,17 @@ internal fn counted_to<E>(
   roll: Roll,
   calendar: readonly fn(time.Date) -> DayKind fails E,
 ) -> List<Placed> fails E {
-  spec open = BusinessDays.of(calendar)
-  spec offset = open.rank(hop.to) - open.rank(hop.from)
+  spec job = BusinessJob.of(timetable.expression, timetable.clocks, roll, calendar)
+  spec offset = job.open.rank(hop.to) - job.open.rank(hop.from)
 
-  proved require open.has(hop.from) and open.has(hop.to)
+  proved require job.open.has(hop.from) and job.open.has(hop.to)
+  claim if succeeds { are_counted_rightly(result, job, offset, hop.to) }
   claim if succeeds {
-    business_firing.all_fire_on(result, timetable.clocks, hop.to)
-  }
-
-  claim if succeeds {
-    every each in result { open.is_counted_rightly(each.cause.shift, hop.to, offset) }
+    every instant: Int {
+      if job.runs_at(offset, instant) and job.clocks.day_at(instant) == hop.to {
+        have_instant(result, job.clocks, instant)
+      }
+    }
   }
 
   if hop.from == hop.to { return rolled_to(timetable, hop.from, roll, calendar) }
@@ -110,29 +114,62 @@ internal fn counted_to<E>(
   is_backward = hop.to < hop.from
   var placed = List<Placed>(), source = hop.from, reached = hop.to
   while start < end {
-    invariant open.has(source) and open.has(reached)
-    invariant open.rank(reached) - open.rank(source) == offset
+    invariant Hop { from: source, to: reached }.spans(job.open, offset)
     invariant if is_backward { reached >= hop.to } else { reached <= hop.to }
-    invariant business_firing.all_fire_on(placed, timetable.clocks, hop.to)
-    invariant every each in placed { open.is_counted_rightly(each.cause.shift, hop.to, offset) }
+    invariant every time: wall.TimeOfDay { job.sends_on(reached, hop.to, time) == (time >= start) }
+    invariant are_counted_rightly(placed, job, offset, hop.to)
+    invariant has_all_short_of(placed, job, offset, hop.to, reached, 0)
     decreases if is_backward { wall.last_day - reached } else { reached - wall.first_day }
 
-    var rolled = rolled_to(timetable, source, roll, calendar)
-    rolled.retain(each => start <= each.time_of_day() < end)
-    for edit each in rolled {
-      each.target = wall.on_day(hop.to, each.time_of_day())
-      each.cause.shift.counted_from = time.Date.from_day_number(source)
-      each.cause.shift.is_sent_further = reached != hop.to
-    }
+    rolled = rolled_to(timetable, source, roll, calendar)
+    spec before = rolled
+    counted = count_on(rolled, start, end, Hop { from: source, to: hop.to }, reached != hop.to)
+    proof hop_is_right(
+      job,
+      offset,
+      Hop { from: source, to: reached },
+      hop.to,
+      before,
+      counted,
+      start,
+      end,
+    )
+    placed.append(counted)
+    prove has_all_short_of(placed, job, offset, hop.to, reached, 1)
 
-    placed.append(rolled)
+    spec nearer = reached
     reached = business_day_from(reached, is_backward, calendar) else break
+    proof sends_on_further(job, reached, nearer, hop.to)
+    prove has_all_short_of(placed, job, offset, hop.to, reached, 0)
     start = max(start, timetable.carried_from(reached))
+    prove every time: wall.TimeOfDay { job.sends_on(reached, hop.to, time) == (time >= start) }
+    proof counts_past(job, reached, hop.to, offset)
     if start >= end { break }
     source = business_day_from(source, is_backward, calendar) else break
   }
 
+  proof all_are_counted(job, offset, hop.to, placed)
   placed
+}
+
+// Takes a day's due times to another, if their time of day is from `start` to before `end`.
+fn count_on(
+  take rolled: List<Placed>,
+  start: Int,
+  end: Int,
+  hop: Hop,
+  is_sent_further: Bool,
+) -> List<Placed> {
+  claim are_counted_on(old rolled, result, start, end, hop, is_sent_further)
+
+  rolled.retain(each => start <= each.time_of_day() < end)
+  for edit each in rolled {
+    each.target = wall.on_day(hop.to, each.time_of_day())
+    each.cause.shift.counted_from = time.Date.from_day_number(hop.from)
+    each.cause.shift.is_sent_further = is_sent_further
+  }
+
+  rolled
 }
 
 // Returns the nearest business day after a day, or before it, in the years 0 to 9999.
@@ -195,5 +232,19 @@ internal spec fn Hops.is_in_step(self, open: BusinessDays) -> Bool {
 spec fn Hops.is_waiting_in_order(self, open: BusinessDays) -> Bool {
   wall.first_day <= @next_day <= wall.last_day + 1 and every i, day in @waiting.items() {
     open.has(day) and open.rank(day) == open.rank(@next_day) - @waiting.size + i
+  }
+}
+
+// Whether they all fire on a day, and are counted and explained as the rules say.
+internal spec fn are_counted_rightly(
+  placed: [Placed],
+  job: BusinessJob,
+  offset: Int,
+  day: Int,
+) -> Bool {
+  every each in placed {
+    job.clocks.firing_day(each.target) == day
+      and job.open.is_counted_rightly(each.cause.shift, day, offset)
+      and job.is_explained(each.cause, offset, job.clocks.instant_of(each.target))
   }
 }

@@ -1,0 +1,141 @@
+// Relates the lists that offset.stet works with to the rules in business_job.stet.
+part of offset
+
+spec fn are_counted_on(
+  rolled: [Placed],
+  counted: [Placed],
+  start: Int,
+  end: Int,
+  hop: Hop,
+  is_sent_further: Bool,
+) -> Bool {
+  (every each in counted {
+    each.cause.shift.counted_from == time.Date.from_day_number(hop.from)
+      and each.cause.shift.is_sent_further == is_sent_further
+      and any before in rolled {
+        start <= before.time_of_day() < end
+          and each.target == hop.to * wall.day_seconds + before.time_of_day()
+          and each.cause.first_due == before.cause.first_due
+          and each.cause.last_due == before.cause.last_due
+      }
+  })
+    and every before in rolled {
+      if start <= before.time_of_day() < end {
+        have_target(counted, hop.to * wall.day_seconds + before.time_of_day())
+      }
+    }
+}
+
+// Whether the roll leaves a due time on `from` with this time of day, and the offset takes it to
+// `day`.
+spec fn comes_to(job: BusinessJob, offset: Int, from: Int, time: Int, day: Int) -> Bool {
+  opaque
+  job.counts_to(from, time, offset, day) and any due: Int {
+    any rolled: Int {
+      job.rolls_to(due, rolled)
+        and job.clocks.firing_day(rolled) == from
+        and rolled.floor_mod(wall.day_seconds) == time
+    }
+  }
+}
+
+// Whether they have all that comes to `day`, if `reached` overshoots its hop by less than `limit`.
+spec fn has_all_short_of(
+  placed: [Placed],
+  job: BusinessJob,
+  offset: Int,
+  day: Int,
+  reached: Int,
+  limit: Int,
+) -> Bool {
+  every from: Int {
+    every time: wall.TimeOfDay {
+      if comes_to(job, offset, from, time, day)
+          and job.open.overshoot(from, reached, offset) < limit {
+        have_target(placed, day * wall.day_seconds + time)
+      }
+    }
+  }
+}
+
+// What's counted from one hop's first day to `day` is what the rules say.
+proof fn hop_is_right(
+  job: BusinessJob,
+  offset: Int,
+  hop: Hop,
+  day: time.DayNumber,
+  rolled: [Placed],
+  counted: [Placed],
+  start: Int,
+  end: Int,
+) {
+  require offset != 0,
+    hop.spans(job.open, offset),
+    job.open.has(day),
+    not wall.precedes(day, hop.to, offset > 0)
+  require every time: wall.TimeOfDay { job.sends_on(hop.to, day, time) == (time >= start) }
+  require every time: wall.TimeOfDay { job.on(day).can_take(time) == (time < end) }
+  require are_counted_on(
+    rolled,
+    counted,
+    start,
+    end,
+    Hop { from: hop.from, to: day },
+    hop.to != day,
+  )
+  require roll.are_rolled_rightly(rolled, job, hop.from)
+  require every due: Int {
+    every target: Int {
+      if job.rolls_to(due, target) and job.clocks.firing_day(target) == hop.from {
+        have_target(rolled, target)
+      }
+    }
+  }
+
+  claim are_counted_rightly(counted, job, offset, day)
+  claim every from: Int {
+    every time: wall.TimeOfDay {
+      if comes_to(job, offset, from, time, day) and job.open.overshoot(from, hop.to, offset) == 0 {
+        have_target(counted, day * wall.day_seconds + time)
+      }
+    }
+  }
+
+  counts_from(job, hop.from, hop.to, day, offset)
+  prove every before in rolled {
+    if start <= before.time_of_day() < end {
+      job.lands_at(
+        before.target,
+        offset,
+        job.clocks.instant_of(day * wall.day_seconds + before.time_of_day()),
+      )
+    }
+  }
+}
+
+proof fn all_are_counted(job: BusinessJob, offset: Int, day: time.DayNumber, placed: [Placed]) {
+  require offset != 0
+  require every from: Int {
+    every time: wall.TimeOfDay {
+      if comes_to(job, offset, from, time, day) {
+        have_target(placed, day * wall.day_seconds + time)
+      }
+    }
+  }
+
+  claim every instant: Int {
+    if job.runs_at(offset, instant) and job.clocks.day_at(instant) == day {
+      have_instant(placed, job.clocks, instant)
+    }
+  }
+
+  prove every due: Int {
+    every rolled: Int {
+      from = job.clocks.firing_day(rolled)
+      time = rolled.floor_mod(wall.day_seconds)
+      if job.rolls_to(due, rolled) and job.counts_to(from, time, offset, day) {
+        rolled % wall.minute_seconds == 0 and comes_to(job, offset, from, time, day)
+      }
+    }
+  }
+}
