@@ -255,3 +255,12 @@ internal spec fn fit_day(firings: [BusinessFiring], clocks: TimeZone, day: Int) 
     firing.is_true_to(clocks) and firing.day() == day and not firing.causes.is_empty()
   }
 }
+
+// Whether a wall time is its first or last due time.
+internal spec fn BusinessCause.names_wall(self, due: Int) -> Bool {
+  due == wall.unlabel(@first_due) or due == wall.unlabel(@last_due)
+}
+
+internal spec fn BusinessFiring.names(self, due: Int) -> Bool {
+  any cause in @causes { cause.names_wall(due) }
+}

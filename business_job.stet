@@ -133,6 +133,16 @@ internal spec fn BusinessJob.on(self, day: Int) -> OpenDay {
   OpenDay { cron: @cron, clocks: @clocks, day }
 }
 
+// Whether this is a business day on which a time of day would fire.
+internal spec fn BusinessJob.can_take(self, day: Int, time: Int) -> Bool {
+  @open.has(day) and @on(day).can_take(time)
+}
+
+// Whether no gap carries any of a day's times over midnight.
+internal spec fn BusinessJob.takes_all(self, day: Int) -> Bool {
+  every time: wall.TimeOfDay { @on(day).can_take(time) }
+}
+
 internal spec fn BusinessJob.stops(self, day: Int, time: Int) -> Bool {
   opaque
   @open.has(day) and @on(day).stops(time)
@@ -199,7 +209,23 @@ internal spec fn BusinessJob.is_far_enough(
   offset: Int,
   day: Int,
 ) -> Bool {
-  @open.has(day) and @on(day).can_take(time) and @open.overshoot(from, day, offset) >= 0
+  @can_take(day, time) and @open.overshoot(from, day, offset) >= 0
+}
+
+// Whether `reached` is the business day that an offset leads to, or a gap reaches that day's
+// midnight.
+internal spec fn BusinessJob.is_exact_unless_gap(
+  self,
+  from: Int,
+  offset: Int,
+  reached: Int,
+) -> Bool {
+  opaque
+  every day: time.DayNumber {
+    if @open.has(day) and @open.rank(day) - @open.rank(from) == offset and @takes_all(day) {
+      reached == day
+    }
+  }
 }
 
 // Whether what the roll left at the wall time `rolled` fires at an instant.

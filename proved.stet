@@ -1,10 +1,11 @@
 // This file is only here for its proofs, and the package's users can't import it.
 import time
+import ./business_job { BusinessJob, keeps_its_month, offset_ends, roll_ends, rolled_day }
 import ./firing { add_counts, includes }
 import ./holidaycron { DayKind, Expression, Firing, Policy, TimeZone, TooFewFirings }
-import ./holidaycron { BusinessFiring, Roll }
+import ./holidaycron { BusinessFiring, OffsetOutOfRange, Roll }
 import ./job { Job, due_times_run, move_ends, runs_are_due }
-import ./wall { day_seconds }
+import ./wall { day_seconds, month_of }
 
 // A function that takes a closure is proved for the closures that it's given. This one can stand
 // for any calendar that always gives a date the same answer, since the map may hold every date.
@@ -200,7 +201,7 @@ pub fn next_business_with_any_calendar(
     every firing in result { days.get(firing.local.date) is none | some(:business) }
   }
 
-  holidaycron.next_business_firings(
+  next_business_without_harm(
     cron,
     clocks,
     after,
@@ -224,7 +225,105 @@ pub fn next_business_with_failing_calendar(
     every firing in result { days.get(firing.local.date) is some(:business) }
   }
 
-  holidaycron.next_business_firings(cron, clocks, after, count, roll, offset, date => {
+  next_business_without_harm(cron, clocks, after, count, roll, offset, date => {
     days.get(date) else fail UnknownDate { date }
   })
+}
+
+// States what must never happen to a job, without the rules in business_job.stet for where it
+// lands.
+fn next_business_without_harm<E>(
+  cron: Expression,
+  clocks: TimeZone,
+  after: Moment,
+  count: Size,
+  roll: Roll,
+  offset: Int,
+  calendar: readonly fn(time.Date) -> DayKind fails E,
+) -> List<BusinessFiring> fails OffsetOutOfRange | TooFewFirings | E {
+  spec job = BusinessJob.of(cron, clocks, roll, calendar)
+
+  // The business days below are the calendar's.
+  claim every day: time.DayNumber {
+    if calendar(time.Date.from_day_number(day)) returns kind {
+      job.open.has(day) == (kind is :business)
+    }
+  }
+
+  // No two firings name the same due time.
+  claim if succeeds {
+    every a in result {
+      every b in result {
+        every due: Int {
+          if a.names(due) and b.names(due) { a.at == b.at }
+        }
+      }
+    }
+  }
+
+  // A modified roll never leaves the month if a business day in it can take the firing.
+  claim if succeeds and roll is :modified_following | :modified_preceding {
+    every firing in result {
+      every cause in firing.causes {
+        every due: Int {
+          every day: time.DayNumber {
+            month = month_of(clocks.firing_day(due))
+            if cause.names_wall(due)
+                and month_of(day) == month
+                and job.can_take(day, due.floor_mod(day_seconds)) {
+              month_of(rolled_day(cause.shift, firing.day())) == month
+            }
+          }
+        }
+      }
+    }
+  }
+
+  // A firing is only off the day that its offset leads to if a gap reaches that day's midnight.
+  claim if succeeds {
+    every firing in result {
+      every cause in firing.causes {
+        job.is_exact_unless_gap(rolled_day(cause.shift, firing.day()), offset, firing.day())
+      }
+    }
+  }
+
+  proof keeps_its_month(job, offset)
+  proof business_job.counts_exactly(job, offset)
+  firings = holidaycron.next_business_firings(cron, clocks, after, count, roll, offset, calendar)
+  proof business_job.named_times_fire(job, offset, firings)
+  firings
+}
+
+// Every due time fires, if there's a business day for it on each side, and one that's far enough
+// from both of those for the offset.
+pub proof fn no_due_time_is_lost(
+  job: BusinessJob,
+  offset: Int,
+  due: Int,
+  before: Int,
+  later: Int,
+  far: Int,
+) {
+  spec time = due.floor_mod(day_seconds)
+
+  require job.cron.is_due(due), before <= job.clocks.firing_day(due) <= later
+  require job.can_take(before, time), job.can_take(later, time)
+  require job.open.has(far), job.takes_all(far)
+  require job.open.overshoot(before, far, offset) >= 0, job.open.overshoot(later, far, offset) >= 0
+
+  claim any from in before..later + 1 {
+    any instant: Int { job.fires(due, from, offset, instant) }
+  }
+
+  roll_ends(job, due, before, later)
+  business_job.rolls_to_open_day(job)
+  prove every rolled: Int {
+    from = job.clocks.firing_day(rolled)
+    if job.rolls_to(due, rolled) and before <= from <= later {
+      any instant: Int { job.fires(due, from, offset, instant) }
+    }
+  } by {
+    offset_ends(job, due, rolled, offset, far)
+  }
 }
