@@ -1,6 +1,6 @@
 # holidaycron
 
-A Stet package that computes the next fire times of a cron expression. It skips or moves those that fall on your holidays, fires exactly once when the clocks change, and explains each shift.
+A Stet package that computes the next fire times of a cron expression. It skips or moves those that fall on your holidays, fires exactly once when the clocks change, and explains each shift. It can also [schedule by business days](#scheduling-by-business-days), as for a bank file two business days before payday.
 
 Add it with `stet add PATH_TO_THIS_FOLDER acme/holidaycron`, and then:
 
@@ -46,8 +46,48 @@ Each `Firing` has its instant `at`, its wall-clock label `local`, its `offset_se
 
 - A time that the clocks skip fires at the first instant after the gap, and one that repeats fires only the first time. That includes `0 * * * *`, which classic cron would run in both of two repeated hours.
 - A moved firing keeps its time of day. If it would reach or pass a firing that isn't moved, it's merged into that one. Whatever lands on one instant fires once.
-- Nothing is moved onto a weekend, but a firing that's due on one stays there, and a move that meets it is merged into it. To move those too, have the calendar return `:holiday("the weekend")`.
+- Nothing is moved onto a weekend, but a firing that's due on one stays there, and a move that meets it is merged into it. To move those too, use a roll, or have the calendar return `:holiday("the weekend")`.
 - The firings don't depend on where you start. One that was due before `after` and moved past it is returned. One that moved back to `after` or earlier isn't, since an earlier call returned it. So a new job misses a firing that would have moved back to before its first call.
+
+## Scheduling by business days
+`next_business_firings` takes a roll and an offset in place of a policy, and only fires on business days. Say that payday is the 30th or the business day before it, and the bank needs its file two business days sooner. With `berlin` and `bank_calendar` from above:
+
+```stet
+paydays = Expression.parse("0 9 30 * *")
+after = time.parse("2027-04-01T00:00:00Z") else panic("not a time")
+
+files = holidaycron.next_business_firings(paydays, berlin, after, 2, :preceding, -2, bank_calendar)
+for firing in files {
+  for cause in firing.causes {
+    payday = cause.shift.counted_from else firing.local.date
+    Console.print("{firing}: send the file for {payday}")
+  }
+
+  for line in firing.explain() { Console.print("  {line}") }
+}
+```
+
+    2027-04-28T09:00:00+02:00: send the file for 2027-04-30
+      due 2027-04-30T09:00:00: counted from 2027-04-30
+    2027-05-26T09:00:00+02:00: send the file for 2027-05-28
+      due 2027-05-30T09:00:00: moved off the weekend, counted from 2027-05-28
+
+The third business day of each month is `0 9 1 * *` with `:following` and an offset of 2.
+
+- **The roll** comes first, and moves a time that's due on a holiday or a weekend. `:following` goes to the next business day, and `:preceding` to the previous one. The time of day and merging are as for a policy. `:modified_following` and `:modified_preceding` go the other way if they wouldn't end in the same month, even if the whole month is closed.
+- **The offset** then moves every firing that many business days, later or if it's negative earlier, and out of the month if need be. One that isn't from -366 to 366 fails with `OffsetOutOfRange`. A firing keeps the time of day that was due, and a merged time goes with the one that it met. Gaps and repeated hours apply on the day that it reaches. If a gap would carry it over midnight there, it goes on to the next business day in that direction that can take it.
+- **Each `BusinessFiring`** has the same fields as a `Firing`. Each of its causes has due times and a `shift`, which says:
+  - `move`: the holiday or weekend that they left (`off`), whether they were merged (`is_merged`), and whether they turned round (`turn`). A turn is `:to_stay_in_month`, or `:out_of_month` if no day in the month could take them. If they were due on a business day, `move` is none.
+  - `counted_from`: the date that the offset was counted from, or none if it's 0. One firing's causes only differ in this if a gap sent one further.
+  - `is_sent_further` and `is_after_gap`: what a gap did on the day that they reached.
+- **The calendar has to know** the dates from that of `after` to that of the last firing, and these too:
+  - A positive offset needs that many business days before those dates, and a negative one that many after.
+  - The roll needs one business day beyond all those: before them for `:following`, after them for `:preceding`, and on both sides for a modified roll.
+  - That includes the closed days on the way. If a gap reaches midnight on a business day, it may look further, since that day doesn't count for the times in the gap.
+
+  So a table for one year isn't enough at either end of that year.
+
+The warnings above apply here too, for as long as the offset lasts. If you add or drop a holiday between a firing's due time and its run, it can be lost or run twice. And only the final instant is compared with `after`, so a new job misses a bank file that was to go before its first call, even if payday is still to come.
 
 ## What's proved
 These hold of `next_firings` for any expression, zone, start and policy, and for any calendar that always gives a date the same answer. It may fail on some dates, but mustn't panic or hang. job.stet states when a job runs, and proved.stet states what must never happen to it.
@@ -60,6 +100,14 @@ These hold of `next_firings` for any expression, zone, start and policy, and for
 - The `first_due` and `last_due` of each cause are due times that lead to that firing and to no other. No unshifted firing lies between either of them and the firing.
 - A call doesn't panic, unless adding up a cause's `count` overflows. That sum is checked at run time.
 
+These hold of `next_business_firings`, for any roll and offset and the same inputs and calendars. business_job.stet states when a job runs.
+- A call ends, and an offset is refused exactly when it isn't from -366 to 366. Otherwise the first three points above hold here too.
+- Every firing is on a business day.
+- A firing is exactly the offset's number of business days from each `counted_from`, unless that cause `is_sent_further`. It's only sent further if a gap reaches midnight on the day that the offset leads to, and then only to the next business day that can take it.
+- A modified roll never leaves the month if a business day in it can take the firing.
+- Each due time makes the job run once at most. It does run, so long as the years 0 to 9999 have a business day on each side that can take it, and one with no gap over midnight as far from those as the offset goes.
+- The `first_due` and `last_due` of each cause are due times that lead to that firing and to no other, and the roll leaves them on its `counted_from`.
+
 `TimeZone.new` is proved to accept exactly the tables that are in order, and to keep them as they are.
 
 The proofs start from the days and times that an `Expression` says are due, and from the zone's table. They assume the claims of Stet's own libraries.
@@ -67,7 +115,8 @@ The proofs start from the days and times that an `Expression` says are due, and 
 ## What's only tested
 - **Reading an expression:** which days and times it matches, that it's refused exactly when no date does, and that parsing ends. expression.tests compares these with a model of cron, on random expressions and on those that come closest to never firing. Names, shorthands and malformed text are tested by examples.
 - **The rest of an explanation:** each cause's reason, holiday and count, their order, and that every due time is in one. tests/model.tests compares whole firings with a slow model. It draws minutes, weekdays, `L` and `#`, holidays around the ends of months and of time, offsets down to the second, and clocks that skip or repeat whole days.
+- **The rest of a `Shift`:** its `move` and `is_after_gap`, and as above the causes' counts and order, and that every due time is in one. tests/business_model.tests compares whole firings with a slow model in the same worlds, with closures of months and offsets of any size.
 - **By examples:** `TimeZone.from_zone`, `monday_to_friday`, the printed text, which dates the calendar is asked about, that `:keep` never asks it, and that its failure reaches you.
-- **Speed:** test/large.stet asks for half a million firings, and searches through thousands of years of holidays. test/rare.stet checks that a day takes about as long to search however seldom the expression is due, and test/closures.stet that a run of holidays takes about as long to cross however often it's due.
+- **Speed:** test/large.stet asks for half a million firings, and searches through thousands of years of holidays. test/rare.stet checks that a day takes about as long to search however seldom the expression is due, and test/closures.stet that a run of holidays takes about as long to cross however often it's due, with a policy or a roll. test/offsets.stet asks for a million firings, which take a few seconds, and checks that the largest offsets are as quick as small ones.
 
-Outside `next_firings`, some indexes and sums are checked at run time instead of being proved.
+Outside `next_firings`, and so in `next_business_firings` too, some indexes and sums are checked at run time instead of being proved.

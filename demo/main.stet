@@ -24,6 +24,17 @@ fn show(job: Str, text: Str, policy: Policy, clocks: TimeZone, after: Moment) {
   }
 }
 
+fn show_bank_files(clocks: TimeZone, after: Moment) {
+  Console.print("Payroll's bank file (two business days before payday, which is the 30th)")
+  paydays = Expression.parse("0 9 30 * *")
+  files =
+    holidaycron.next_business_firings(paydays, clocks, after, 3, :preceding, -2, bank_calendar)
+  for firing in files {
+    Console.print("  {firing}")
+    for line in firing.explain() { Console.print("    {line}") }
+  }
+}
+
 fn main() {
   berlin = TimeZone.from_zone(tzdata.load("Europe/Berlin") else panic("tzdata has no Berlin"))
   after = time.parse("2027-03-25T08:00:00+01:00") else panic("not a time")
@@ -32,4 +43,5 @@ fn main() {
   show("Bank file", "0 16 * * mon-fri", :next_business_day, berlin, after)
   show("Restock", "30 2 * * *", :skip, berlin, after)
   show("Typo", "0 9 31 2 *", :keep, berlin, after)
+  show_bank_files(berlin, after)
 }

@@ -1,6 +1,6 @@
 import system { FakeLog, FakeStdout }
 
-test "the demo shows a move, a merge, a gap and an expression that never fires" {
+test "the demo shows a move, a merge, a gap, an offset and an expression that never fires" {
   var stdout = FakeStdout.new()
   code = with Console = edit stdout, Log = FakeLog.new() { main() }
   expect code == 0
@@ -9,5 +9,6 @@ test "the demo shows a move, a merge, a gap and an expression that never fires" 
   expect lines.has("due 2027-03-29T09:00:00: moved off Easter Monday to this business day")
   expect lines.has("due 2027-03-26T16:00:00: moved off Good Friday and merged into this firing")
   expect lines.has("2027-03-28T03:00:00+02:00")
+  expect lines.has("due 2027-05-30T09:00:00: moved off the weekend, counted from 2027-05-28")
   expect lines.has("the expression can never fire, since no date matches it")
 }
