@@ -58,11 +58,8 @@ after = time.parse("2027-04-01T00:00:00Z") else panic("not a time")
 
 files = holidaycron.next_business_firings(paydays, berlin, after, 2, :preceding, -2, bank_calendar)
 for firing in files {
-  for cause in firing.causes {
-    payday = cause.shift.counted_from else firing.local.date
-    Console.print("{firing}: send the file for {payday}")
-  }
-
+  payday = firing.causes[0].shift.counted_from else firing.local.date
+  Console.print("{firing}: send the file for {payday}")
   for line in firing.explain() { Console.print("  {line}") }
 }
 ```
