@@ -70,6 +70,12 @@ internal spec fn BusinessDays.is_counted_rightly(
     and shift.is_sent_further == (overshoot > 0)
 }
 
+// The rules below share Roll's columns with the code, so this says what they are.
+claim every roll: Roll {
+  roll.is_forward == (roll is :following | :modified_following)
+    and roll.is_modified == (roll is :modified_following | :modified_preceding)
+}
+
 // A business day, as a move finds it.
 internal spec data OpenDay { cron: Expression, clocks: TimeZone, day: Int }
 
