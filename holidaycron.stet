@@ -185,7 +185,6 @@ pub fn next_business_firings<E>(
   var hops = Hops.starting(start, business_days, calendar)
   var firings = List<BusinessFiring>()
   while firings.size < count {
-    invariant hops.is_in_step(open) and hops.offset == offset
     invariant business_firing.is_increasing(firings)
     invariant every each in firings {
       each.at > after

@@ -71,8 +71,6 @@ internal fn Hops.next<E>(edit self, calendar: readonly fn(time.Date) -> DayKind 
 
   while @waiting.size <= @offset.abs() {
     invariant @is_waiting_in_order(open) and @next_rank(open) == rank
-    invariant @waiting.size <= @offset.abs() + 1
-    invariant @next_day - old @next_day >= @waiting.size - (old self).waiting.size
 
     day = try business_day_from(@next_day - 1, true, calendar)
     @waiting.push_back(day)
@@ -114,10 +112,9 @@ internal fn counted_to<E>(
   is_backward = hop.to < hop.from
   var placed = List<Placed>(), source = hop.from, reached = hop.to
   while start < end {
+    // The offset leads from `source` to `reached`, and the times from `start` on go on from there.
     invariant Hop { from: source, to: reached }.spans(job.open, offset)
-    invariant if is_backward { reached >= hop.to } else { reached <= hop.to }
     invariant every time: wall.TimeOfDay { job.sends_on(reached, hop.to, time) == (time >= start) }
-    invariant are_counted_rightly(placed, job, offset, hop.to)
     invariant has_all_short_of(placed, job, offset, hop.to, reached, 0)
     decreases if is_backward { wall.last_day - reached } else { reached - wall.first_day }
 
@@ -142,7 +139,6 @@ internal fn counted_to<E>(
     proof sends_on_further(job, reached, nearer, hop.to)
     prove has_all_short_of(placed, job, offset, hop.to, reached, 0)
     start = max(start, timetable.carried_from(reached))
-    prove every time: wall.TimeOfDay { job.sends_on(reached, hop.to, time) == (time >= start) }
     proof counts_past(job, reached, hop.to, offset)
     if start >= end { break }
     source = business_day_from(source, is_backward, calendar) else break

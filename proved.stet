@@ -317,7 +317,6 @@ pub proof fn no_due_time_is_lost(
   }
 
   roll_ends(job, due, before, later)
-  business_job.rolls_to_open_day(job)
   prove every rolled: Int {
     from = job.clocks.firing_day(rolled)
     if job.rolls_to(due, rolled) and before <= from <= later {

@@ -81,21 +81,8 @@ fn unshifted(batches: [Batch]) -> List<Placed> {
   }
 
   var placed = List<Placed>()
-  for done, batch in batches {
-    invariant every due: Int {
-      if have_due(batches[..done], due) { have_target(placed, due) }
-    }
-
-    spec earlier = placed
-    for times_done, time in batch.times {
-      invariant every due: Int {
-        if have_target(earlier, due) { have_target(placed, due) }
-      }
-
-      invariant every each in batch.times[..times_done] {
-        have_target(placed, batch.day * wall.day_seconds + each)
-      }
-
+  for batch in batches {
+    for time in batch.times {
       target = wall.on_day(batch.day, time)
       due = wall.label(target)
       cause = BusinessCause { shift: Shift {}, first_due: due, last_due: due, count: 1 }
@@ -135,10 +122,6 @@ fn moved_to<E>(
   arrivals = arrivals_on(timetable, day, roll, is_turned, calendar)
   var placed = List<Placed>()
   for done, arrival in arrivals {
-    invariant every each in placed {
-      any arrival in arrivals { room.accounts_for(each, arrival) }
-    }
-
     invariant every time: wall.TimeOfDay {
       if have_time(arrivals[..done], time) { room.has_placed(time, placed) }
     }
@@ -186,7 +169,6 @@ fn arrivals_on<E>(
     spec next = away(day, distance, is_onward)
 
     invariant barrier.day == day and barrier.is_onward == is_onward
-    invariant barrier.is_true_to(timetable, job.open)
     invariant barrier.reach == away(next, -1, is_onward)
       or (is_turned and wall.is_month_edge(barrier.reach, next, is_onward))
     invariant every _, listed in by_move { all_get_to(listed, job, day, is_turned) }
@@ -351,8 +333,6 @@ fn Room.on(timetable: Timetable, day: time.DayNumber, batches: [Batch], is_forwa
     else return Room { day, free_from: 0, free_until, met: none }
 
   met = wall.on_day(batch.day, batch.times[if is_forward { 0 } else { batch.times.size - 1 }])
-  prove have_due(batches, met)
-  prove open.is_met(met, is_forward)
   proof free_times(open, met, is_forward)
 
   // No time comes before a day's first firing, since every day that's due has the same times, and

@@ -61,14 +61,6 @@ pub spec fn month_of(day: Int) -> Int {
 pub proof fn months_rise(a: Int, b: Int) {
   about month_of(a), month_of(b)
   claim if first_day <= a <= b <= last_day { month_of(a) <= month_of(b) }
-
-  if first_day <= a <= b <= last_day {
-    time.date_round_trip_from_day(a)
-    time.date_round_trip_from_day(b)
-    time.epoch_day_is_monotonic(time.Date.from_day_number(b), time.Date.from_day_number(a))
-    unfold month_of(a)
-    unfold month_of(b)
-  }
 }
 
 // Whether `edge` is the furthest day that's in the same month as `day`.
@@ -88,18 +80,6 @@ proof fn month_ends(day: time.DayNumber, edge: time.Date, is_forward: Bool) {
   require edge.day == if is_forward { time.days_in_month(date.year, date.month) } else { 1 }
 
   claim is_month_edge(edge.day_number(), day, is_forward)
-
-  time.epoch_day_round_trip(edge)
-  unfold month_of(edge.day_number())
-  unfold month_of(day)
-  prove every other in first_day..last_day + 1 {
-    if month_of(other) == month_of(day) { not precedes(edge.day_number(), other, is_forward) }
-  } by {
-    unfold month_of(other)
-    time.date_round_trip_from_day(other)
-    time.epoch_day_is_monotonic(edge, time.Date.from_day_number(other))
-    time.epoch_day_is_monotonic(time.Date.from_day_number(other), edge)
-  }
 }
 
 // Returns the wall time that a label stands for.

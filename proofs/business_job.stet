@@ -43,13 +43,6 @@ internal proof fn sends_on_further(job: BusinessJob, further: Int, reached: Int,
     job.sends_on(further, day, time)
       == (job.sends_on(reached, day, time) and not job.on(further).can_take(time))
   }
-
-  prove every other in min(further, reached) + 1..max(further, reached) {
-    not job.open.has(other)
-  } by {
-    ranks_rise(job.open, min(further, reached), other)
-    ranks_rise(job.open, other, max(further, reached))
-  }
 }
 
 // Gathering causes into firings keeps them true.
@@ -76,12 +69,6 @@ internal proof fn runs_are_counted(job: BusinessJob, offset: Int) {
       job.open.has(day) and any from: Int {
         job.open.has(from) and job.open.overshoot(from, day, offset) >= 0
       }
-    }
-  }
-
-  prove every due: Int {
-    every rolled: Int {
-      if job.rolls_to(due, rolled) { job.open.has(job.clocks.firing_day(rolled)) }
     }
   }
 }
@@ -128,11 +115,6 @@ proof fn rolls_once(job: BusinessJob, due: Int, a: Int, b: Int) {
   prove job.clocks.firing_day(a) == job.clocks.firing_day(b)
 }
 
-proof fn lands_once(job: BusinessJob, rolled: Int, offset: Int, a: Int, b: Int) {
-  require job.lands_at(rolled, offset, a), job.lands_at(rolled, offset, b)
-  claim a == b
-}
-
 // A due time fires at one instant at most.
 proof fn fires_once(job: BusinessJob, offset: Int) {
   claim every due: Int {
@@ -159,8 +141,6 @@ proof fn fires_once(job: BusinessJob, offset: Int) {
         if job.lands_at(rolled, offset, a) and job.lands_at(rolled, offset, b) { a == b }
       }
     }
-  } by {
-    lands_once(job, rolled, offset, a, b)
   }
 }
 
@@ -298,8 +278,6 @@ proof fn first_stop(
   } by {
     first_stop(job, from, time, other, is_turned)
   }
-
-  prove if job.is_clear(from, limit, time) { job.moves(from, time, limit, is_turned) }
 }
 
 // A day that has any due time of its own has one that a move meets first.
@@ -320,9 +298,6 @@ proof fn first_met(open: OpenDay, own: Int, is_forward: Bool) {
   } by {
     first_met(open, other, is_forward)
   }
-
-  prove open.is_met(own, is_forward)
-    or any other: Int { open.has_own(other) and precedes(other, own, is_forward) }
 }
 
 proof fn stop_puts(open: OpenDay, time: wall.TimeOfDay, is_forward: Bool) {
@@ -338,12 +313,6 @@ proof fn stop_puts(open: OpenDay, time: wall.TimeOfDay, is_forward: Bool) {
     }
   } by {
     first_met(open, own, is_forward)
-  }
-
-  prove every met: Int {
-    if open.is_met(met, is_forward) and not open.is_free(time, is_forward) {
-      open.puts(time, is_forward, met)
-    }
   }
 }
 
@@ -361,10 +330,7 @@ internal proof fn roll_ends(job: BusinessJob, due: Int, before: Int, later: Int)
     job.rolls_to(due, rolled) and before <= job.clocks.firing_day(rolled) <= later
   }
 
-  if job.open.has(from) {
-    prove job.rolls_to(due, due)
-    return
-  }
+  if job.open.has(from) { return }
 
   first_stop(job, from, time, if is_forward { later } else { before }, is_turned)
   prove every day in before..later + 1 {
@@ -375,11 +341,6 @@ internal proof fn roll_ends(job: BusinessJob, due: Int, before: Int, later: Int)
     }
   } by {
     stop_puts(job.on(day), time, is_forward)
-    prove every target: Int {
-      if job.on(day).puts(time, is_forward, target) and job.clocks.firing_day(target) == day {
-        job.rolls_to(due, target)
-      }
-    }
   }
 }
 

@@ -126,9 +126,6 @@ proof fn free_times(open: OpenDay, met: Int, is_forward: Bool) {
     if is_forward { not open.is_free(time, is_forward) }
   } by {
     time_zone.firing_order(open.clocks, met, open.wall_at(time))
-    prove if open.cron.is_due_on(open.day) and open.can_take(time) {
-      open.has_own(open.wall_at(time))
-    }
   }
 }
 
@@ -195,7 +192,6 @@ proof fn moves_from(
   }
 
   barrier_clears(job, timetable, barrier)
-  prove every time: wall.TimeOfDay { not job.stops(source, time) }
 }
 
 // Once the barrier stops all that its day does, nothing more gets there.
