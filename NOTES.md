@@ -1,8 +1,7 @@
 # Notes
 
 ## Open questions
-- **Which due time has a merged time met, if a gap puts several on one instant?** It matters with an offset, which parts them again. It's taken as the one that the move would meet on an ordinary day: the earliest going forward, and the latest going back.
-- **Does an offset count a date that the clocks skip altogether,** as Samoa's did 30 December 2011? It's taken to, if the calendar calls that date a business day. Nothing can fire on it, so a firing that reaches it goes further.
+None.
 
 ## Rules that must always hold
 1. My job never runs twice at once or in the past: wherever I start asking, fire times are strictly increasing, and each is after the starting instant.
@@ -13,8 +12,12 @@
 6. I always get an answer. A schedule that can't fire is reported, and not searched forever.
 7. Asked with a roll, my job only runs on business days, and a modified roll never leaves the month if a business day in it can take the firing.
 8. A firing is exactly the offset's number of business days from the date that it's counted from, unless a gap over midnight sends it further.
+9. The order in which I write an expression's parts never changes a firing or its explanation.
+10. If any part is malformed or can never fire, my whole expression is refused, so a typo can't hide behind a good part.
 
 ## Other rules
+- A minute that several parts call for is one due time, and a cause counts it once.
+- The parts are one job, so a moved firing is merged into an unshifted one of any part. If it gets to its own time of day first, it fires then, on the same day as the other.
 - The caller's calendar says which days are the weekend. Nothing is moved onto one. Under a policy, a firing that's due on one stays there, so a daily job's Good Friday firing joins Saturday's. Under a roll, it's moved too.
 - An unshifted firing is one that the policy or the roll leaves where it is. So two firings on one holiday may both move to the same business day, and stay two.
 - The merge rule applies backward too: a firing that moves back is merged into the first unshifted one that it would reach or pass.
@@ -24,6 +27,8 @@
 - Closed days, months and counting go by the local date on which a firing would really run. That's the date it was due, unless a gap carries it over midnight.
 - A move passes over a business day whose gap would carry that time of day into the next date. If an offset reaches such a day, it goes on in its own direction.
 - A firing that's moved or counted from the day of a gap keeps the time it was due (02:30), and not the time that the gap ended (03:00). A time that the roll merged goes wherever the due time that it met goes.
+- If a gap puts several due times on one instant, a time that's merged there has met the earliest of them going forward, and the latest going back.
+- An offset counts a date that the clocks skip altogether, as Samoa's did 30 December 2011, if the calendar calls it a business day. Nothing can fire on it, so a firing that reaches it goes further.
 - A modified roll turns round if it wouldn't end in the same month, even if the whole month is closed. Its explanation says whether that kept it in the month.
 - An offset outside -366 to 366 is refused, even if no firings are asked for.
 - A firing has one cause for each reason. Holidays with the same name count as one, even if others come between them, and so do weekends.
