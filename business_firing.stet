@@ -171,7 +171,7 @@ fn join_alike(take causes: List<BusinessCause>) -> List<BusinessCause> {
     }
 
     if edit by_shift.get(cause.shift) is some(joined) {
-      if is_earlier(joined.last_due, cause.last_due) { joined.last_due = cause.last_due }
+      if wall.is_earlier(joined.last_due, cause.last_due) { joined.last_due = cause.last_due }
       joined.count = add_counts(joined.count, cause.count)
     } else {
       by_shift[cause.shift] = cause
@@ -180,8 +180,6 @@ fn join_alike(take causes: List<BusinessCause>) -> List<BusinessCause> {
 
   by_shift.values()
 }
-
-fn is_earlier(a: zone.LocalTime, b: zone.LocalTime) -> Bool { (a.date, a.time) < (b.date, b.time) }
 
 spec fn cite(causes: [BusinessCause], due: zone.LocalTime, shift: Shift) -> Bool {
   any cause in causes { cause.names(due) and cause.shift == shift }

@@ -123,7 +123,8 @@ internal fn add_cause(edit firings: List<Firing>, reading: Reading, take cause: 
   edit causes = firings[index].causes
   if find_joinable(causes, cause.reason) is some(found) {
     edit joined = causes[found]
-    joined.last_due = cause.last_due
+    if wall.is_earlier(cause.first_due, joined.first_due) { joined.first_due = cause.first_due }
+    if wall.is_earlier(joined.last_due, cause.last_due) { joined.last_due = cause.last_due }
     joined.count = add_counts(joined.count, cause.count)
   } else {
     causes.push(cause)

@@ -62,6 +62,8 @@ internal fn firings_on<E>(
   is_forward = policy is :next_business_day
   arrivals = arrivals_on(timetable, day, is_forward, calendar)
   proof arrivals_land(job, timetable, day, arrivals)
+  if arrivals.is_empty() { return firings }
+
   proof own_firing_exists(job, day, firings)
   spec own = firings
   land(edit firings, timetable, day, kind is :business, is_forward, arrivals)
@@ -211,12 +213,11 @@ fn land(
   claim landing.accounts_for(firings, arrivals)
 
   unshifted = (if is_forward { firings.first() } else { firings.last() })?.reading()
-
-  // Every day that's due has the same times, so on such a day an arrival always meets a firing
-  // before it gets to its own time. Any other day can only have one that a gap carried to its
-  // first instant, which is in the way of forward moves alone.
-  is_blocked = timetable.expression.is_due_on(day) or (is_forward and unshifted is not none)
-  moves_until = if is_business_day and not is_blocked { timetable.carried_from(day) } else { 0 }
+  (free_from, free_until) = if is_business_day {
+    timetable.free_times(day, unshifted, is_forward)
+  } else {
+    (0, 0)
+  }
 
   for done, Displaced { holiday, days, times } in arrivals {
     invariant landing.accounts_for(firings, arrivals)
@@ -228,20 +229,18 @@ fn land(
           }))
     }
 
-    moving = times_between(times, 0, moves_until)
-    spec earlier = firings
+    moving = times_between(times, free_from, free_until)
+    spec before = firings
     for moved, time_of_day in moving {
       invariant landing.accounts_for(firings, arrivals)
       invariant every instant: Int {
         includes(firings, instant)
-          == (includes(earlier, instant) or would_land(timetable, moving[..moved], day, instant))
+          == (includes(before, instant) or would_land(timetable, moving[..moved], day, instant))
       }
 
       target = wall.on_day(day, time_of_day)
       reading = timetable.clocks.first_reaching(target)
-      reason: Reason = if reading == unshifted {
-        :merged(holiday)
-      } else if reading.wall == target {
+      reason: Reason = if reading.wall == target {
         :moved(holiday)
       } else {
         :moved_after_gap(holiday)
@@ -254,8 +253,11 @@ fn land(
       add_cause(edit firings, reading, Cause.of(reason, days, [time_of_day]))
     }
 
-    merging = times_between(times, moves_until, wall.day_seconds)
-    if unshifted is some(reading) and not merging.is_empty() {
+    reading = unshifted else continue
+    earlier = times_between(times, 0, free_from)
+    later = times_between(times, free_until, wall.day_seconds)
+    for merging in [earlier, later] {
+      if merging.is_empty() { continue }
       prove includes(firings, reading.instant)
       prove every due_day in days {
         every time in merging {

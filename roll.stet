@@ -10,7 +10,6 @@ import ./business_firing { BusinessCause, ClosedDay, Move, Placed, Shift, Turn }
 import ./business_job { BusinessDays, BusinessJob, OpenDay }
 import ./holidays { DayKind, ask }
 import ./timetable { Batch, Timetable, are_in_order, have_due, times_between }
-import ./time_zone
 import ./wall { month_of, precedes }
 
 // Where a time that's due on a holiday or a weekend goes: to the next business day, or to the
@@ -118,8 +117,10 @@ fn moved_to<E>(
     }
   }
 
-  room = Room.on(timetable, day, batches, roll.is_forward != is_turned)
   arrivals = arrivals_on(timetable, day, roll, is_turned, calendar)
+  if arrivals.is_empty() { return [] }
+
+  room = Room.on(timetable, day, batches, roll.is_forward != is_turned)
   var placed = List<Placed>()
   for done, arrival in arrivals {
     invariant every time: wall.TimeOfDay {
@@ -328,19 +329,13 @@ fn Room.on(timetable: Timetable, day: time.DayNumber, batches: [Batch], is_forwa
   proved require are_batches_of(batches, open)
   claim result.is_of(open, is_forward)
 
-  free_until = timetable.carried_from(day)
-  batch = (if is_forward { batches.first() } else { batches.last() })
-    else return Room { day, free_from: 0, free_until, met: none }
+  met = (if is_forward { batches.first() } else { batches.last() }).map(batch => {
+    wall.on_day(batch.day, batch.times[if is_forward { 0 } else { batch.times.size - 1 }])
+  })
 
-  met = wall.on_day(batch.day, batch.times[if is_forward { 0 } else { batch.times.size - 1 }])
-  proof free_times(open, met, is_forward)
-
-  // No time comes before a day's first firing, since every day that's due has the same times, and
-  // any other can only have one that a gap carried to its first instant.
-  if is_forward { return Room { day, free_from: free_until, free_until, met } }
-
-  free_from = timetable.clocks.first_reaching(met).wall - wall.on_day(day, 0) + 1
-  Room { day, free_from: min(free_from, free_until), free_until, met }
+  reading = met.map(due => timetable.clocks.first_reaching(due))
+  (free_from, free_until) = timetable.free_times(day, reading, is_forward)
+  Room { day, free_from, free_until, met }
 }
 
 // Moves or merges due times that have arrived.

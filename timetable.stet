@@ -2,7 +2,7 @@
 import time
 import ./expression { Expression }
 import ./firing { Cause, Firing, Reason, add_cause, fit_day, includes }
-import ./time_zone { TimeZone }
+import ./time_zone { Reading, TimeZone }
 import ./wall
 
 internal data Timetable { expression: read Expression, clocks: read TimeZone }
@@ -91,6 +91,23 @@ internal fn Timetable.carried_from(self, day: time.DayNumber) -> Int {
   @start_of(day + 1) - wall.on_day(day, 0)
 }
 
+// Returns the times of day that a move can keep on a business day: those from the first result to
+// before the second. `met` is the first of the day's own firings that it would meet, if there is
+// one.
+internal fn Timetable.free_times(
+  self,
+  day: time.DayNumber,
+  met: Reading?,
+  is_forward: Bool,
+) -> (Int, Int) {
+  reading = met else return (0, @carried_from(day))
+  midnight = wall.on_day(day, 0)
+  if is_forward { return (0, @first_minute_for(reading.wall) - midnight) }
+
+  until = @carried_from(day)
+  (min(reading.wall - midnight + 1, until), until)
+}
+
 // Returns the earliest whole minute of wall time that fires on this day or a later one.
 fn Timetable.start_of(self, day: Int) -> Int {
   proved require wall.first_day <= day <= wall.last_day + 1
@@ -100,10 +117,15 @@ fn Timetable.start_of(self, day: Int) -> Int {
     if due % wall.minute_seconds == 0 { (due >= result) == (@clocks.firing_day(due) >= day) }
   }
 
-  midnight = wall.on_day(day, 0)
-  var start = midnight
-  while @clocks.first_reaching(start - wall.minute_seconds).wall >= midnight {
-    decreases start - midnight + 2 * time_zone.max_offset
+  @first_minute_for(wall.on_day(day, 0))
+}
+
+// Returns the earliest whole minute of wall time that fires when the clocks show `shown` or later.
+// It's only before `shown` if there's a gap.
+fn Timetable.first_minute_for(self, shown: Int) -> Int {
+  var start = shown.round_up(wall.minute_seconds)
+  while @clocks.first_reaching(start - wall.minute_seconds).wall >= shown {
+    decreases start - shown + 2 * time_zone.max_offset
 
     start -= wall.minute_seconds
   }

@@ -45,6 +45,10 @@ pub fn label(wall: Int) -> zone.LocalTime {
   }
 }
 
+pub fn is_earlier(a: zone.LocalTime, b: zone.LocalTime) -> Bool {
+  (a.date, a.time) < (b.date, b.time)
+}
+
 // Whether something that goes forward, or else backward, would get to `a` before `b`.
 pub spec fn precedes(a: Int, b: Int, is_forward: Bool) -> Bool {
   if is_forward { a < b } else { a > b }

@@ -111,24 +111,6 @@ spec fn Room.has_placed(self, time: Int, placed: [Placed]) -> Bool {
   }
 }
 
-// The only times that a day's own firings leave free are those after the last, going backward.
-proof fn free_times(open: OpenDay, met: Int, is_forward: Bool) {
-  spec shown = open.clocks.shown_at(open.clocks.instant_of(met))
-
-  require open.is_met(met, is_forward), wall.first_day <= open.day <= wall.last_day
-
-  claim every time in open.cron.times {
-    open.is_free(time, is_forward)
-      == (not is_forward and open.can_take(time) and open.wall_at(time) > shown)
-  }
-
-  prove every time in open.cron.times {
-    if is_forward { not open.is_free(time, is_forward) }
-  } by {
-    time_zone.firing_order(open.clocks, met, open.wall_at(time))
-  }
-}
-
 // What a room does with its arrivals is what the rules say.
 proof fn landings_are_right(
   job: BusinessJob,
