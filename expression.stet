@@ -10,17 +10,33 @@ import ./wall
 // month. So counting a leap year's February as a thirteenth month, there are this many kinds.
 const date_kinds = 13 * 31 * 7
 
+type Kind = Int where 0 <= it < date_kinds
+
+const day_minutes = wall.day_seconds / wall.minute_seconds
+
 // The 28 years from 1970 have every kind of date.
 const last_sample_year = 1997
 
 pub type Expression {
+  crons: List<zone.Cron>,
+  // The group that each kind of date is in. The same parts are due on all of a group's dates.
+  groups: List<Group>,
+  // For each group, the times of day that its parts call for, in increasing order.
+  times: List<List<wall.TimeOfDay>>,
+} where groups.size == date_kinds
+  claim every group in @groups { group < @times.size }
+  claim every times in @times { wall.are_sorted(times) }
+
+internal type Group = u16
+
+// What comes between two semicolons.
+type Part {
   cron: zone.Cron,
   // Whether it's due on each kind of date. Cron itself takes longer to say, the rarer that is.
   due_kinds: List<Bool>,
-  // The same on every day that's due, in increasing order.
-  internal readonly times: List<wall.TimeOfDay>,
+  // The same on every day that it's due.
+  times: List<wall.TimeOfDay>,
 } where due_kinds.size == date_kinds
-  claim wall.are_sorted(@times)
 
 pub type ExpressionError = malformed(zone.CronError) | never_fires
 
@@ -33,15 +49,72 @@ pub ExpressionError is Shown {
   }
 }
 
-// Reads five fields (minute, hour, day of the month, month and weekday), or a shorthand such as
-// @daily. An expression that no date matches, such as "0 0 31 2 *", is refused.
+// Reads one or more parts, with semicolons between them. Each is five fields (minute, hour, day of
+// the month, month and weekday), or a shorthand such as @daily. The expression is due whenever any
+// part is. It fails as its first bad part does: one that's malformed, or that no date matches, such
+// as "0 0 31 2 *".
 pub fn Expression.parse(text: Str) -> Expression fails ExpressionError {
+  Expression.of(text.split(';').map(Part.parse))
+}
+
+fn Expression.of(parts: [Part]) -> Expression {
+  var grouping = Grouping { groups: List.filled(date_kinds, Group(0)), samples: [0] }
+  for part in parts { grouping = grouping.split_by(part) }
+
+  Expression {
+    crons: parts.map(part => part.cron),
+    groups: take grouping.groups,
+    times: grouping.samples.map(kind => times_of_all(parts, kind)),
+  }
+}
+
+// The group that each kind of date is in, and one kind from each group.
+type Grouping { groups: List<Group>, samples: List<Kind> } where groups.size == date_kinds
+
+// Splits each group into the kinds on which a part is due, and those on which it isn't. The groups
+// are numbered in order of their first kinds, so the order of the splits makes no difference.
+fn Grouping.split_by(self, part: Part) -> Grouping {
+  var halves = List<Group?>.filled(2 * @samples.size, none)
+  var groups = List.filled(date_kinds, Group(0)), samples = List<Kind>()
+  for kind in 0..date_kinds {
+    half = 2 * Int(@groups[kind]) + if part.due_kinds[kind] { 1 } else { 0 }
+    if halves[half] is some(group) {
+      groups[kind] = group
+    } else {
+      groups[kind] = Group(samples.size)
+      halves[half] = groups[kind]
+      samples.push(kind)
+    }
+  }
+
+  Grouping { groups, samples }
+}
+
+// Lists the times of day that any part calls for on a kind of date, each once and in order.
+fn times_of_all(parts: [Part], kind: Kind) -> List<wall.TimeOfDay> {
+  claim wall.are_sorted(result)
+
+  var is_due = [false; day_minutes]
+  for part in parts {
+    if not part.due_kinds[kind] { continue }
+    for time in part.times { is_due[time / wall.minute_seconds] = true }
+  }
+
+  var times = List<wall.TimeOfDay>()
+  for minute in 0..day_minutes {
+    if is_due[minute] { times.push(minute * wall.minute_seconds) }
+  }
+
+  times
+}
+
+fn Part.parse(text: Str) -> Part fails ExpressionError {
   cron = zone.parse_cron(text) catch error { fail :malformed(error) }
   utc = zone.Zone.new_utc()
 
   // This searches many whole cycles of the calendar, so it makes no difference where it starts.
   first = cron.next(utc, Moment.epoch() - 1ms) else fail :never_fires
-  Expression { cron, due_kinds: due_kinds(cron, utc, first), times: due_times(cron, utc, first) }
+  Part { cron, due_kinds: due_kinds(cron, utc, first), times: due_times(cron, utc, first) }
 }
 
 // Lists the times of day that are due, given the first time on some day.
@@ -74,25 +147,23 @@ fn due_kinds(cron: zone.Cron, utc: zone.Zone, first: Moment) -> List<Bool> {
   is_due
 }
 
-fn kind_of(date: time.Date) -> Int {
-  claim 0 <= result < date_kinds
-
+fn kind_of(date: time.Date) -> Kind {
   month: Int = if time.days_in_month(date.year, date.month) == 29 { 13 } else { date.month }
   ((month - 1) * 31 + date.day - 1) * 7 + date.weekday() - 1
 }
 
 pub Expression is Shown {
-  fn text(self) -> Text { "{@cron}" }
+  fn text(self) -> Text { @crons.map(cron => "{cron}").join("; ") }
 }
 
-internal fn Expression.is_due_on(self, day: time.DayNumber) -> Bool {
-  @due_kinds[kind_of(time.Date.from_day_number(day))]
+// Returns the times of day that are due on a day, in increasing order. There may be none.
+internal fn Expression.times_on(self, day: time.DayNumber) -> [wall.TimeOfDay] {
+  @times[@groups[kind_of(time.Date.from_day_number(day))]]
 }
 
 // Whether the expression calls for a wall time.
 internal spec fn Expression.is_due(self, due: Int) -> Bool {
   day = due.floor_div(wall.day_seconds)
   wall.first_day <= day <= wall.last_day
-    and @is_due_on(day)
-    and any time in @times { time == due.floor_mod(wall.day_seconds) }
+    and any time in @times_on(day) { time == due.floor_mod(wall.day_seconds) }
 }

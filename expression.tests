@@ -3,6 +3,13 @@ import time
 import zone
 import ./tests/schedule { Schedule, Term, random_schedule }
 
+fn Expression.is_due_on(self, day: time.DayNumber) -> Bool { not @times_on(day).is_empty() }
+
+fn times_on(text: Str, date: Str) -> List<Int> {
+  day = (time.Date.parse(date) else panic("not a date")).day_number()
+  Expression.parse(text).times_on(day).map(Int)
+}
+
 fn due_days(text: Str, year: Int, month: Int) -> List<Int> {
   expression = Expression.parse(text)
   first = time.Date.of(year, month, 1) else panic("not a month")
@@ -12,10 +19,10 @@ fn due_days(text: Str, year: Int, month: Int) -> List<Int> {
 }
 
 test "the times of day are every hour with every minute" {
-  expect Expression.parse("0,30 9-10 * * *").times == [32_400, 34_200, 36_000, 37_800]
-  expect Expression.parse("@daily").times == [0]
-  expect Expression.parse("59 23 29 2 *").times == [86_340]
-  expect Expression.parse("* * * * *").times.size == 1440
+  expect times_on("0,30 9-10 * * *", "2027-01-07") == [32_400, 34_200, 36_000, 37_800]
+  expect times_on("@daily", "2027-01-07") == [0]
+  expect times_on("59 23 29 2 *", "2028-02-29") == [86_340]
+  expect times_on("* * * * *", "2027-01-07").size == 1440
 }
 
 test "the days follow cron's rules" {
@@ -60,6 +67,39 @@ test "a malformed expression is refused with its field" {
   expect Expression.parse(text) fails ExpressionError.malformed(zone.CronError { field })
 }
 
+test "a day has the times of all the parts that are due on it, each once" {
+  text = "0 9,18 * * mon-fri; 0 9,12 * * fri,sat"
+  expect times_on(text, "2027-01-07") == [32_400, 64_800]
+  expect times_on(text, "2027-01-08") == [32_400, 43_200, 64_800]
+  expect times_on(text, "2027-01-09") == [32_400, 43_200]
+  expect times_on(text, "2027-01-10") == []
+}
+
+test "each part decides for itself whether its day or its weekday is enough" {
+  expect due_days("0 9 13 * mon; 0 9 */2 * fri", 2027, 1) == [1, 4, 11, 13, 15, 18, 25, 29]
+}
+
+test "it prints its parts in the order given, each as it prints alone" {
+  parts = ["0 12 * * sat", "@monthly", "0 18 * * mon-fri", "0 12 * * sat"]
+  printed = "{Expression.parse(parts.join(each(";", "; ", " ;", " \t;\n ")))}"
+  expect printed == parts.map(part => "{Expression.parse(part)}").join("; ")
+  expect printed == "0 12 * * 6; 0 0 1 * *; 0 18 * * 1-5; 0 12 * * 6"
+  expect "{Expression.parse(printed)}" == printed
+}
+
+test "the first bad part refuses the whole expression, with its own error" {
+  bad_hour = ExpressionError.malformed(zone.CronError { field: 2 })
+  expect Expression.parse("0 25 * * *") fails bad_hour
+  expect Expression.parse("0 9 * * *; 0 25 * * *; 0 9 31 2 *") fails bad_hour
+  expect Expression.parse("0 9 * * *; 0 9 31 2 *") fails :never_fires
+  expect Expression.parse("0 9 31 2 *; 0 25 * * *; 0 9 * * *") fails :never_fires
+}
+
+test "an empty part is malformed" {
+  text = each("0 9 * * *;", "0 9 * * *; ", ";0 9 * * *", "0 9 * * *;;@daily", ";")
+  expect Expression.parse(text) fails ExpressionError.malformed(zone.CronError { field: 0 })
+}
+
 fn dates_of(first_year: Int, last_year: Int) -> List<time.Date> {
   first = time.Date.of(first_year, 1, 1) else panic("not a year")
   first.through(time.Date.of(last_year, 12, 31) else panic("not a year"))
@@ -83,11 +123,14 @@ test "an expression is due when the model says so" (seed: Int) {
   var rng = random.new(seed)
   schedule = random_schedule(edit rng)
   expression = parse_if_it_fires(schedule) else return
-  expect expression.times.map(Int) == schedule.times()
+  times = schedule.times()
+  first = every_kind_of_year.first_where(date => schedule.matches(date)) else panic("never due")
+  expect expression.times_on(first.day_number()).map(Int) == times
 
   year = rng.below(10_000)
   for date in dates_of(year, year) {
-    expect expression.is_due_on(date.day_number()) == schedule.matches(date)
+    expect expression.times_on(date.day_number()).map(Int)
+      == if schedule.matches(date) { times } else { [] }
   }
 }
 

@@ -61,7 +61,7 @@ internal fn firings_on<E>(
 
   is_forward = policy is :next_business_day
   arrivals = arrivals_on(timetable, day, is_forward, calendar)
-  proof arrivals_land(job, timetable, day, arrivals)
+  proof arrivals_land(job, day, firings, arrivals)
   if arrivals.is_empty() { return firings }
 
   proof own_firing_exists(job, day, firings)
@@ -199,17 +199,20 @@ fn land(
   claim never panics except [firing.add_counts]
   claim fit_day(firings, timetable.clocks, day)
 
-  spec has_room = is_business_day
-    and not timetable.expression.is_due_on(day)
-    and not (is_forward and not (old firings).is_empty())
+  spec landing = Landing {
+    clocks: timetable.clocks,
+    day,
+    is_business_day,
+    own: old firings,
+    is_forward,
+  }
+
   claim every instant: Int {
     includes(firings, instant)
       == (includes(old firings, instant)
-        or (has_room
-          and any arrival in arrivals { would_land(timetable, arrival.times, day, instant) }))
+        or any arrival in arrivals { landing.would_land(arrival.times, instant) })
   }
 
-  spec landing = Landing { clocks: timetable.clocks, day, has_room, own: old firings, is_forward }
   claim landing.accounts_for(firings, arrivals)
 
   unshifted = (if is_forward { firings.first() } else { firings.last() })?.reading()
@@ -224,9 +227,7 @@ fn land(
     invariant every instant: Int {
       includes(firings, instant)
         == (includes(old firings, instant)
-          or (has_room and any arrival in arrivals[..done] {
-            would_land(timetable, arrival.times, day, instant)
-          }))
+          or any arrival in arrivals[..done] { landing.would_land(arrival.times, instant) })
     }
 
     moving = times_between(times, free_from, free_until)
@@ -235,7 +236,7 @@ fn land(
       invariant landing.accounts_for(firings, arrivals)
       invariant every instant: Int {
         includes(firings, instant)
-          == (includes(before, instant) or would_land(timetable, moving[..moved], day, instant))
+          == (includes(before, instant) or landing.would_land(moving[..moved], instant))
       }
 
       target = wall.on_day(day, time_of_day)
@@ -285,13 +286,5 @@ spec fn arrives(arrivals: [Displaced], due: Int) -> Bool {
 spec fn Displaced.has(self, due: Int) -> Bool {
   any day in @days {
     any time in @times { due == day * wall.day_seconds + time }
-  }
-}
-
-// Whether one of these times of day would fire on a day, at this instant.
-spec fn would_land(timetable: Timetable, times: [wall.TimeOfDay], day: Int, instant: Int) -> Bool {
-  any time in times {
-    timetable.clocks.firing_day(day * wall.day_seconds + time) == day
-      and timetable.clocks.instant_of(day * wall.day_seconds + time) == instant
   }
 }

@@ -34,9 +34,10 @@ internal fn Timetable.batches_on(self, day: time.DayNumber) -> List<Batch> {
           and due < due_day * wall.day_seconds)
     }
 
-    if not @expression.is_due_on(due_day) { continue }
+    all_times = @expression.times_on(due_day)
+    if all_times.is_empty() { continue }
     midnight = wall.on_day(due_day, 0)
-    times = times_between(@expression.times, start - midnight, @start_of(day + 1) - midnight)
+    times = times_between(all_times, start - midnight, @start_of(day + 1) - midnight)
     if not times.is_empty() { batches.push(Batch { day: due_day, times }) }
   }
 

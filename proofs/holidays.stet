@@ -26,20 +26,24 @@ proof fn own_firings(job: Job, timetable: Timetable, day: time.DayNumber, batche
   }
 }
 
-proof fn arrivals_land(job: Job, timetable: Timetable, day: time.DayNumber, arrivals: [Displaced]) {
+// The arrivals that find room among a day's own firings are those that the rules land there.
+proof fn arrivals_land(job: Job, day: time.DayNumber, own: List<Firing>, arrivals: [Displaced]) {
+  spec landing = Landing.of(job, day, own)
+
+  require fit_day(own, job.clocks, day), job.policy is :next_business_day | :previous_business_day
+  require every instant: Int { includes(own, instant) == job.has_own_at(day, instant) }
   require every due: Int { arrives(arrivals, due) == job.gets_to(due, day) }
   require are_well_formed(arrivals)
-  require identical(job.clocks, timetable.clocks)
+
   claim every instant: Int {
     job.has_landing_at(day, instant)
-      == (job.is_business_day(day)
-        and job.has_room(day)
-        and any arrival in arrivals { would_land(timetable, arrival.times, day, instant) })
+      == any arrival in arrivals { landing.would_land(arrival.times, instant) }
   }
 
+  same_room(job, day, own)
   prove every arrival in arrivals {
     every time in arrival.times {
-      if job.has_room(day) and job.can_take(day, time) {
+      if landing.has_room(time) {
         job.lands_at(
           arrival.days[0] * wall.day_seconds + time,
           day,
@@ -48,6 +52,24 @@ proof fn arrivals_land(job: Job, timetable: Timetable, day: time.DayNumber, arri
       }
     }
   }
+}
+
+// A move that gets to its time before the nearest of a day's own firings is before them all.
+proof fn same_room(job: Job, day: time.DayNumber, own: List<Firing>) {
+  require fit_day(own, job.clocks, day), job.policy is :next_business_day | :previous_business_day
+  require every instant: Int { includes(own, instant) == job.has_own_at(day, instant) }
+  claim every time: Int {
+    Landing.of(job, day, own).has_room(time)
+      == (job.has_room(day, time) and job.can_take(day, time))
+  }
+
+  prove every due: Int {
+    if job.stays(due) and job.clocks.firing_day(due) == day {
+      job.has_own_at(day, job.clocks.instant_of(due))
+    }
+  }
+
+  prove if own.size > 0 { job.has_own_at(day, Landing.of(job, day, own).met()) }
 }
 
 proof fn own_firing_exists(job: Job, day: time.DayNumber, firings: [Firing]) {
@@ -66,20 +88,54 @@ proof fn own_firing_exists(job: Job, day: time.DayNumber, firings: [Firing]) {
 spec data Landing {
   clocks: TimeZone,
   day: Int,
-  has_room: Bool,
+  is_business_day: Bool,
   own: List<Firing>,
   is_forward: Bool,
+}
+
+spec fn Landing.of(job: Job, day: Int, own: List<Firing>) -> Landing {
+  Landing {
+    clocks: job.clocks,
+    day,
+    is_business_day: job.is_business_day(day),
+    own,
+    is_forward: job.policy is :next_business_day,
+  }
+}
+
+// The instant of the first of its own firings that a move would meet, if it has any.
+spec fn Landing.met(self) -> Int {
+  if @own.size == 0 {
+    0
+  } else {
+    @own[if @is_forward { 0 } else { @own.size - 1 }].at.seconds()
+  }
+}
+
+// Whether a move keeps this time of day.
+spec fn Landing.has_room(self, time: Int) -> Bool {
+  target = @day * wall.day_seconds + time
+  @is_business_day
+    and @clocks.firing_day(target) == @day
+    and (@own.size == 0 or wall.precedes(@clocks.instant_of(target), @met(), @is_forward))
+}
+
+// Whether one of these times of day has room, and would fire at this instant.
+spec fn Landing.would_land(self, times: [wall.TimeOfDay], instant: Int) -> Bool {
+  any time in times {
+    @has_room(time) and @clocks.instant_of(@day * wall.day_seconds + time) == instant
+  }
 }
 
 // Whether a due time is an arrival that ends up at an instant, by being moved or merged.
 spec fn Landing.brings(self, arrivals: [Displaced], due: Int, instant: Int) -> Bool {
   opaque
-  target = @day * wall.day_seconds + due.floor_mod(wall.day_seconds)
+  time = due.floor_mod(wall.day_seconds)
   arrives(arrivals, due)
-    and if @has_room and @clocks.firing_day(target) == @day {
-      @clocks.instant_of(target) == instant
+    and if @has_room(time) {
+      @clocks.instant_of(@day * wall.day_seconds + time) == instant
     } else {
-      @own.size > 0 and @own[if @is_forward { 0 } else { @own.size - 1 }].at.seconds() == instant
+      @own.size > 0 and @met() == instant
     }
 }
 
@@ -101,10 +157,9 @@ proof fn arrivals_fire(
   arrivals: [Displaced],
   firings: [Firing],
 ) {
-  spec has_room = job.is_business_day(day) and job.has_room(day)
-  spec is_forward = job.policy is :next_business_day
-  spec landing = Landing { clocks: job.clocks, day, has_room, own, is_forward }
+  spec landing = Landing.of(job, day, own)
 
+  require job.policy is :next_business_day | :previous_business_day
   require fit_day(own, job.clocks, day), job.explains(own)
   require every instant: Int { includes(own, instant) == job.has_own_at(day, instant) }
   require every due: Int { arrives(arrivals, due) == job.gets_to(due, day) }
@@ -112,12 +167,13 @@ proof fn arrivals_fire(
 
   claim job.explains(firings)
 
+  same_room(job, day, own)
   prove every due: Int {
     every instant: Int {
       if landing.brings(arrivals, due, instant) { job.fires(due, instant) }
     }
   } by {
-    if job.has_room(day) and job.can_take(day, due.floor_mod(wall.day_seconds)) {
+    if landing.has_room(due.floor_mod(wall.day_seconds)) {
       landing_fires(job, due, day, instant)
     } else {
       merge_fires(job, due, day, instant)

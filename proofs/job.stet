@@ -22,12 +22,13 @@ internal spec fn Job.gets_to(self, due: Int, day: Int) -> Bool {
   @moves(due) and @precedes(from, day) and @is_clear(from, day, due.floor_mod(day_seconds))
 }
 
-// Whether a day's own firings leave room for arrivals. They don't if it's due itself, since it
-// then has a firing at each of their times, or if a gap carried one to where they come in.
-internal spec fn Job.has_room(self, day: Int) -> Bool {
-  first_day <= day <= last_day
-    and not @cron.is_due_on(day)
-    and not (@policy is :next_business_day and @has_own_firing(day))
+// Whether a move would get to a time of day on this day before it reached a firing that stays.
+internal spec fn Job.has_room(self, day: Int, time: Int) -> Bool {
+  first_day <= day <= last_day and every own: Int {
+    if @stays(own) and @clocks.firing_day(own) == day {
+      @precedes(@clocks.instant_of(day * day_seconds + time), @clocks.instant_of(own))
+    }
+  }
 }
 
 internal spec fn Job.has_own_at(self, day: Int, instant: Int) -> Bool {
@@ -41,7 +42,7 @@ internal spec fn Job.has_own_at(self, day: Int, instant: Int) -> Bool {
 internal spec fn Job.lands_at(self, due: Int, day: Int, instant: Int) -> Bool {
   time = due.floor_mod(day_seconds)
   @gets_to(due, day)
-    and @has_room(day)
+    and @has_room(day, time)
     and @can_take(day, time)
     and @clocks.instant_of(day * day_seconds + time) == instant
 }
@@ -112,7 +113,7 @@ internal proof fn merge_fires(job: Job, due: Int, day: Int, instant: Int) {
   spec time = due.floor_mod(day_seconds)
 
   require first_day <= day <= last_day, job.gets_to(due, day)
-  require not (job.has_room(day) and job.can_take(day, time))
+  require not (job.has_room(day, time) and job.can_take(day, time))
   require job.has_own_at(day, instant)
   require every at: Int {
     if job.has_own_at(day, at) { not job.precedes(at, instant) }
@@ -144,7 +145,7 @@ proof fn own_stops(job: Job, due: Int, own: Int) {
   spec time = due.floor_mod(day_seconds)
 
   require first_day <= day <= last_day, job.gets_to(due, day), job.stays(own)
-  require not (job.has_room(day) and job.can_take(day, time))
+  require not (job.has_room(day, time) and job.can_take(day, time))
   require every other: Int {
     if job.stays(other) and job.clocks.firing_day(other) == day {
       not job.precedes(job.clocks.instant_of(other), instant)
@@ -154,7 +155,6 @@ proof fn own_stops(job: Job, due: Int, own: Int) {
   claim job.moves_to(due, own)
 
   target = day * day_seconds + time
-  prove if job.can_take(day, time) and job.cron.is_due_on(day) { job.stays(target) }
   prove every other: Int {
     if job.is_stop(due, other) { not job.precedes(job.clocks.instant_of(other), instant) }
   } by {
@@ -182,11 +182,10 @@ proof fn move_lands(job: Job, due: Int, stop: Int) {
   prove job.gets_to(due, day)
   if job.stays(stop) { return }
 
-  // The day isn't due, so a firing of its own was carried to its first instant. A forward move
-  // meets that first, and so it can only be at the same instant as the stop.
+  // A firing that stays is a stop too, so one that it reached first would be at the same instant.
   prove every own: Int {
-    if job.policy is :next_business_day and job.stays(own) and job.clocks.firing_day(own) == day {
-      job.clocks.instant_of(own) == instant
+    if job.stays(own) and job.clocks.firing_day(own) == day {
+      job.is_stop(due, own) and job.has_own_at(day, job.clocks.instant_of(own))
     }
   }
 }

@@ -79,7 +79,7 @@ spec fn Room.puts(self, time: Int, target: Int) -> Bool {
 spec fn Room.is_of(self, open: OpenDay, is_forward: Bool) -> Bool {
   @day == open.day
     and @free_from <= max(@free_until, 0)
-    and (every time in open.cron.times {
+    and (every time: wall.TimeOfDay {
       (@free_from <= time < @free_until) == open.is_free(time, is_forward)
     })
     and if @met is some(met) {
