@@ -1,7 +1,7 @@
 import random
 import time
 import zone
-import ./tests/schedule { Schedule, Term, random_schedule }
+import ./tests/schedule { Parts, Schedule, Term, joined, random_schedule }
 
 fn Expression.is_due_on(self, day: time.DayNumber) -> Bool { not @times_on(day).is_empty() }
 
@@ -131,6 +131,42 @@ test "an expression is due when the model says so" (seed: Int) {
   for date in dates_of(year, year) {
     expect expression.times_on(date.day_number()).map(Int)
       == if schedule.matches(date) { times } else { [] }
+  }
+}
+
+test "several parts are due when the model says so, and their order leaves no trace" (seed: Int) {
+  var rng = random.new(seed)
+  var parts = List.filled_by(2 + rng.below(11), _ => random_schedule(edit rng))
+  if parts.any(part => parse_if_it_fires(part) is none) {
+    expect Expression.parse(joined(parts)) fails :never_fires
+    return
+  }
+
+  expression = Expression.parse(joined(parts))
+  model = Parts(parts)
+  year = rng.below(10_000)
+  for date in dates_of(year, year) {
+    expect expression.times_on(date.day_number()).map(Int) == model.times_on(date)
+  }
+
+  // A search reads nothing else of an expression.
+  rng.shuffle(edit parts)
+  shuffled = Expression.parse(joined(parts))
+  expect shuffled.groups == expression.groups and shuffled.times == expression.times
+}
+
+test "enough parts can give every kind of date its own times" {
+  set_time_limit(120s)
+
+  var parts = List<Text>()
+  for day in 1..=31 { parts.push("{day} 0 {day} * *") }
+  for month in 1..=12 { parts.push("{month} 1 * {month} *") }
+  for weekday in 1..=7 { parts.push("{weekday} 2 * * {weekday}") }
+
+  expression = Expression.parse(parts.join(";"))
+  for date in every_kind_of_year {
+    minutes: List<Int> = [date.day, 60 + Int(date.month), 120 + date.weekday()]
+    expect expression.times_on(date.day_number()).map(time => time / 60) == minutes
   }
 }
 

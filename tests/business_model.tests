@@ -5,6 +5,7 @@ import holidaycron { Shift, TooFewFirings, Turn, next_business_firings }
 import random
 import time
 import ./model { World, day_size, first_day, last_day, local, random_world }
+import ./schedule { Parts }
 
 // A world whose nine unusual days have `closed_before` and `closed_after` closed days beside them.
 data Bank { world: World, closed_before: Int, closed_after: Int, roll: Roll, offset: Int }
@@ -132,11 +133,11 @@ fn Bank.fate_of(self, due: Int, unshifted: [Int]) -> Fate? {
 
 // Lists the firings on the days within one hop of all that's unusual.
 fn Bank.expected(self) -> List<BusinessFiring> {
-  times = @world.schedule.times()
+  parts = Parts(@world.parts)
   (first_due, last_due) = @days_around(2)
   var dues = List<Int>()
   for day in max(first_due, first_day)..=min(last_due, last_day) {
-    if not @world.schedule.matches(time.Date.from_day_number(day)) { continue }
+    times = parts.times_on(time.Date.from_day_number(day))
     dues.extend(times.map(time_of_day => day * day_size + time_of_day))
   }
 
@@ -189,10 +190,11 @@ fn Bank.check_from(self, cron: Expression, expected: [BusinessFiring], after: Mo
   }
 }
 
-fn check_bank(seed: Int) -> List<BusinessFiring> {
+fn check_bank(seed: Int, has_parts: Bool) -> List<BusinessFiring> {
   var rng = random.new(seed)
-  bank = random_bank(edit rng)
-  cron = Expression.parse("{bank.world.schedule}")
+  var bank = random_bank(edit rng)
+  if has_parts { bank.world.add_parts(edit rng) }
+  cron = bank.world.expression(edit rng)
   expected = bank.expected()
 
   (first, _) = bank.days_around(1)
@@ -207,14 +209,15 @@ fn check_bank(seed: Int) -> List<BusinessFiring> {
   expected
 }
 
-test "it agrees with the model, wherever it starts" (seed: Int) { _ = check_bank(seed) }
+test "it agrees with the model, wherever it starts" (seed: Int) {
+  _ = check_bank(seed, each(false, true))
+}
 
-test "it agrees with the model in fixed worlds, which have every kind of move with every later step" {
-  set_time_limit(120s)
-
+// Checks some fixed worlds, and that they have every kind of move with every later step.
+fn check_banks(count: Int, has_parts: Bool) {
   var pairs = Set<((Turn?, Bool)?, Text)>()
-  for seed in 0..6000 {
-    for firing in check_bank(seed) {
+  for seed in 0..count {
+    for firing in check_bank(seed, has_parts) {
       for BusinessCause { shift, .. } in firing.causes {
         move = shift.move.map(move => (move.turn, move.is_merged))
         pairs.add((move, if shift.counted_from is none { "not counted" } else { "counted" }))
@@ -226,4 +229,14 @@ test "it agrees with the model in fixed worlds, which have every kind of move wi
 
   // A time stays, or else it goes straight or turns in one of two ways, and may be merged.
   expect pairs.size == (1 + 3 * 2) * 4
+}
+
+test "it agrees with the model in fixed worlds, which have every kind of move with every later step" {
+  set_time_limit(120s)
+  check_banks(6000, false)
+}
+
+test "so it does with several parts" {
+  set_time_limit(120s)
+  check_banks(2500, true)
 }

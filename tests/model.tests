@@ -5,7 +5,7 @@ import holidaycron { TooFewFirings }
 import random
 import time
 import zone
-import ./schedule { Schedule, Term, random_days, random_weekdays }
+import ./schedule { Parts, Schedule, Term, joined, random_days, random_weekdays }
 
 const hour_size = 3600
 pub const day_size = 24 * hour_size
@@ -19,7 +19,7 @@ fn day_number(year: Int, month: Int, day: Int) -> Int {
 // Nothing is unusual but the nine days from `start`, and the clocks in the two weeks from then.
 pub data World {
   start: Int,
-  schedule: Schedule,
+  parts: List<Schedule>,
   calendar: List<DayKind>,
   initial_offset: Int,
   changes: List<(Int, Int)>,  // An instant, and the offset from then on.
@@ -60,12 +60,24 @@ pub fn random_world(edit rng: random.Rng) -> World {
 
   World {
     start,
-    schedule: schedule_around(edit rng, start),
+    parts: [schedule_around(edit rng, start)],
     calendar,
     initial_offset: near(edit rng, rng.below(7) - 3, fractions),
     changes,
     policy: Policy.all[rng.below(4)],
   }
+}
+
+// Gives the expression from one to three more parts.
+pub fn World.add_parts(edit self, edit rng: random.Rng) {
+  for _ in 0..=rng.below(3) { @parts.push(schedule_around(edit rng, @start)) }
+}
+
+// The model has no order of parts, and the package is given them in a random one.
+pub fn World.expression(self, edit rng: random.Rng) -> Expression {
+  var parts = copy @parts
+  rng.shuffle(edit parts)
+  Expression.parse(joined(parts))
 }
 
 fn near(edit rng: random.Rng, hours: Int, fractions: [Int]) -> Int {
@@ -126,10 +138,11 @@ fn World.holiday_at(self, instant: Int) -> Text? {
 
 // Lists the due times from well before the unusual days, up to a day that's due well after them.
 fn World.dues(self) -> List<Int> {
-  times = @schedule.times()
+  parts = Parts(@parts)
   var dues = List<Int>()
   for day in max(@start - 12, first_day)..=last_day {
-    if not @schedule.matches(time.Date.from_day_number(day)) { continue }
+    times = parts.times_on(time.Date.from_day_number(day))
+    if times.is_empty() { continue }
     dues.extend(times.map(time_of_day => day * day_size + time_of_day))
     if day > @start + 18 { break }
   }
@@ -230,10 +243,11 @@ fn World.check_from(self, cron: Expression, expected: [Firing], after: Moment) {
   }
 }
 
-fn check_world(seed: Int) -> List<Firing> {
+fn check_world(seed: Int, has_parts: Bool) -> List<Firing> {
   var rng = random.new(seed)
-  world = random_world(edit rng)
-  cron = Expression.parse("{world.schedule}")
+  var world = random_world(edit rng)
+  if has_parts { world.add_parts(edit rng) }
+  cron = world.expression(edit rng)
   expected = world.expected()
 
   start = Moment.from_seconds(world.start * day_size)
@@ -246,14 +260,17 @@ fn check_world(seed: Int) -> List<Firing> {
   expected
 }
 
-test "it agrees with the model, wherever it starts" (seed: Int) { _ = check_world(seed) }
+test "it agrees with the model, wherever it starts" (seed: Int) {
+  _ = check_world(seed, each(false, true))
+}
 
 test "it agrees with the model in fixed worlds, which have every kind of shift" {
   set_time_limit(120s)
 
+  (has_parts, worlds) = each((false, 10_000), (true, 5000))
   var reasons = Set<Reason>(), across_months = Set<Reason>(), off_the_minute = Set<Reason>()
-  for seed in 0..10_000 {
-    for firing in check_world(seed) {
+  for seed in 0..worlds {
+    for firing in check_world(seed, has_parts) {
       for cause in firing.causes {
         reasons.add(cause.reason)
         if cause.first_due.date.month != firing.local.date.month { across_months.add(cause.reason) }

@@ -84,6 +84,28 @@ pub fn Schedule.matches(self, date: time.Date) -> Bool {
   }
 }
 
+// Writes an expression that has these parts.
+pub fn joined(parts: [Schedule]) -> Text { parts.map(part => "{part}").join("; ") }
+
+// An expression's parts, each with its times of day.
+pub type Parts { timed: List<(Schedule, List<Int>)> }
+
+pub fn Parts.new(parts: [Schedule]) -> Parts {
+  Parts { timed: parts.map(part => (copy part, part.times())) }
+}
+
+// Returns the times of day that any part calls for on a date.
+pub fn Parts.times_on(self, date: time.Date) -> List<Int> {
+  var all = List<Int>()
+  for (part, times) in @timed {
+    if part.matches(date) { all.extend(times) }
+  }
+
+  all.sort()
+  all.dedup()
+  all
+}
+
 // Draws from every form of every field. It favors the ends of ranges, where dates run out.
 pub fn random_schedule(edit rng: random.Rng) -> Schedule {
   Schedule {
