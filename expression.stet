@@ -22,7 +22,7 @@ pub type Expression {
   // The group that each kind of date is in. The same parts are due on all of a group's dates.
   groups: List<Group>,
   // For each group, the times of day that its parts call for, in increasing order.
-  times: List<List<wall.TimeOfDay>>,
+  internal readonly times: List<List<wall.TimeOfDay>>,
 } where groups.size == date_kinds
   claim every group in @groups { group < @times.size }
   claim every times in @times { wall.are_sorted(times) }
@@ -158,7 +158,11 @@ pub Expression is Shown {
 
 // Returns the times of day that are due on a day, in increasing order. There may be none.
 internal fn Expression.times_on(self, day: time.DayNumber) -> [wall.TimeOfDay] {
-  @times[@groups[kind_of(time.Date.from_day_number(day))]]
+  @times[@group_of(day)]
+}
+
+internal fn Expression.group_of(self, day: time.DayNumber) -> Group {
+  @groups[kind_of(time.Date.from_day_number(day))]
 }
 
 // Whether the expression calls for a wall time.

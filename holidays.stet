@@ -6,6 +6,7 @@
 part proofs/holidays
 
 import time
+import ./expression { Group }
 import ./firing { Cause, Firing, Reason, add_cause, cite, fit_day, includes }
 import ./job { Job, kinds_in, landing_fires, merge_fires, runs_of_day, stops_at }
 import ./timetable { Batch, Timetable, have_due, times_between }
@@ -21,9 +22,9 @@ pub type DayKind = business | weekend | holiday(Text)
 // would reach or pass a firing that isn't moved, it's merged into that one instead.
 pub type Policy = keep | skip | previous_business_day | next_business_day
 
-// Due times that have to leave a holiday: the same times of day, on one or more of its days.
-// They're moved together, so a long closure takes no more work to land than a single day.
-data Displaced { holiday: Text, days: List<time.DayNumber>, times: [wall.TimeOfDay] }
+// Due times that have to leave a holiday: the same times of day, on one or more days of a group.
+// They're moved together, so a long closure takes no more work to land than a day of each group.
+data Displaced { holiday: Text, days: List<time.DayNumber>, group: Group, times: [wall.TimeOfDay] }
 
 // Returns the firings that a day has under a policy, in order of time.
 internal fn firings_on<E>(
@@ -83,7 +84,7 @@ internal fn ask<E>(
 
 // Returns the due times that get as far as `day` when they're moved. They're those on the holidays
 // between it and the nearest day that would stop them. Those whose holidays have the same name come
-// together, from earliest to latest.
+// together, and each has its days in order.
 fn arrivals_on<E>(
   timetable: Timetable,
   day: time.DayNumber,
@@ -137,7 +138,8 @@ fn arrivals_on<E>(
   line_up(by_holiday.values(), is_forward)
 }
 
-// Joins the holidays' lists. Forward moves were found by searching backward, so they're reversed.
+// Joins the holidays' lists. Forward moves were found by searching backward, so their days are
+// reversed.
 fn line_up(take lists: List<List<Displaced>>, is_forward: Bool) -> List<Displaced> {
   claim if every listed in old lists { are_well_formed(listed) } { are_well_formed(result) }
   claim every due: Int {
@@ -154,7 +156,6 @@ fn line_up(take lists: List<List<Displaced>>, is_forward: Bool) -> List<Displace
   }
 
   if is_forward {
-    arrivals.reverse()
     for edit arrival in arrivals { arrival.days.reverse() }
   }
 
@@ -176,10 +177,11 @@ fn displace(edit arrivals: List<Displaced>, holiday: Str, take batches: List<Bat
   for batch in batches {
     times = times_between(batch.times, start, wall.day_seconds)
     if times.is_empty() { continue }
-    if edit arrivals.last() is some(latest) and latest.times == times {
-      latest.days.push(batch.day)
+    if edit arrivals.first_where(each => each.group == batch.group and each.times == times)
+        is some(alike) {
+      alike.days.push(batch.day)
     } else {
-      arrivals.push(Displaced { holiday, days: [batch.day], times })
+      arrivals.push(Displaced { holiday, days: [batch.day], group: batch.group, times })
     }
   }
 }
@@ -222,7 +224,7 @@ fn land(
     (0, 0)
   }
 
-  for done, Displaced { holiday, days, times } in arrivals {
+  for done, Displaced { holiday, days, times, .. } in arrivals {
     invariant landing.accounts_for(firings, arrivals)
     invariant every instant: Int {
       includes(firings, instant)

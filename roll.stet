@@ -8,6 +8,7 @@ part proofs/roll
 import time
 import ./business_firing { BusinessCause, ClosedDay, Move, Placed, Shift, Turn }
 import ./business_job { BusinessDays, BusinessJob, OpenDay }
+import ./expression { Group }
 import ./holidays { DayKind, ask }
 import ./timetable { Batch, Timetable, are_in_order, have_due, times_between }
 import ./wall { month_of, precedes }
@@ -24,10 +25,12 @@ pub table Roll       | is_forward: Bool | is_modified: Bool {
   modified_preceding | false            | true
 }
 
-// Due times that have to leave closed days: the same times of day, on `day_count` days from
-// `first_day` to `last_day`. They're moved together, so a long closure lands as quickly as one day.
+// Due times that have to leave closed days: the same times of day, on `day_count` days of a group
+// from `first_day` to `last_day`. They're moved together, so a long closure lands as quickly as a
+// day of each group.
 data Displaced {
   move: Move,
+  group: Group,
   times: [wall.TimeOfDay],
   first_day: time.DayNumber,
   last_day: time.DayNumber,
@@ -306,13 +309,15 @@ fn displace(
   for batch in batches {
     times = times_between(batch.times, start, end)
     if times.is_empty() { continue }
-    if edit listed.first_where(each => each.times == times) is some(alike) {
+    if edit listed.first_where(each => each.group == batch.group and each.times == times)
+        is some(alike) {
       alike.first_day = min(alike.first_day, batch.day)
       alike.last_day = max(alike.last_day, batch.day)
       alike.day_count += 1
     } else {
       listed.push(Displaced {
         move,
+        group: batch.group,
         times,
         first_day: batch.day,
         last_day: batch.day,

@@ -1,14 +1,15 @@
 // What an expression calls for on each local day of a time zone, before holidays are considered.
 import time
-import ./expression { Expression }
+import ./expression { Expression, Group }
 import ./firing { Cause, Firing, Reason, add_cause, fit_day, includes }
 import ./time_zone { Reading, TimeZone }
 import ./wall
 
 internal data Timetable { expression: read Expression, clocks: read TimeZone }
 
-// One or more times of day at which the expression is due on `day`, in increasing order.
-internal data Batch { day: time.DayNumber, times: [wall.TimeOfDay] }
+// One or more times of day at which the expression is due on `day`, in increasing order. They're
+// all of its group's times, unless a gap reaches midnight.
+internal data Batch { day: time.DayNumber, group: Group, times: [wall.TimeOfDay] }
 
 // Returns the due times that fire on a day, from earliest to latest. They're the day's own, unless
 // a gap reaches midnight, which carries the times in it over to the day on which it ends.
@@ -34,11 +35,12 @@ internal fn Timetable.batches_on(self, day: time.DayNumber) -> List<Batch> {
           and due < due_day * wall.day_seconds)
     }
 
-    all_times = @expression.times_on(due_day)
+    group = @expression.group_of(due_day)
+    all_times = @expression.times[group]
     if all_times.is_empty() { continue }
     midnight = wall.on_day(due_day, 0)
     times = times_between(all_times, start - midnight, @start_of(day + 1) - midnight)
-    if not times.is_empty() { batches.push(Batch { day: due_day, times }) }
+    if not times.is_empty() { batches.push(Batch { day: due_day, group, times }) }
   }
 
   prove if batches.first() is some(batch) {
