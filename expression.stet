@@ -58,8 +58,20 @@ pub fn Expression.parse(text: Str) -> Expression fails ExpressionError {
 }
 
 fn Expression.of(parts: [Part]) -> Expression {
+  // It's due when any part is, and at no other time.
+  claim every day: time.DayNumber {
+    every minute: wall.TimeOfDay {
+      result.times_on(day).has(minute)
+        == any_calls_for(parts, kind_of(time.Date.from_day_number(day)), minute)
+    }
+  }
+
   var grouping = Grouping { groups: List.filled(date_kinds, Group(0)), samples: [0] }
-  for part in parts { grouping = grouping.split_by(part) }
+  for done, part in parts {
+    invariant every earlier in parts[..done] { grouping.suits(earlier) }
+
+    grouping = grouping.split_by(part)
+  }
 
   Expression {
     crons: parts.map(part => part.cron),
@@ -70,14 +82,28 @@ fn Expression.of(parts: [Part]) -> Expression {
 
 // The group that each kind of date is in, and one kind from each group.
 type Grouping { groups: List<Group>, samples: List<Kind> } where groups.size == date_kinds
+  claim every group in @groups { group < @samples.size }
 
 // Splits each group into the kinds on which a part is due, and those on which it isn't. The groups
 // are numbered in order of their first kinds, so the order of the splits makes no difference.
 fn Grouping.split_by(self, part: Part) -> Grouping {
+  claim result.suits(part)
+  claim every kind: Kind { @groups[result.sample_for(kind)] == @groups[kind] }
+
   var halves = List<Group?>.filled(2 * @samples.size, none)
   var groups = List.filled(date_kinds, Group(0)), samples = List<Kind>()
   for kind in 0..date_kinds {
-    half = 2 * Int(@groups[kind]) + if part.due_kinds[kind] { 1 } else { 0 }
+    invariant samples.size <= kind
+    invariant every group in groups { group == 0 or group < samples.size }
+    invariant every half, slot in halves {
+      if slot is some(group) {
+        group < samples.size and @half_of(samples[group], part) == half
+      }
+    }
+
+    invariant every earlier in 0..kind { halves[@half_of(earlier, part)] == groups[earlier] }
+
+    half = @half_of(kind, part)
     if halves[half] is some(group) {
       groups[kind] = group
     } else {
@@ -90,18 +116,39 @@ fn Grouping.split_by(self, part: Part) -> Grouping {
   Grouping { groups, samples }
 }
 
+fn Grouping.half_of(self, kind: Kind, part: Part) -> Int {
+  2 * Int(@groups[kind]) + if part.due_kinds[kind] { 1 } else { 0 }
+}
+
 // Lists the times of day that any part calls for on a kind of date, each once and in order.
 fn times_of_all(parts: [Part], kind: Kind) -> List<wall.TimeOfDay> {
   claim wall.are_sorted(result)
+  claim every time: wall.TimeOfDay { result.has(time) == any_calls_for(parts, kind, time) }
 
   var is_due = [false; day_minutes]
-  for part in parts {
+  for done, part in parts {
+    invariant every time: wall.TimeOfDay {
+      is_due[time / wall.minute_seconds] == any_calls_for(parts[..done], kind, time)
+    }
+
     if not part.due_kinds[kind] { continue }
-    for time in part.times { is_due[time / wall.minute_seconds] = true }
+    for marked, due in part.times {
+      invariant every time: wall.TimeOfDay {
+        is_due[time / wall.minute_seconds]
+          == (any_calls_for(parts[..done], kind, time) or part.times[..marked].has(time))
+      }
+
+      is_due[due / wall.minute_seconds] = true
+    }
   }
 
   var times = List<wall.TimeOfDay>()
   for minute in 0..day_minutes {
+    invariant every time: wall.TimeOfDay {
+      times.has(time)
+        == (time < minute * wall.minute_seconds and is_due[time / wall.minute_seconds])
+    }
+
     if is_due[minute] { times.push(minute * wall.minute_seconds) }
   }
 
@@ -170,4 +217,15 @@ internal spec fn Expression.is_due(self, due: Int) -> Bool {
   day = due.floor_div(wall.day_seconds)
   wall.first_day <= day <= wall.last_day
     and any time in @times_on(day) { time == due.floor_mod(wall.day_seconds) }
+}
+
+spec fn any_calls_for(parts: [Part], kind: Kind, time: wall.TimeOfDay) -> Bool {
+  any part in parts { part.due_kinds[kind] and part.times.has(time) }
+}
+
+spec fn Grouping.sample_for(self, kind: Kind) -> Kind { @samples[@groups[kind]] }
+
+// Whether a part is due on all of a group's kinds or on none, so that the sample speaks for them.
+spec fn Grouping.suits(self, part: Part) -> Bool {
+  every kind: Kind { part.due_kinds[@sample_for(kind)] == part.due_kinds[kind] }
 }

@@ -256,10 +256,19 @@ fn land(
       add_cause(edit firings, reading, Cause.of(reason, days, [time_of_day]))
     }
 
+    prove every instant: Int {
+      landing.would_land(moving, instant) == landing.would_land(times, instant)
+    }
+
     reading = unshifted else continue
     earlier = times_between(times, 0, free_from)
     later = times_between(times, free_until, wall.day_seconds)
     for merging in [earlier, later] {
+      invariant every instant: Int {
+        includes(firings, instant)
+          == (includes(before, instant) or landing.would_land(times, instant))
+      }
+
       if merging.is_empty() { continue }
       prove includes(firings, reading.instant)
       prove every due_day in days {

@@ -103,6 +103,25 @@ internal fn Timetable.free_times(
   met: Reading?,
   is_forward: Bool,
 ) -> (Int, Int) {
+  proved require if met is some(reading) {
+    @clocks.first_reaches(reading.instant, reading.wall)
+      and reading.wall == @clocks.shown_at(reading.instant)
+      and reading.wall.floor_div(wall.day_seconds) == day
+  }
+
+  claim never panics
+  claim result.0 <= max(result.1, 0)
+  claim every time: wall.TimeOfDay {
+    target = day * wall.day_seconds + time
+    (result.0 <= time < result.1)
+      == (@clocks.firing_day(target) == day
+        and if met is some(reading) {
+          wall.precedes(@clocks.instant_of(target), reading.instant, is_forward)
+        } else {
+          true
+        })
+  }
+
   reading = met else return (0, @carried_from(day))
   midnight = wall.on_day(day, 0)
   if is_forward { return (0, @first_minute_for(reading.wall) - midnight) }
@@ -126,6 +145,16 @@ fn Timetable.start_of(self, day: Int) -> Int {
 // Returns the earliest whole minute of wall time that fires when the clocks show `shown` or later.
 // It's only before `shown` if there's a gap.
 fn Timetable.first_minute_for(self, shown: Int) -> Int {
+  proved require shown.abs() <= 1 << 59
+  claim never panics
+  claim result < shown + wall.minute_seconds and result % wall.minute_seconds == 0
+  claim result >= shown - 3 * time_zone.max_offset
+  claim every due: Int {
+    if due % wall.minute_seconds == 0 {
+      (due >= result) == (@clocks.shown_at(@clocks.instant_of(due)) >= shown)
+    }
+  }
+
   var start = shown.round_up(wall.minute_seconds)
   while @clocks.first_reaching(start - wall.minute_seconds).wall >= shown {
     decreases start - shown + 2 * time_zone.max_offset
