@@ -93,15 +93,13 @@ fn Grouping.split_by(self, part: Part) -> Grouping {
   var halves = List<Group?>.filled(2 * @samples.size, none)
   var groups = List.filled(date_kinds, Group(0)), samples = List<Kind>()
   for kind in 0..date_kinds {
-    invariant samples.size <= kind
-    invariant every group in groups { group == 0 or group < samples.size }
+    // Each kind so far is in its half's new group, and that group's sample is from the same half.
+    invariant every earlier in 0..kind { halves[@half_of(earlier, part)] == groups[earlier] }
     invariant every half, slot in halves {
       if slot is some(group) {
         group < samples.size and @half_of(samples[group], part) == half
       }
     }
-
-    invariant every earlier in 0..kind { halves[@half_of(earlier, part)] == groups[earlier] }
 
     half = @half_of(kind, part)
     if halves[half] is some(group) {
@@ -116,6 +114,7 @@ fn Grouping.split_by(self, part: Part) -> Grouping {
   Grouping { groups, samples }
 }
 
+// Numbers the two halves of each group.
 fn Grouping.half_of(self, kind: Kind, part: Part) -> Int {
   2 * Int(@groups[kind]) + if part.due_kinds[kind] { 1 } else { 0 }
 }
@@ -127,10 +126,6 @@ fn times_of_all(parts: [Part], kind: Kind) -> List<wall.TimeOfDay> {
 
   var is_due = [false; day_minutes]
   for done, part in parts {
-    invariant every time: wall.TimeOfDay {
-      is_due[time / wall.minute_seconds] == any_calls_for(parts[..done], kind, time)
-    }
-
     if not part.due_kinds[kind] { continue }
     for marked, due in part.times {
       invariant every time: wall.TimeOfDay {

@@ -65,7 +65,6 @@ internal fn firings_on<E>(
   proof arrivals_land(job, day, firings, arrivals)
   if arrivals.is_empty() { return firings }
 
-  proof own_firing_exists(job, day, firings)
   spec own = firings
   land(edit firings, timetable, day, kind is :business, is_forward, arrivals)
   proof arrivals_fire(job, day, own, arrivals, firings)
@@ -235,7 +234,6 @@ fn land(
     moving = times_between(times, free_from, free_until)
     spec before = firings
     for moved, time_of_day in moving {
-      invariant landing.accounts_for(firings, arrivals)
       invariant every instant: Int {
         includes(firings, instant)
           == (includes(before, instant) or landing.would_land(moving[..moved], instant))
@@ -264,11 +262,6 @@ fn land(
     earlier = times_between(times, 0, free_from)
     later = times_between(times, free_until, wall.day_seconds)
     for merging in [earlier, later] {
-      invariant every instant: Int {
-        includes(firings, instant)
-          == (includes(before, instant) or landing.would_land(times, instant))
-      }
-
       if merging.is_empty() { continue }
       prove includes(firings, reading.instant)
       prove every due_day in days {

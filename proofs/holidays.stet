@@ -20,10 +20,6 @@ proof fn own_firings(job: Job, timetable: Timetable, day: time.DayNumber, batche
       if have_due(batches, due) { job.fires(due, job.clocks.instant_of(due)) }
     }
   }
-
-  prove every batch in batches {
-    every time in batch.times { have_due(batches, batch.day * wall.day_seconds + time) }
-  }
 }
 
 // The arrivals that find room among a day's own firings are those that the rules land there.
@@ -70,18 +66,6 @@ proof fn same_room(job: Job, day: time.DayNumber, own: List<Firing>) {
   }
 
   prove if own.size > 0 { job.has_own_at(day, Landing.of(job, day, own).met()) }
-}
-
-proof fn own_firing_exists(job: Job, day: time.DayNumber, firings: [Firing]) {
-  require every instant: Int { includes(firings, instant) == job.has_own_at(day, instant) }
-  claim firings.is_empty() == not job.has_own_firing(day)
-
-  prove if firings.first() is some(first) { job.has_own_at(day, first.at.seconds()) }
-  prove every due: Int {
-    if job.stays(due) and job.clocks.firing_day(due) == day {
-      job.has_own_at(day, job.clocks.instant_of(due))
-    }
-  }
 }
 
 // A day as arrivals find it.
