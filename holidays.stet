@@ -176,11 +176,14 @@ fn displace(edit arrivals: List<Displaced>, holiday: Str, take batches: List<Bat
   for batch in batches {
     times = times_between(batch.times, start, wall.day_seconds)
     if times.is_empty() { continue }
-    if edit arrivals.first_where(each => each.group == batch.group and each.times == times)
+
+    // They're kept in order of group, since ten parts can make a thousand.
+    at = arrivals.partition_point(each => each.group < batch.group)
+    if edit arrivals[at..].first_where(each => each.group == batch.group and each.times == times)
         is some(alike) {
       alike.days.push(batch.day)
     } else {
-      arrivals.push(Displaced { holiday, days: [batch.day], group: batch.group, times })
+      arrivals.insert(at, Displaced { holiday, days: [batch.day], group: batch.group, times })
     }
   }
 }

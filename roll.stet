@@ -309,13 +309,16 @@ fn displace(
   for batch in batches {
     times = times_between(batch.times, start, end)
     if times.is_empty() { continue }
-    if edit listed.first_where(each => each.group == batch.group and each.times == times)
+
+    // They're kept in order of group, since ten parts can make a thousand.
+    at = listed.partition_point(each => each.group < batch.group)
+    if edit listed[at..].first_where(each => each.group == batch.group and each.times == times)
         is some(alike) {
       alike.first_day = min(alike.first_day, batch.day)
       alike.last_day = max(alike.last_day, batch.day)
       alike.day_count += 1
     } else {
-      listed.push(Displaced {
+      listed.insert(at, Displaced {
         move,
         group: batch.group,
         times,
