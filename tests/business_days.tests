@@ -224,6 +224,13 @@ test "a gap over midnight sends a firing further, where it may join another" {
   ]
 }
 
+test "an offset counts a business day that the clocks skip altogether" {
+  (offset, further) = each((1, ", sent further by a gap over midnight"), (2, ""))
+  job = Job { cron: "0 9 29 12 *", roll: :following, offset, zone: "Pacific/Apia" }
+  expect story(job.next("2011-12-01T00:00:00Z", 1))
+    == ["2012-01-02T09:00:00+14:00", "  due 2011-12-29T09:00:00: counted from 2011-12-29{further}"]
+}
+
 test "an offset may be up to 366 business days" {
   (offset, payday): (Int, Text) = each((366, "2026-05-31"), (-366, "2028-06-01"))
   job = Job { cron: "0 9 * * *", roll: :following, offset }
