@@ -34,7 +34,7 @@ fn main() {
 A scheduler waits until `firing.at`, runs the job, and passes that instant as the next `after`. demo/main.stet shows more.
 
 ## What you pass
-- **An expression** has five fields (minute, hour, day, month, weekday), with lists, ranges, steps and names, or is a shorthand such as `@daily`. `L` is the month's last day, `5L` its last Friday and `5#3` its third. As in cron, if neither the day nor the weekday begins with `*`, either may match. `Expression.parse` fails with `:malformed`, or with `:never_fires` for one such as `0 0 31 2 *`.
+- **An expression** has five fields (minute, hour, day, month, weekday), with lists, ranges, steps and names, or is a shorthand such as `@daily`. `L` is the month's last day, `5L` its last Friday and `5#3` its third. As in cron, if neither the day nor the weekday begins with `*`, either may match. `Expression.parse` fails with `:malformed`, or with `:never_fires` for one such as `0 0 31 2 *`. It may have [several parts](#several-parts).
 - **A time zone** comes from your own table, by `TimeZone.new(offset_seconds, transitions)`, from a `zone.Zone` by `TimeZone.from_zone`, or from `TimeZone.utc()`. Make it once, and keep it. A table's last offset applies forever.
 - **A policy** is `:keep`, `:skip`, `:previous_business_day` or `:next_business_day`.
 - **A calendar** is your function or closure, which says whether a local date is `:business`, `:weekend` or `:holiday(name)`. It can read your tables and write to a log, but the compiler won't let it change anything.
@@ -48,6 +48,30 @@ Each `Firing` has its instant `at`, its wall-clock label `local`, its `offset_se
 - A moved firing keeps its time of day. If it would reach or pass a firing that isn't moved, it's merged into that one. Whatever lands on one instant fires once.
 - Nothing is moved onto a weekend, but a firing that's due on one stays there, and a move that meets it is merged into it. To move those too, use a roll, or have the calendar return `:holiday("the weekend")`.
 - The firings don't depend on where you start. One that was due before `after` and moved past it is returned. One that moved back to `after` or earlier isn't, since an earlier call returned it. So a new job misses a firing that would have moved back to before its first call.
+
+## Several parts
+Five fields give every day the same times. If your job needs different ones, write several parts with semicolons between them. Say that the warehouse restocks at 18:00 on weekdays, and at 12:00 on Saturdays. With `berlin` and `bank_calendar` from above:
+
+```stet
+restock = Expression.parse("0 18 * * mon-fri; 0 12 * * sat")
+after = time.parse("2027-12-23T00:00:00Z") else panic("not a time")
+
+firings = holidaycron.next_firings(restock, berlin, after, 3, :next_business_day, bank_calendar)
+for firing in firings {
+  Console.print("{firing}")
+  for line in firing.explain() { Console.print("  {line}") }
+}
+```
+
+    2027-12-23T18:00:00+01:00
+    2027-12-25T12:00:00+01:00
+      due 2027-12-24T18:00:00: moved off Christmas Eve and merged into this firing
+    2027-12-27T18:00:00+01:00
+
+- It's one job, which is due at each minute that any part calls for, and it works with every policy, roll and offset. So one part's moved firing can be merged into another's, as above. The order of the parts never changes a firing or its explanation.
+- Each part is five fields or a shorthand, and is read by itself. There may be any number, and spaces around a semicolon don't matter.
+- If any part is malformed or can never fire, `Expression.parse` fails with the error that the first such part would get alone. An empty part, as after a final semicolon, is malformed.
+- It prints as its parts, in the order given: `0 18 * * 1-5; 0 12 * * 6`.
 
 ## Scheduling by business days
 `next_business_firings` takes a roll and an offset in place of a policy, and only fires on business days. Say that payday is the 30th or the business day before it, and the bank needs its file two business days sooner. With `berlin` and `bank_calendar` from above:
@@ -107,13 +131,17 @@ These hold of `next_business_firings`, for any roll and offset and the same inpu
 
 `TimeZone.new` is proved to accept exactly the tables that are in order, and to keep them as they are.
 
-The proofs start from the days and times that an `Expression` says are due, and from the zone's table. They assume the claims of Stet's own libraries.
+An expression is proved to be due exactly when one of its parts is, whatever their order.
+
+The proofs start from the days and times that were read from each part, and from the zone's table. They assume the claims of Stet's own libraries.
 
 ## What's only tested
-- **Reading an expression:** which days and times it matches, that it's refused exactly when no date does, and that parsing ends. expression.tests compares these with a model of cron, on random expressions and on those that come closest to never firing. Names, shorthands and malformed text are tested by examples.
-- **The rest of an explanation:** each cause's reason, holiday and count, their order, and that every due time is in one. tests/model.tests compares whole firings with a slow model. It draws minutes, weekdays, `L` and `#`, holidays around the ends of months and of time, offsets down to the second, and clocks that skip or repeat whole days.
+- **Reading an expression:** which days and times it matches, that it's refused exactly when no date does, and that parsing ends. expression.tests compares these with a model of cron, on random expressions of up to twelve parts and on those that come closest to never firing. Names, shorthands, malformed text and which part's error is reported are tested by examples.
+- **The rest of an explanation:** each cause's reason, holiday and count, their order, and that every due time is in one. tests/model.tests compares whole firings with a slow model. It draws up to four parts, minutes, weekdays, `L` and `#`, holidays around the ends of months and of time, offsets down to the second, and clocks that skip or repeat whole days.
 - **The rest of a `Shift`:** its `move` and `is_after_gap`, and as above the causes' counts and order, and that every due time is in one. tests/business_model.tests compares whole firings with a slow model in the same worlds, with closures of months and offsets of any size.
+- **That the order of the parts changes no explanation:** the models are compared with parts in a random order, and expression.tests checks that any order is read into the same tables.
 - **By examples:** `TimeZone.from_zone`, `monday_to_friday`, the printed text, which dates the calendar is asked about, that `:keep` never asks it, and that its failure reaches you.
-- **Speed:** test/large.stet asks for half a million firings, and searches through thousands of years of holidays. test/rare.stet checks that a day takes about as long to search however seldom the expression is due, and test/closures.stet that a run of holidays takes about as long to cross however often it's due, with a policy or a roll. test/offsets.stet asks for a million firings, which take a few seconds, and checks that the largest offsets are as quick as small ones.
+- **Speed:** test/large.stet asks for half a million firings, and searches through thousands of years of holidays. test/rare.stet checks that a day takes about as long to search however seldom the expression is due, and test/closures.stet that a run of holidays takes about as long to cross however often it's due, with a policy or a roll. test/offsets.stet asks for a million firings, which take a few seconds, and checks that the largest offsets are as quick as small ones. test/parts.stet checks a million firings and a closure of thousands of years with ten parts, and reads 10,000 parts.
+  - A closure's moves take time for each different set of parts that's due in it. That's up to half a second for ten parts that are due all day, on days that overlap in hundreds of ways. It adds up if you ask across hundreds of closures that each last most of a year.
 
 Outside `next_firings`, and so in `next_business_firings` too, some indexes and sums are checked at run time instead of being proved.

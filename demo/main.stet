@@ -42,6 +42,7 @@ fn main() {
   show("Payroll", "0 9 29 * *", :previous_business_day, berlin, after)
   show("Bank file", "0 16 * * mon-fri", :next_business_day, berlin, after)
   show("Restock", "30 2 * * *", :skip, berlin, after)
+  show("Warehouse", "0 18 * * mon-fri; 0 12 * * sat", :skip, berlin, after)
   show("Typo", "0 9 31 2 *", :keep, berlin, after)
   show_bank_files(berlin, after)
 }

@@ -1,6 +1,6 @@
 import system { FakeLog, FakeStdout }
 
-test "the demo shows a move, a merge, a gap, an offset and an expression that never fires" {
+test "the demo shows a move, a merge, a gap, an offset, two parts and an expression that never fires" {
   var stdout = FakeStdout.new()
   code = with Console = edit stdout, Log = FakeLog.new() { main() }
   expect code == 0
@@ -9,6 +9,7 @@ test "the demo shows a move, a merge, a gap, an offset and an expression that ne
   expect lines.has("due 2027-03-29T09:00:00: moved off Easter Monday to this business day")
   expect lines.has("due 2027-03-26T16:00:00: moved off Good Friday and merged into this firing")
   expect lines.has("2027-03-28T03:00:00+02:00")
+  expect lines.has("2027-03-27T12:00:00+01:00")
   expect lines.has("due 2027-05-30T09:00:00: moved off the weekend, counted from 2027-05-28")
   expect lines.has("the expression can never fire, since no date matches it")
 }
