@@ -190,6 +190,8 @@ fn due_kinds(cron: zone.Cron, utc: zone.Zone, first: Moment) -> List<Bool> {
 }
 
 fn kind_of(date: time.Date) -> Kind {
+  claim 0 <= result < date_kinds
+
   month: Int = if time.days_in_month(date.year, date.month) == 29 { 13 } else { date.month }
   ((month - 1) * 31 + date.day - 1) * 7 + date.weekday() - 1
 }
