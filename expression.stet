@@ -189,7 +189,7 @@ fn due_kinds(cron: zone.Cron, utc: zone.Zone, first: Moment) -> List<Bool> {
   is_due
 }
 
-fn kind_of(date: time.Date) -> Kind {
+fn kind_of(date: time.Date) -> Int {
   claim 0 <= result < date_kinds
 
   month: Int = if time.days_in_month(date.year, date.month) == 29 { 13 } else { date.month }
