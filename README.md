@@ -111,37 +111,43 @@ The third business day of each month is `0 9 1 * *` with `:following` and an off
 The warnings above apply here too, for as long as the offset lasts. If you add or drop a holiday between a firing's due time and its run, it can be lost or run twice. And only the final instant is compared with `after`, so a new job misses a bank file that was to go before its first call, even if payday is still to come.
 
 ## What's proved
-These hold of `next_firings` for any expression, zone, start and policy, and for any calendar that always gives a date the same answer. It may fail on some dates, but mustn't panic or hang. job.stet states when a job runs, and proved.stet states what must never happen to it.
-- A call ends. It returns as many firings as were asked for, unless the calendar fails or fewer are left before the year 10000. If too few are left, `TooFewFirings` says exactly how many.
-- They're strictly increasing, and each is after the starting instant. Each label and offset is what the zone's table gives for that instant.
-- They're the job's next runs, with none added and none left out. When a job runs doesn't depend on where you start.
-- Each due time that no holiday shifts or skips fires at the first instant at which the clocks show it or a later time. So a skipped time fires once, right after the gap. No firing is in the second pass of a repeated hour, and no two have the same label.
-- None is on a holiday, unless the policy is `:keep`.
-- A move ends at its own time of day on the nearest business day whose gap wouldn't carry it over midnight, or at the first unshifted firing on the way. It's only lost if the years 0 to 9999 have neither in its direction.
-- The `first_due` and `last_due` of each cause are due times that lead to that firing and to no other. No unshifted firing lies between either of them and the firing.
+These rules hold for any expression, zone and start, and for any calendar that always gives a date the same answer. The calendar may fail on some dates, but mustn't panic or hang. The proofs assume the claims of Stet's own libraries.
+
+They start from an expression and a table that have been read already. Reading your text, finding the due times for a date, and `TimeZone.from_zone` are [only tested](#whats-only-tested). Two steps on the way are proved:
+- Once the parts have been read, combining them adds no due time and loses none, whatever their order.
+- `TimeZone.new` accepts exactly the tables that are in order, and keeps them as they are.
+
+Below, a business day *can take* a firing unless a gap there would carry its time of day over midnight.
+
+**Both calls**
+- A call ends. It returns as many firings as you asked for, unless your calendar fails, the offset is refused, or too few are left before the year 10000. `TooFewFirings` then says exactly how many are left.
+- The firings are strictly increasing, and each is after the starting instant. Each label and offset is what the zone's table gives for that instant, and none is in the second pass of a repeated hour.
+- They're the job's next runs, with none added and none left out. When a job runs doesn't depend on where you start, so a run that has moved back to your start or earlier isn't returned.
+- Each due time makes the job run once at most.
+- A cause's `first_due` and `last_due` are due times that lead to that firing. Its reason and count are only tested.
+
+**`next_firings`, with any policy**
+- Nothing fires on a holiday, unless the policy is `:keep`.
+- A due time that no holiday moves or skips fires as soon as the clocks show it or a later time. So a time in a gap fires once, right after the gap.
+- A moved firing keeps its time of day, on the nearest business day in its direction that can take it. If it meets an unshifted firing on the way, it's merged into that one, and never passes it. It's only lost if the years 0 to 9999 have neither in that direction.
 - A call doesn't panic, unless adding up a cause's `count` overflows. That sum is checked at run time.
 
-These hold of `next_business_firings`, for any roll and offset and the same inputs and calendars. business_job.stet states when a job runs.
-- A call ends, and an offset is refused exactly when it isn't from -366 to 366. Otherwise the first three points above hold here too.
+**`next_business_firings`, with any roll and offset**
+- An offset is refused exactly when it isn't from -366 to 366.
 - Every firing is on a business day.
-- A firing is exactly the offset's number of business days from each `counted_from`, unless that cause `is_sent_further`. It's only sent further if a gap reaches midnight on the day that the offset leads to, and then only to the next business day that can take it.
-- A modified roll never leaves the month if a business day in it can take the firing.
-- Each due time makes the job run once at most. It does run, so long as the years 0 to 9999 have a business day on each side that can take it, and one with no gap over midnight as far from those as the offset goes.
-- The `first_due` and `last_due` of each cause are due times that lead to that firing and to no other, and the roll leaves them on its `counted_from`.
+- A modified roll never leaves the month if a business day in it can take the firing. The offset may still take it out.
+- `counted_from` is the date on which the roll left the cause's `first_due` and `last_due`. The firing is exactly the offset's number of business days from it, unless the cause `is_sent_further`. That only happens if the day that the offset leads to can't take the firing, which then goes on to the next business day that can.
+- No due time is lost, unless the business days run out. The years 0 to 9999 need one on each side of it that can take it, and one with no gap over midnight that's at least as far from those as the offset goes.
 
-`TimeZone.new` is proved to accept exactly the tables that are in order, and to keep them as they are.
+It isn't proved that `next_business_firings` never panics, so its rules hold of the calls that don't. Some of its indexes and sums are checked at run time, as they are in parsing and printing.
 
-An expression is proved to be due exactly when one of its parts is, whatever their order.
-
-The proofs start from the days and times that were read from each part, and from the zone's table. They assume the claims of Stet's own libraries.
+job.stet and business_job.stet state exactly when a job runs, and proved.stet states what must never happen to it.
 
 ## What's only tested
-- **Reading an expression:** which days and times it matches, that it's refused exactly when no date does, and that parsing ends. expression.tests compares these with a model of cron, on random expressions of up to twelve parts and on those that come closest to never firing. Names, shorthands, malformed text and which part's error is reported are tested by examples.
+- **Reading an expression:** splitting it into parts, which dates and times each part matches, that a part is refused as `:never_fires` exactly when no date does, and that parsing ends. expression.tests compares these with a model of cron, on random expressions of up to twelve parts and on those that come closest to never firing. Names, shorthands, malformed text and which part's error is reported are tested by examples.
 - **The rest of an explanation:** each cause's reason, holiday and count, their order, and that every due time is in one. tests/model.tests compares whole firings with a slow model. It draws up to four parts, minutes, weekdays, `L` and `#`, holidays around the ends of months and of time, offsets down to the second, and clocks that skip or repeat whole days.
 - **The rest of a `Shift`:** its `move` and `is_after_gap`, and as above the causes' counts and order, and that every due time is in one. tests/business_model.tests compares whole firings with a slow model in the same worlds, with closures of months and offsets of any size.
 - **That the order of the parts changes no explanation:** the models are compared with parts in a random order, and expression.tests checks that any order is read into the same tables.
 - **By examples:** `TimeZone.from_zone`, `monday_to_friday`, the printed text, which dates the calendar is asked about, that `:keep` never asks it, and that its failure reaches you.
 - **Speed:** test/large.stet asks for half a million firings, and searches through thousands of years of holidays. test/rare.stet checks that a day takes about as long to search however seldom the expression is due, and test/closures.stet that a run of holidays takes about as long to cross however often it's due, with a policy or a roll. test/offsets.stet asks for a million firings, which take a few seconds, and checks that the largest offsets are as quick as small ones. test/parts.stet checks a million firings and a closure of thousands of years with ten parts, and reads 10,000 parts.
   - A closure's moves take time for each different set of parts that's due in it. That's up to half a second for ten parts that are due all day, on days that overlap in hundreds of ways. It adds up if you ask across hundreds of closures that each last most of a year.
-
-Outside `next_firings`, and so in `next_business_firings` too, some indexes and sums are checked at run time instead of being proved.
