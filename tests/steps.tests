@@ -1,0 +1,69 @@
+// Steps, which may be as large as their field and no larger.
+import holidaycron { Expression, ExpressionError, TimeZone, monday_to_friday, next_firings }
+import zone
+import ./helpers { moment }
+
+test "a step that's larger than its field is refused, in the first bad field" {
+  (text, field) = each(
+    ("*/61 * * * *", 1),
+    ("*/90 * * * *", 1),
+    ("0 */25 * * *", 2),
+    ("0 9 */32 * *", 3),
+    ("0 9 1 */13 *", 4),
+    ("0 9 * * */8", 5),
+    ("0 9 * * fri/14", 5),
+    ("5/90 * * * *", 1),
+    ("*/090 * * * *", 1),
+    ("*/999999999999 * * * *", 1),
+    ("*/18446744073709551621 * * * *", 1),
+    ("0 9,0-23/36 * * *", 2),
+    (" 0\t*/48\n*  * *", 2),
+    ("*/90 25 * * *", 1),
+    ("61 */48 * * *", 1),
+    ("*/90 0 31 2 *", 1),
+    ("0 9 * * *; 0 */48 * * *", 2),
+    ("*/90 * * *", 0),
+    ("*/90 * * * * */90", 0),
+  )
+
+  expect Expression.parse(text) fails ExpressionError.malformed(zone.CronError { field })
+}
+
+test "a part that can never fire is reported before a later part's step" {
+  expect Expression.parse("0 0 31 2 *; */90 * * * *") fails :never_fires
+}
+
+fn refusal(text: Str) -> Text {
+  _ = Expression.parse(text) catch error { return "{error}" }
+  "accepted"
+}
+
+test "the message gives the largest step that the field allows" {
+  (text, largest) = each(
+    ("*/90 * * * *", 60),
+    ("0 */48 * * *", 24),
+    ("0 9 */45 * *", 31),
+    ("0 9 1 */18 *", 12),
+    ("0 9 * * fri/14", 7),
+  )
+
+  expect refusal(text).ends_with("a step can be at most {largest}")
+  expect not refusal("* * * *").contains("step")
+}
+
+test "a step within its limit starts again in each hour, day, week, month or year" {
+  (text, first, second) = each(
+    ("*/60 * * * *", "2027-01-04T01:00", "2027-01-04T02:00"),
+    ("*/45 * * * *", "2027-01-04T00:45", "2027-01-04T01:00"),
+    ("*/0000000000000000000000045 * * * *", "2027-01-04T00:45", "2027-01-04T01:00"),
+    ("0 */24 * * *", "2027-01-05T00:00", "2027-01-06T00:00"),
+    ("0 9 */31 * *", "2027-02-01T09:00", "2027-03-01T09:00"),
+    ("0 9 1 */12 *", "2028-01-01T09:00", "2029-01-01T09:00"),
+    ("0 9 * * fri/7", "2027-01-08T09:00", "2027-01-15T09:00"),
+    ("0-10/20 9 * * *", "2027-01-04T09:00", "2027-01-05T09:00"),
+  )
+
+  after = moment("2027-01-04T00:00:00Z")
+  firings = next_firings(Expression.parse(text), TimeZone.utc(), after, 2, :keep, monday_to_friday)
+  expect firings.map(firing => "{firing.local}") == ["{first}:00", "{second}:00"]
+}
