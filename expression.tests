@@ -1,7 +1,7 @@
 import random
 import time
 import zone
-import ./tests/schedule { Parts, Schedule, Term, joined, random_schedule }
+import ./tests/schedule { Parts, Schedule, Term, joined, random_schedule, risky_schedule }
 
 fn Expression.is_due_on(self, day: time.DayNumber) -> Bool { not @times_on(day).is_empty() }
 
@@ -153,6 +153,34 @@ test "several parts are due when the model says so, and their order leaves no tr
   rng.shuffle(edit parts)
   shuffled = Expression.parse(joined(parts))
   expect shuffled.groups == expression.groups and shuffled.times == expression.times
+}
+
+// Returns the error of the first bad part, if there is one.
+fn first_error(parts: [Schedule]) -> ExpressionError? {
+  for part in parts {
+    if part.first_bad_field() is some(field) { return :malformed(zone.CronError { field }) }
+    if not every_kind_of_year.any(date => part.matches(date)) { return :never_fires }
+  }
+
+  none
+}
+
+test "it's accepted exactly when it's within the limits, and then prints as itself" (seed: Int) {
+  var rng = random.new(seed)
+  parts = List.filled_by(1 + rng.below(3), _ => risky_schedule(edit rng))
+  if first_error(parts) is some(error) {
+    expect Expression.parse(joined(parts)) fails error
+    return
+  }
+
+  expression = Expression.parse(joined(parts))
+  model = Parts(parts)
+  for date in dates_of(2028, 2028) {
+    expect expression.times_on(date.day_number()).map(Int) == model.times_on(date)
+  }
+
+  read_back = Expression.parse("{expression}")
+  expect read_back.groups == expression.groups and read_back.times == expression.times
 }
 
 test "enough parts can give every kind of date its own times" {

@@ -21,12 +21,36 @@ pub data Schedule {
   weekdays: List<Term>,
 }
 
+fn Schedule.fields(self) -> List<List<Term>> { [@minutes, @hours, @days, @months, @weekdays] }
+
 pub Schedule is Shown {
-  fn text(self) -> Text {
-    [@minutes, @hours, @days, @months, @weekdays]
-      .map(field => field.map(spelled).join(","))
-      .join(" ")
+  fn text(self) -> Text { @fields().map(field => field.map(spelled).join(",")).join(" ") }
+}
+
+// A field's values, and how many of them there are before it starts again.
+data Limits { lowest: Int, highest: Int, period: Int }
+
+const limits: List<Limits> = [
+  Limits { lowest: 0, highest: 59, period: 60 },
+  Limits { lowest: 0, highest: 23, period: 24 },
+  Limits { lowest: 1, highest: 31, period: 31 },
+  Limits { lowest: 1, highest: 12, period: 12 },
+  Limits { lowest: 0, highest: 7, period: 7 },
+]
+
+// Returns the first field that has a value out of range or too large a step, counting from 1.
+pub fn Schedule.first_bad_field(self) -> Int? {
+  for index, field in @fields() {
+    is_bad = field.any(term => match term {
+      :star(step) | :span(_, _, step) | :onward(_, step) => step > limits[index].period
+      :just(value) => value > limits[index].highest
+      :last_day | :last(_) | :nth(_, _) => false
+    })
+
+    if is_bad { return index + 1 }
   }
+
+  none
 }
 
 fn spelled(term: Term) -> Text {
@@ -114,6 +138,40 @@ pub fn random_schedule(edit rng: random.Rng) -> Schedule {
     days: random_days(edit rng),
     months: random_field(edit rng, 1, 12),
     weekdays: random_weekdays(edit rng),
+  }
+}
+
+// Draws a schedule whose lists may each have one more term, which is on or over its field's limits.
+pub fn risky_schedule(edit rng: random.Rng) -> Schedule {
+  var fields = random_schedule(edit rng).fields()
+  for index in 0..fields.size {
+    if rng.below(3) != 0 { continue }
+    at = rng.below(fields[index].size + 1)
+    fields[index].insert(at, risky_term(edit rng, limits[index]))
+  }
+
+  Schedule {
+    minutes: fields[0],
+    hours: fields[1],
+    days: fields[2],
+    months: fields[3],
+    weekdays: fields[4],
+  }
+}
+
+fn risky_term(edit rng: random.Rng, field: Limits) -> Term {
+  from = random_value(edit rng, field.lowest, field.highest)
+  step = field.period + match rng.below(4) {
+    0 | 1 => 0
+    2 => 1
+    else => rng.below(1 << rng.below(62))
+  }
+
+  match rng.below(7) {
+    0 | 1 => :star(step)
+    2 | 3 => :span(from, from + rng.below(field.highest - from + 1), step)
+    4 | 5 => :onward(from, step)
+    else => :just(field.highest + 1)
   }
 }
 
