@@ -14,8 +14,11 @@ None.
 8. A firing is exactly the offset's number of business days from the date that it's counted from, unless a gap over midnight sends it further.
 9. The order in which I write an expression's parts never changes a firing or its explanation.
 10. If any part is malformed or can never fire, my whole expression is refused, so a typo can't hide behind a good part.
+11. An expression with too large a step is never accepted, and whatever is accepted prints as text that reads back to the same schedule.
 
 ## Other rules
+- A step within its field's limit is accepted even if it's wider than its own range, as in `0-10/20`.
+- A part that doesn't have five fields is reported as that, whatever its steps. Any other malformed part's message gives the bad field's largest step.
 - A minute that several parts call for is one due time, and a cause counts it once.
 - The parts are one job, so a moved firing is merged into an unshifted one of any part. If it gets to its own time of day first, it fires then, on the same day as the other.
 - The caller's calendar says which days are the weekend. Nothing is moved onto one. Under a policy, a firing that's due on one stays there, so a daily job's Good Friday firing joins Saturday's. Under a roll, it's moved too.

@@ -35,6 +35,8 @@ A scheduler waits until `firing.at`, runs the job, and passes that instant as th
 
 ## What you pass
 - **An expression** has five fields (minute, hour, day, month, weekday), with lists, ranges, steps and names, or is a shorthand such as `@daily`. `L` is the month's last day, `5L` its last Friday and `5#3` its third. As in cron, if neither the day nor the weekday begins with `*`, either may match. `Expression.parse` fails with `:malformed`, or with `:never_fires` for one such as `0 0 31 2 *`. It may have [several parts](#several-parts).
+  - A step can be at most 60 for the minute, 24 for the hour, 31 for the day, 12 for the month and 7 for the weekday. A larger one, as in `fri/14`, is `:malformed`. The error gives the first bad field.
+  - A step starts again in each hour, day, week, month or year. So `*/45 * * * *` isn't every 45 minutes: it fires at 0 and 45 minutes past each hour.
 - **A time zone** comes from your own table, by `TimeZone.new(offset_seconds, transitions)`, from a `zone.Zone` by `TimeZone.from_zone`, or from `TimeZone.utc()`. Make it once, and keep it. A table's last offset applies forever.
 - **A policy** is `:keep`, `:skip`, `:previous_business_day` or `:next_business_day`.
 - **A calendar** is your function or closure, which says whether a local date is `:business`, `:weekend` or `:holiday(name)`. It can read your tables and write to a log, but the compiler won't let it change anything.
@@ -144,7 +146,7 @@ It isn't proved that `next_business_firings` never panics, so its rules hold of 
 job.stet and business_job.stet state exactly when a job runs, and proved.stet states what must never happen to it.
 
 ## What's only tested
-- **Reading an expression:** splitting it into parts, which dates and times each part matches, that a part is refused as `:never_fires` exactly when no date does, and that parsing ends. expression.tests compares these with a model of cron, on random expressions of up to twelve parts and on those that come closest to never firing. Names, shorthands, malformed text and which part's error is reported are tested by examples.
+- **Reading an expression:** splitting it into parts, which dates and times each part matches, that a part is refused as `:never_fires` exactly when no date does, and that parsing ends. expression.tests compares these with a model of cron, on random expressions of up to twelve parts and on those that come closest to never firing. It also draws steps on and over their limits, and checks which part and field is refused, and that whatever is accepted prints as text that reads back to the same schedule. Names, shorthands and other malformed text are tested by examples.
 - **The rest of an explanation:** each cause's reason, holiday and count, their order, and that every due time is in one. tests/model.tests compares whole firings with a slow model. It draws up to four parts, minutes, weekdays, `L` and `#`, holidays around the ends of months and of time, offsets down to the second, and clocks that skip or repeat whole days.
 - **The rest of a `Shift`:** its `move` and `is_after_gap`, and as above the causes' counts and order, and that every due time is in one. tests/business_model.tests compares whole firings with a slow model in the same worlds, with closures of months and offsets of any size.
 - **That the order of the parts changes no explanation:** the models are compared with parts in a random order, and expression.tests checks that any order is read into the same tables.

@@ -1,7 +1,8 @@
 // Cron expressions, read as the days on which they're due and the times of day on each.
 //
-// The syntax is that of the zone library's Cron. It's only ever asked about UTC, which stands for a
-// wall clock, since its own rule for clock changes lets `0 * * * *` fire twice in a repeated hour.
+// The syntax is that of the zone library's Cron, with a limit on steps. Cron is only ever asked
+// about UTC, which stands for a wall clock, since its own rule for clock changes lets `0 * * * *`
+// fire twice in a repeated hour.
 import time
 import zone
 import ./wall
@@ -16,6 +17,10 @@ const day_minutes = wall.day_seconds / wall.minute_seconds
 
 // The 28 years from 1970 have every kind of date.
 const last_sample_year = 1997
+
+// For each field, in order. A step starts again with its field, so a larger one would fire more
+// often than it says: `*/90` in the minutes would be every hour.
+const largest_steps = [60, 24, 31, 12, 7]
 
 pub type Expression {
   crons: List<zone.Cron>,
@@ -43,6 +48,9 @@ pub type ExpressionError = malformed(zone.CronError) | never_fires
 pub ExpressionError is Shown {
   fn text(self) -> Text {
     match self {
+      :malformed(error) if 1 <= error.field <= largest_steps.size => {
+        "{error}, and a step can be at most {largest_steps[error.field - 1]}"
+      }
       :malformed(error) => "{error}"
       :never_fires => "the expression can never fire, since no date matches it"
     }
@@ -151,12 +159,35 @@ fn times_of_all(parts: [Part], kind: Kind) -> List<wall.TimeOfDay> {
 }
 
 fn Part.parse(text: Str) -> Part fails ExpressionError {
-  cron = zone.parse_cron(text) catch error { fail :malformed(error) }
+  cron = parse_cron(text) catch error { fail :malformed(error) }
   utc = zone.Zone.new_utc()
 
   // This searches many whole cycles of the calendar, so it makes no difference where it starts.
   first = cron.next(utc, Moment.epoch() - 1ms) else fail :never_fires
   Part { cron, due_kinds: due_kinds(cron, utc, first), times: due_times(cron, utc, first) }
+}
+
+// Like zone.parse_cron, but a field with too large a step is bad too. It reports the first bad one.
+fn parse_cron(text: Str) -> zone.Cron fails zone.CronError {
+  field = first_with_bad_step(text) else return zone.parse_cron(text)
+  _ = zone.parse_cron(text) catch error {
+    if error.field < field { fail error }
+  }
+
+  fail zone.CronError { field }
+}
+
+// Returns the first field, counting from 1, with a step that isn't a number within its limit.
+fn first_with_bad_step(text: Str) -> Int? {
+  for index, field in text.words().list() {
+    largest = try largest_steps.get(index)
+    for term in field.split(',') {
+      (_, step) = term.cut('/')
+      if step is some(digits) and digits.parse_digits_max(10, largest) is none { return index + 1 }
+    }
+  }
+
+  none
 }
 
 // Lists the times of day that are due, given the first time on some day.

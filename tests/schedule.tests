@@ -24,7 +24,9 @@ pub data Schedule {
 fn Schedule.fields(self) -> List<List<Term>> { [@minutes, @hours, @days, @months, @weekdays] }
 
 pub Schedule is Shown {
-  fn text(self) -> Text { @fields().map(field => field.map(spelled).join(",")).join(" ") }
+  fn text(self) -> Text {
+    @fields().map(field => field.map(spelled).join(",")).join(" ")
+  }
 }
 
 // A field's values, and how many of them there are before it starts again.
