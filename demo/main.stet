@@ -6,6 +6,9 @@ import tzdata
 const holidays: Map<Text, Text> =
   Map.of_pairs([("2027-03-26", "Good Friday"), ("2027-03-29", "Easter Monday")])
 
+const paydays_on_29th = "0 9 29 * *"
+const paydays_on_30th = "0 9 30 * *"
+
 fn bank_calendar(date: time.Date) -> DayKind {
   if holidays.get("{date}") is some(name) { return :holiday(name) }
   holidaycron.monday_to_friday(date)
@@ -26,7 +29,7 @@ fn show(job: Str, text: Str, policy: Policy, clocks: TimeZone, after: Moment) {
 
 fn show_bank_files(clocks: TimeZone, after: Moment) {
   Console.print("Payroll's bank file (two business days before payday, which is the 30th)")
-  paydays = Expression.parse("0 9 30 * *")
+  paydays = Expression.parse(paydays_on_30th)
   files =
     holidaycron.next_business_firings(paydays, clocks, after, 3, :preceding, -2, bank_calendar)
   for firing in files {
@@ -39,7 +42,7 @@ fn main() {
   berlin = TimeZone.from_zone(tzdata.load("Europe/Berlin") else panic("tzdata has no Berlin"))
   after = time.parse("2027-03-25T08:00:00+01:00") else panic("not a time")
 
-  show("Payroll", "0 9 29 * *", :previous_business_day, berlin, after)
+  show("Payroll", paydays_on_29th, :previous_business_day, berlin, after)
   show("Bank file", "0 16 * * mon-fri", :next_business_day, berlin, after)
   show("Restock", "30 2 * * *", :skip, berlin, after)
   show("Warehouse", "0 18 * * mon-fri; 0 12 * * sat", :skip, berlin, after)

@@ -31,3 +31,12 @@ test "the payroll pays February" {
     "2028-02-25T09:00:00+01:00 for 2028-02-29",
   ]
 }
+
+// These 28 years have a common year and a leap year that start on each day of the week.
+test "the payroll pays once in every month of every kind of year" {
+  for months, file in payroll_files("2027-01-01T00:00:00Z", 28 * 12) {
+    payday = payday_of(file)
+    expect (payday.year, payday.month) == (2027 + months / 12, 1 + months % 12)
+    expect file.causes.sum(cause => cause.count) == 1
+  }
+}
