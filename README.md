@@ -35,6 +35,7 @@ A scheduler waits until `firing.at`, runs the job, and passes that instant as th
 
 ## What you pass
 - **An expression** has five fields (minute, hour, day, month, weekday), with lists, ranges, steps and names, or is a shorthand such as `@daily`. `L` is the month's last day, `5L` its last Friday and `5#3` its third. As in cron, if neither the day nor the weekday begins with `*`, either may match. `Expression.parse` fails with `:malformed`, or with `:never_fires` for one such as `0 0 31 2 *`. It may have [several parts](#several-parts).
+  - A month without the day that's named has no firing for it, whatever the policy or roll. So `0 9 30 * *` misses February, and `0 9 31 * *` misses five months.
   - A step can be at most 60 for the minute, 24 for the hour, 31 for the day, 12 for the month and 7 for the weekday. A larger one, as in `fri/14`, is `:malformed`. The error gives the first bad field.
   - A step starts again in each hour, day, week, month or year. So `*/45 * * * *` isn't every 45 minutes: it fires at 0 and 45 minutes past each hour.
 - **A time zone** comes from your own table, by `TimeZone.new(offset_seconds, transitions)`, from a `zone.Zone` by `TimeZone.from_zone`, or from `TimeZone.utc()`. Make it once, and keep it. A table's last offset applies forever.
@@ -76,13 +77,13 @@ for firing in firings {
 - It prints as its parts, in the order given: `0 18 * * 1-5; 0 12 * * 6`.
 
 ## Scheduling by business days
-`next_business_firings` takes a roll and an offset in place of a policy, and only fires on business days. Say that payday is the 30th or the business day before it, and the bank needs its file two business days sooner. With `berlin` and `bank_calendar` from above:
+`next_business_firings` takes a roll and an offset in place of a policy, and only fires on business days. Say that payday is the 30th or the business day before it, and the bank needs its file two business days sooner. February has no 30th, so a second part makes its payday its last day, or the business day before. With `berlin` and `bank_calendar` from above:
 
 ```stet
-paydays = Expression.parse("0 9 30 * *")
-after = time.parse("2027-04-01T00:00:00Z") else panic("not a time")
+paydays = Expression.parse("0 9 30 * *; 0 9 L 2 *")
+after = time.parse("2027-01-01T00:00:00Z") else panic("not a time")
 
-files = holidaycron.next_business_firings(paydays, berlin, after, 2, :preceding, -2, bank_calendar)
+files = holidaycron.next_business_firings(paydays, berlin, after, 3, :preceding, -2, bank_calendar)
 for firing in files {
   payday = firing.causes[0].shift.counted_from else firing.local.date
   Console.print("{firing}: send the file for {payday}")
@@ -90,10 +91,12 @@ for firing in files {
 }
 ```
 
-    2027-04-28T09:00:00+02:00: send the file for 2027-04-30
-      due 2027-04-30T09:00:00: counted from 2027-04-30
-    2027-05-26T09:00:00+02:00: send the file for 2027-05-28
-      due 2027-05-30T09:00:00: moved off the weekend, counted from 2027-05-28
+    2027-01-27T09:00:00+01:00: send the file for 2027-01-29
+      due 2027-01-30T09:00:00: moved off the weekend, counted from 2027-01-29
+    2027-02-24T09:00:00+01:00: send the file for 2027-02-26
+      due 2027-02-28T09:00:00: moved off the weekend, counted from 2027-02-26
+    2027-03-26T09:00:00+01:00: send the file for 2027-03-30
+      due 2027-03-30T09:00:00: counted from 2027-03-30
 
 The third business day of each month is `0 9 1 * *` with `:following` and an offset of 2.
 

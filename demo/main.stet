@@ -6,8 +6,9 @@ import tzdata
 const holidays: Map<Text, Text> =
   Map.of_pairs([("2027-03-26", "Good Friday"), ("2027-03-29", "Easter Monday")])
 
-const paydays_on_29th = "0 9 29 * *"
-const paydays_on_30th = "0 9 30 * *"
+// A month without the day that's named has no firing for it, so February's payday is its last day.
+const paydays_on_29th = "0 9 29 * *; 0 9 L 2 *"
+const paydays_on_30th = "0 9 30 * *; 0 9 L 2 *"
 
 fn bank_calendar(date: time.Date) -> DayKind {
   if holidays.get("{date}") is some(name) { return :holiday(name) }
@@ -28,7 +29,9 @@ fn show(job: Str, text: Str, policy: Policy, clocks: TimeZone, after: Moment) {
 }
 
 fn show_bank_files(clocks: TimeZone, after: Moment) {
-  Console.print("Payroll's bank file (two business days before payday, which is the 30th)")
+  Console.print(
+    "Payroll's bank file (two business days before payday, the 30th or February's last)"
+  )
   paydays = Expression.parse(paydays_on_30th)
   files =
     holidaycron.next_business_firings(paydays, clocks, after, 3, :preceding, -2, bank_calendar)

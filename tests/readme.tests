@@ -32,6 +32,16 @@ test "the payroll pays February" {
   ]
 }
 
+test "the payroll prints what the page shows" {
+  var shown = ""
+  for file in payroll_files("2027-01-01T00:00:00Z", 3) {
+    shown.add("    {file}: send the file for {payday_of(file)}\n")
+    for line in file.explain() { shown.add("      {line}\n") }
+  }
+
+  expect readme.contains("\n\n{shown}\n")
+}
+
 // These 28 years have a common year and a leap year that start on each day of the week.
 test "the payroll pays once in every month of every kind of year" {
   for months, file in payroll_files("2027-01-01T00:00:00Z", 28 * 12) {
