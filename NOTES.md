@@ -8,7 +8,7 @@ None.
 2. A time that the clocks skip fires once, at the first instant after the gap. A time that they repeat fires only the first time. If a firing is shifted, that goes by the day that it reaches.
 3. Nothing fires on a holiday, unless my policy keeps it.
 4. A moved firing never passes an unshifted one. The two are merged.
-5. No firing is lost or doubled, wherever I start asking: unless my policy skips it, each time that's due belongs to exactly one firing, which explains it.
+5. No firing is lost or doubled, wherever I start asking, so long as my expression, zone, calendar, policy, roll and offset stay the same: unless my policy skips it, each time that's due belongs to exactly one firing, which explains it.
 6. I always get an answer. A schedule that can't fire is reported, and not searched forever.
 7. Asked with a roll, my job only runs on business days, and a modified roll never leaves the month if a business day in it can take the firing.
 8. A firing is exactly the offset's number of business days from the date that it's counted from, unless a gap over midnight sends it further.
@@ -25,7 +25,6 @@ None.
 - An unshifted firing is one that the policy or the roll leaves where it is. So two firings on one holiday may both move to the same business day, and stay two.
 - The merge rule applies backward too: a firing that moves back is merged into the first unshifted one that it would reach or pass.
 - A firing that moves back to the starting instant or earlier isn't returned, since a call with an earlier start has returned it. So a job that's first scheduled after the moved time misses that firing.
-- Each call goes by the calendar that it's given. If that changes between calls, a firing that's being shifted can be lost or run twice.
 - A call fails if the calendar does, even on a date that turns out not to matter. An unknown date is never guessed at.
 - Closed days, months and counting go by the local date on which a firing would really run. That's the date it was due, unless a gap carries it over midnight.
 - A move passes over a business day whose gap would carry that time of day into the next date. If an offset reaches such a day, it goes on in its own direction.

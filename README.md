@@ -31,7 +31,7 @@ fn main() {
       due 2027-12-24T09:00:00: moved off Christmas Eve to this business day
     2028-01-24T09:00:00+01:00
 
-A scheduler waits until `firing.at`, runs the job, and passes that instant as the next `after`. demo/main.stet shows more.
+A scheduler waits until `firing.at`, runs the job, and passes that instant as the next `after`. demo/main.stet shows more. Take care when you [change a schedule](#changing-a-schedule) between calls.
 
 ## What you pass
 - **An expression** has five fields (minute, hour, day, month, weekday), with lists, ranges, steps and names, or is a shorthand such as `@daily`. `L` is the month's last day, `5L` its last Friday and `5#3` its third. As in cron, if neither the day nor the weekday begins with `*`, either may match. `Expression.parse` fails with `:malformed`, or with `:never_fires` for one such as `0 0 31 2 *`. It may have [several parts](#several-parts).
@@ -42,7 +42,6 @@ A scheduler waits until `firing.at`, runs the job, and passes that instant as th
 - **A policy** is `:keep`, `:skip`, `:previous_business_day` or `:next_business_day`.
 - **A calendar** is your function or closure, which says whether a local date is `:business`, `:weekend` or `:holiday(name)`. It can read your tables and write to a log, but the compiler won't let it change anything.
   - It may fail, and the call then fails too. It has to know the dates from that of `after` to that of the last firing. `:next_business_day` also looks back to the business day before those, and `:previous_business_day` on to the one after. So a table for one year isn't enough at either end of that year.
-  - Keep its answers the same from call to call, for past dates too. The package remembers nothing, so if you add or drop a holiday while a firing is being moved off it, that firing can be lost or run twice.
 
 ## What you get
 Each `Firing` has its instant `at`, its wall-clock label `local`, its `offset_seconds`, and `causes`, which say which due times it stands for and why. There's one cause for each reason and holiday name, so give a long closure a few names, and not a new one each day. `explain()` puts the shifts in words. If the year 9999 ends before there are enough firings, as when they're all skipped, the call fails with `TooFewFirings`.
@@ -113,7 +112,17 @@ The third business day of each month is `0 9 1 * *` with `:following` and an off
 
   So a table for one year isn't enough at either end of that year.
 
-The warnings above apply here too, for as long as the offset lasts. If you add or drop a holiday between a firing's due time and its run, it can be lost or run twice. And only the final instant is compared with `after`, so a new job misses a bank file that was to go before its first call, even if payday is still to come.
+Only the final instant is compared with `after`, so a new job misses a bank file that was to go before its first call, even if payday is still to come.
+
+## Changing a schedule
+The package remembers nothing. So with either call, firing exactly once depends on the expression, zone, calendar, policy, roll and offset all staying the same from call to call. That includes the calendar's answers for past dates. If you correct any of them, a due time can be lost, or run twice:
+- With a table for Berlin that ends in March 2027, `0 9 15 * *` runs on 15 November at 09:00 +02:00. Add October's transition and ask from that firing, and it runs again an hour later.
+- With `:preceding` and an offset of -2, that job sends its file on 11 March 2027. Change the offset to -1, and it sends the same file on the 12th.
+
+The explanations show that a due time has already run. Each of a firing's `causes` gives its due times by the wall clock, as `first_due` and `last_due`, and those don't change with where the firing ends up. Both runs of the file above have `2027-03-15T09:00:00`. So keep the causes of the firings that you've run, and after a change, look for a new firing's due times among them.
+- Read `causes`, since `explain()` leaves out a due time that's on time.
+- A firing may stand for several due times, of which only some have run. A cause whose `count` is over 2 only names its first and last, and the times between those needn't all be its own.
+- This doesn't show a run that was lost, or one whose due time you changed in the expression.
 
 ## What's proved
 These rules hold for any expression, zone and start, and for any calendar that always gives a date the same answer. The calendar may fail on some dates, but mustn't panic or hang. The proofs assume the claims of Stet's own libraries.
@@ -153,6 +162,6 @@ job.stet and business_job.stet state exactly when a job runs, and proved.stet st
 - **The rest of an explanation:** each cause's reason, holiday and count, their order, and that every due time is in one. tests/model.tests compares whole firings with a slow model. It draws up to four parts, minutes, weekdays, `L` and `#`, holidays around the ends of months and of time, offsets down to the second, and clocks that skip or repeat whole days.
 - **The rest of a `Shift`:** its `move` and `is_after_gap`, and as above the causes' counts and order, and that every due time is in one. tests/business_model.tests compares whole firings with a slow model in the same worlds, with closures of months and offsets of any size.
 - **That the order of the parts changes no explanation:** the models are compared with parts in a random order, and expression.tests checks that any order is read into the same tables.
-- **By examples:** `TimeZone.from_zone`, `monday_to_friday`, the printed text, which dates the calendar is asked about, that `:keep` never asks it, and that its failure reaches you.
+- **By examples:** `TimeZone.from_zone`, `monday_to_friday`, the printed text, that a changed schedule's causes keep their due times, which dates the calendar is asked about, that `:keep` never asks it, and that its failure reaches you.
 - **Speed:** test/large.stet asks for half a million firings, and searches through thousands of years of holidays. test/rare.stet checks that a day takes about as long to search however seldom the expression is due, and test/closures.stet that a run of holidays takes about as long to cross however often it's due, with a policy or a roll. test/offsets.stet asks for a million firings, which take a few seconds, and checks that the largest offsets are as quick as small ones. test/parts.stet checks a million firings and a closure of thousands of years with ten parts, and reads 10,000 parts.
   - A closure's moves take time for each different set of parts that's due in it. That's up to half a second for ten parts that are due all day, on days that overlap in hundreds of ways. It adds up if you ask across hundreds of closures that each last most of a year.

@@ -62,7 +62,8 @@ pub fn monday_to_friday(date: time.Date) -> DayKind {
 }
 
 // Returns the first `count` firings that are later than `after`. To go on from there, pass the last
-// one's `at` as the next call's `after`.
+// one's `at` as the next call's `after`. If you change the schedule between calls, a due time can
+// be lost or run twice (see README.md).
 //
 // The calendar is asked about local dates, in no set order, and has to give the same answer each
 // time that it's asked about one. If it fails, so does this call.

@@ -1,5 +1,6 @@
 // Checks what README.md tells its readers. People copy its payroll, so that's read from the page.
-import holidaycron { BusinessFiring, DayKind, Expression, monday_to_friday, next_business_firings }
+import holidaycron { BusinessFiring, DayKind, Expression, TimeZone, Transition }
+import holidaycron { monday_to_friday, next_business_firings, next_firings }
 import time
 import ./helpers { moment, named }
 
@@ -49,4 +50,32 @@ test "the payroll pays once in every month of every kind of year" {
     expect (payday.year, payday.month) == (2027 + months / 12, 1 + months % 12)
     expect file.causes.sum(cause => cause.count) == 1
   }
+}
+
+test "a corrected zone runs a job again, and its cause has the same due time" {
+  cron = Expression.parse("0 9 15 * *")
+  march = Transition { at: moment("2027-03-28T01:00:00Z"), offset_seconds: 7200 }
+  october = Transition { at: moment("2027-10-31T01:00:00Z"), offset_seconds: 3600 }
+  after = moment("2027-11-01T00:00:00Z")
+
+  first = next_firings(cron, TimeZone.new(3600, [march]), after, 1, :keep, monday_to_friday)
+  corrected = TimeZone.new(3600, [march, october])
+  again = next_firings(cron, corrected, first[0].at, 1, :keep, monday_to_friday)
+  expect (first + again).map(firing => "{firing} for {firing.causes[0].first_due}") == [
+    "2027-11-15T09:00:00+02:00 for 2027-11-15T09:00:00",
+    "2027-11-15T09:00:00+01:00 for 2027-11-15T09:00:00",
+  ]
+}
+
+test "a corrected offset sends a file again, and its cause has the same due time" {
+  cron = Expression.parse("0 9 15 * *")
+  berlin = named("Europe/Berlin")
+  after = moment("2027-03-01T00:00:00Z")
+
+  first = next_business_firings(cron, berlin, after, 1, :preceding, -2, monday_to_friday)
+  again = next_business_firings(cron, berlin, first[0].at, 1, :preceding, -1, monday_to_friday)
+  expect (first + again).map(file => "{file} for {file.causes[0].first_due}") == [
+    "2027-03-11T09:00:00+01:00 for 2027-03-15T09:00:00",
+    "2027-03-12T09:00:00+01:00 for 2027-03-15T09:00:00",
+  ]
 }
