@@ -228,6 +228,60 @@ test "a calendar needs only the dates searched, and those that a firing could mo
   expect firings == expected
 }
 
+// A calendar that only knows the dates from `first` to `last`.
+data Table { first: Text, last: Text, week_size: Int, holiday: Text? = none }
+
+fn Table.kind_of(self, date: time.Date) -> DayKind {
+  if not (@first <= "{date}" <= @last) { fail UnknownDate { date } }
+  if @holiday == "{date}" { return :holiday("Good Friday") }
+  if date.weekday() <= @week_size { :business } else { :weekend }
+}
+
+fn Table.next(self, text: Str, zone: Str, after: Str, policy: Policy) -> Firing {
+  cron = Expression.parse(text)
+  next_firings(cron, named(zone), moment(after), 1, policy, date => @kind_of(date))[0]
+}
+
+// In Nuuk, the clocks skip from 23:00 to midnight on Saturday 27 March 2027.
+test "a policy doesn't look past a business day whose gap has none of the job's times" {
+  (policy, after, first, last, label): (Policy, Text, Text, Text, Text) = each(
+    (:next_business_day, "03-29", "2027-03-27", "2027-12-31", "2027-03-29T09:00:00-01:00"),
+    (:previous_business_day, "03-26", "2027-01-01", "2027-03-27", "2027-03-26T09:00:00-02:00"),
+  )
+
+  text = each("0 9 * * mon-fri", "0 9 * * mon-fri; 59 22 * * mon-fri")
+  known = Table { first, last, week_size: 6 }
+  firing = known.next(text, "America/Nuuk", "2027-{after}T06:00:00Z", policy)
+  expect "{firing}" == label
+  expect firing.causes.map(cause => cause.reason) == [:on_time]
+}
+
+test "it does look past one whose gap would carry a time of the job over midnight" {
+  (text, time_of_day) = each(("30 23 * * fri", "23:30"), ("0 9 1 1 *; 0 23 * * fri", "23:00"))
+  after = "2027-03-29T06:00:00Z"
+  var known = Table { first: "2027-01-01", last: "2027-12-31", week_size: 6, holiday: "2027-03-26" }
+  firing = known.next(text, "America/Nuuk", after, :next_business_day)
+  expect "{firing}" == "2027-03-29T{time_of_day}:00-01:00"
+  expect firing.causes.map(cause => cause.reason) == [:moved("Good Friday")]
+
+  known.first = "2027-03-27"
+  date = time.Date.of(2027, 3, 26) else panic("not a date")
+  expect known.next(text, "America/Nuuk", after, :next_business_day) fails UnknownDate { date }
+}
+
+test "it looks past a business day that the clocks skip altogether" {
+  after = "2012-01-01T12:00:00Z"
+  var known = Table { first: "2011-12-29", last: "2012-12-31", week_size: 5 }
+  expect "{known.next("0 9 * * mon", "Pacific/Apia", after, :next_business_day)}"
+    == "2012-01-02T09:00:00+14:00"
+
+  known.first = "2011-12-30"
+  date = time.Date.of(2011, 12, 29) else panic("not a date")
+  expect known.next("0 9 * * mon", "Pacific/Apia", after, :next_business_day) fails UnknownDate {
+    date,
+  }
+}
+
 port Regions {
   is_closed(region: Str, date: time.Date) readonly -> Bool
 }
