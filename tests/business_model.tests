@@ -4,7 +4,7 @@ import holidaycron { BusinessCause, BusinessFiring, ClosedDay, DayKind, Expressi
 import holidaycron { Shift, TooFewFirings, Turn, next_business_firings }
 import random
 import time
-import ./model { World, day_size, first_day, last_day, local, random_world }
+import ./model { UnknownDate, World, day_size, first_day, last_day, local, random_world }
 import ./schedule { Parts }
 
 // A world whose nine unusual days have `closed_before` and `closed_after` closed days beside them.
@@ -239,4 +239,55 @@ test "it agrees with the model in fixed worlds, which have every kind of move wi
 test "so it does with several parts" {
   set_time_limit(120s)
   check_banks(2500, true)
+}
+
+// Returns the day that's some business days from another. One whose gap reaches midnight isn't
+// counted.
+fn Bank.counted(self, from: Int, days: Int) -> Int {
+  var day = from, left = days.abs()
+  while left > 0 {
+    day = @next_business_day(day, days.sign())
+    if not @world.carries(day, day_size - 60) { left -= 1 }
+  }
+
+  day
+}
+
+// Checks some firings from a start, with a calendar that only knows the dates README.md asks for.
+fn Bank.check_short_table(self, cron: Expression, firings: [BusinessFiring], after: Moment) {
+  latest = firings.last() else return
+  var first = @counted(@world.day_at(after.seconds()), -max(@offset, 0))
+  var last = @counted(latest.local.date.day_number(), max(-@offset, 0))
+  if @roll is not :preceding { first = @counted(first, -1) }
+  if @roll is not :following { last = @counted(last, 1) }
+
+  clocks = @world.clocks()
+  actual = next_business_firings(cron, clocks, after, firings.size, @roll, @offset, date => {
+    if not (first <= date.day_number() <= last) { fail UnknownDate { date } }
+    @kind_of(date.day_number())
+  })
+
+  expect actual == firings
+}
+
+fn check_short_tables(seed: Int) {
+  var rng = random.new(seed)
+  var bank = random_bank(edit rng)
+  if rng.below(2) == 0 { bank.world.add_parts(edit rng) }
+  cron = bank.world.expression(edit rng)
+  expected = bank.expected()
+
+  after = Moment.from_seconds(bank.world.start * day_size) - 20h + 15m * rng.below(4 * 260)
+  rest = expected.filter(firing => firing.at > after)
+  bank.check_short_table(cron, rest.first_items(1 + rng.below(5)), after)
+  for firing in rest.first_items(20) { bank.check_short_table(cron, [firing], firing.at - 1s) }
+}
+
+test "a calendar that knows the dates README.md asks for never makes a call fail" (seed: Int) {
+  check_short_tables(seed)
+}
+
+test "nor does it in fixed worlds" {
+  set_time_limit(120s)
+  for seed in 0..2000 { check_short_tables(seed) }
 }

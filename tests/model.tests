@@ -289,3 +289,58 @@ test "it agrees with the model in fixed worlds, which have every kind of shift" 
     :merged(feast),
   ]))
 }
+
+pub data UnknownDate { date: time.Date }
+
+// Whether a gap would carry a time of day on this day over midnight.
+pub fn World.carries(self, day: Int, time_of_day: Int) -> Bool {
+  @day_at(@wait_for(day * day_size + time_of_day)) != day
+}
+
+// Returns the nearest business day on which no gap would carry one of the job's times over
+// midnight.
+fn World.day_beyond(self, from: Int, step: Int) -> Int {
+  times = @parts.flat_map(part => part.times())
+  var day = from + step
+  while @kind_of(day) != :business or times.any(each => @carries(day, each)) { day += step }
+  day
+}
+
+// Checks some firings from a start, with a calendar that only knows the dates README.md asks for.
+fn World.check_short_table(self, cron: Expression, firings: [Firing], after: Moment) {
+  latest = firings.last() else return
+  var first = @day_at(after.seconds()), last = Int(latest.local.date.day_number())
+  if @policy == :next_business_day { first = @day_beyond(first, -1) }
+  if @policy == :previous_business_day { last = @day_beyond(last, 1) }
+
+  actual = holidaycron.next_firings(cron, @clocks(), after, firings.size, @policy, date => {
+    if not (first <= date.day_number() <= last) { fail UnknownDate { date } }
+    @kind_of(date.day_number())
+  })
+
+  expect actual == firings
+}
+
+fn check_short_tables(seed: Int) {
+  var rng = random.new(seed)
+  var world = random_world(edit rng)
+  if rng.below(2) == 0 { world.add_parts(edit rng) }
+  cron = world.expression(edit rng)
+  expected = world.expected()
+
+  // One firing from just before it leaves the calendar the fewest dates.
+  for firing in expected.first_items(20) { world.check_short_table(cron, [firing], firing.at - 1s) }
+
+  after = Moment.from_seconds(world.start * day_size) - 20h + 15m * rng.below(4 * 260)
+  rest = expected.filter(firing => firing.at > after)
+  world.check_short_table(cron, rest.first_items(1 + rng.below(5)), after)
+}
+
+test "a calendar that knows the dates README.md asks for never makes a call fail" (seed: Int) {
+  check_short_tables(seed)
+}
+
+test "nor does it in fixed worlds" {
+  set_time_limit(120s)
+  for seed in 0..2000 { check_short_tables(seed) }
+}
