@@ -15,6 +15,7 @@ None.
 9. The order in which I write an expression's parts never changes a firing or its explanation.
 10. If any part is malformed or can never fire, my whole expression is refused, so a typo can't hide behind a good part.
 11. An expression with too large a step is never accepted, and whatever is accepted prints as text that reads back to the same schedule.
+12. A calendar that knows the dates README.md asks for never makes a call fail.
 
 ## Other rules
 - A step within its field's limit is accepted even if it's wider than its own range, as in `0-10/20`.

@@ -42,6 +42,7 @@ A scheduler waits until `firing.at`, runs the job, and passes that instant as th
 - **A policy** is `:keep`, `:skip`, `:previous_business_day` or `:next_business_day`.
 - **A calendar** is your function or closure, which says whether a local date is `:business`, `:weekend` or `:holiday(name)`. It can read your tables and write to a log, but the compiler won't let it change anything.
   - It may fail, and the call then fails too. It has to know the dates from that of `after` to that of the last firing. `:next_business_day` also looks back to the business day before those, and `:previous_business_day` on to the one after. So a table for one year isn't enough at either end of that year.
+  - A policy looks past that business day only if a gap there would carry one of the job's times of day over midnight, whichever days that time is due on. The calendar then has to know the dates as far as the first business day with no such gap. In America/Nuuk, whose clocks skip from 23:00 to midnight on a Saturday, that affects a job at 23:30, but not one at 09:00. A business day that's skipped altogether, as 30 December 2011 was in Pacific/Apia, affects every job.
 
 ## What you get
 Each `Firing` has its instant `at`, its wall-clock label `local`, its `offset_seconds`, and `causes`, which say which due times it stands for and why. There's one cause for each reason and holiday name, so give a long closure a few names, and not a new one each day. `explain()` puts the shifts in words. If the year 9999 ends before there are enough firings, as when they're all skipped, the call fails with `TooFewFirings`.
@@ -162,6 +163,7 @@ job.stet and business_job.stet state exactly when a job runs, and proved.stet st
 - **The rest of an explanation:** each cause's reason, holiday and count, their order, and that every due time is in one. tests/model.tests compares whole firings with a slow model. It draws up to four parts, minutes, weekdays, `L` and `#`, holidays around the ends of months and of time, offsets down to the second, and clocks that skip or repeat whole days.
 - **The rest of a `Shift`:** its `move` and `is_after_gap`, and as above the causes' counts and order, and that every due time is in one. tests/business_model.tests compares whole firings with a slow model in the same worlds, with closures of months and offsets of any size.
 - **That the order of the parts changes no explanation:** the models are compared with parts in a random order, and expression.tests checks that any order is read into the same tables.
-- **By examples:** `TimeZone.from_zone`, `monday_to_friday`, the printed text, that a changed schedule's causes keep their due times, which dates the calendar is asked about, that `:keep` never asks it, and that its failure reaches you.
+- **Which dates the calendar has to know:** both models' worlds are also run with a calendar that fails on every date that this page doesn't ask for.
+- **By examples:** `TimeZone.from_zone`, `monday_to_friday`, the printed text, that a changed schedule's causes keep their due times, that `:keep` never asks the calendar, and that its failure reaches you.
 - **Speed:** test/large.stet asks for half a million firings, and searches through thousands of years of holidays. test/rare.stet checks that a day takes about as long to search however seldom the expression is due, and test/closures.stet that a run of holidays takes about as long to cross however often it's due, with a policy or a roll. test/offsets.stet asks for a million firings, which take a few seconds, and checks that the largest offsets are as quick as small ones. test/parts.stet checks a million firings and a closure of thousands of years with ten parts, and reads 10,000 parts.
   - A closure's moves take time for each different set of parts that's due in it. That's up to half a second for ten parts that are due all day, on days that overlap in hundreds of ways. It adds up if you ask across hundreds of closures that each last most of a year.

@@ -28,9 +28,14 @@ pub type Expression {
   groups: List<Group>,
   // For each group, the times of day that its parts call for, in increasing order.
   internal readonly times: List<List<wall.TimeOfDay>>,
+  // The latest time of day that any part calls for.
+  internal readonly latest_time: wall.TimeOfDay,
 } where groups.size == date_kinds
   claim every group in @groups { group < @times.size }
   claim every times in @times { wall.are_sorted(times) }
+  claim every times in @times {
+    every time in times { time <= @latest_time }
+  }
 
 internal type Group = u16
 
@@ -81,10 +86,17 @@ fn Expression.of(parts: [Part]) -> Expression {
     grouping = grouping.split_by(part)
   }
 
+  times = grouping.samples.map(kind => times_of_all(parts, kind))
+  var latest_time: wall.TimeOfDay = 0
+  for listed in times {
+    if listed.last() is some(last) { latest_time = max(latest_time, last) }
+  }
+
   Expression {
     crons: parts.map(part => part.cron),
     groups: take grouping.groups,
-    times: grouping.samples.map(kind => times_of_all(parts, kind)),
+    times,
+    latest_time,
   }
 }
 

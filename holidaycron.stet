@@ -222,6 +222,20 @@ pub fn next_business_firings<E>(
     proof still_explained(job, offset, before, todays)
     todays.retain(each => each.at > after)
     todays.truncate(count - firings.size)
+
+    // A run before one of this day's firings is on the same day, or was found on an earlier one.
+    prove every each in todays {
+      every instant in after.seconds() + 1..each.at.seconds() {
+        if job.runs_at(offset, instant) {
+          if clocks.day_at(instant) == hop.to {
+            business_firing.includes(todays, instant)
+          } else {
+            business_firing.includes(firings, instant)
+          }
+        }
+      }
+    }
+
     firings.append(todays)
   }
 

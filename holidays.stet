@@ -122,7 +122,9 @@ fn arrivals_on<E>(
     }
 
     proof stops_at(job, source, day)
-    if taken_until == wall.day_seconds { break }
+
+    // Once all the job's times are taken, the calendar needn't know the days beyond.
+    if taken_until > timetable.expression.latest_time { break }
 
     var batches = timetable.batches_on(source)
     :holiday(holiday) = kind else {

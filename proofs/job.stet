@@ -56,7 +56,7 @@ internal spec fn Job.has_landing_at(self, day: Int, instant: Int) -> Bool {
 internal proof fn stops_at(job: Job, source: Int, day: Int) {
   require job.precedes(source, day)
   claim if not job.is_holiday(source) and every time: wall.TimeOfDay {
-    job.blocks(source, time) or not job.is_clear(source, day, time)
+    time > job.cron.latest_time or job.blocks(source, time) or not job.is_clear(source, day, time)
   } {
     every due: Int {
       if job.gets_to(due, day) { job.precedes(source, job.clocks.firing_day(due)) }
