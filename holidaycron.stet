@@ -198,6 +198,8 @@ pub fn next_business_firings<E>(
       every cause in each.causes { open.is_counted_rightly(cause.shift, each.day(), offset) }
     }
 
+    // The firings so far are the job's next runs, and no run on an earlier day is still to be
+    // found.
     invariant job.explains(firings, offset) and job.has_no_other_runs(firings, offset, after)
     invariant if firings.size < count {
       every instant: Int {

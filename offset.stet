@@ -112,8 +112,10 @@ internal fn counted_to<E>(
   is_backward = hop.to < hop.from
   var placed = List<Placed>(), source = hop.from, reached = hop.to
   while start < end {
-    // The offset leads from `source` to `reached`, and the times from `start` on go on from there.
+    // The offset leads from `source` to `reached`.
     invariant Hop { from: source, to: reached }.spans(job.open, offset)
+
+    // The times from `start` on go on from there.
     invariant every time: wall.TimeOfDay { job.sends_on(reached, hop.to, time) == (time >= start) }
     invariant has_all_short_of(placed, job, offset, hop.to, reached, 0)
     decreases if is_backward { wall.last_day - reached } else { reached - wall.first_day }
@@ -132,12 +134,10 @@ internal fn counted_to<E>(
       end,
     )
     placed.append(counted)
-    prove has_all_short_of(placed, job, offset, hop.to, reached, 1)
 
     spec nearer = reached
     reached = business_day_from(reached, is_backward, calendar) else break
     proof sends_on_further(job, reached, nearer, hop.to)
-    prove has_all_short_of(placed, job, offset, hop.to, reached, 0)
     start = max(start, timetable.carried_from(reached))
     proof counts_past(job, reached, hop.to, offset)
     if start >= end { break }

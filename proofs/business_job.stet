@@ -108,13 +108,6 @@ internal proof fn rolls_to_open_day(job: BusinessJob) {
   }
 }
 
-proof fn rolls_once(job: BusinessJob, due: Int, a: Int, b: Int) {
-  require job.rolls_to(due, a), job.rolls_to(due, b)
-  claim a == b
-
-  prove job.clocks.firing_day(a) == job.clocks.firing_day(b)
-}
-
 // A due time fires at one instant at most.
 proof fn fires_once(job: BusinessJob, offset: Int) {
   claim every due: Int {
@@ -131,8 +124,6 @@ proof fn fires_once(job: BusinessJob, offset: Int) {
         if job.rolls_to(due, a) and job.rolls_to(due, b) { a == b }
       }
     }
-  } by {
-    rolls_once(job, due, a, b)
   }
 
   prove every rolled: Int {
@@ -306,7 +297,6 @@ proof fn stop_puts(open: OpenDay, time: wall.TimeOfDay, is_forward: Bool) {
     open.puts(time, is_forward, target) and open.clocks.firing_day(target) == open.day
   }
 
-  prove if open.is_free(time, is_forward) { open.puts(time, is_forward, open.wall_at(time)) }
   prove every own: Int {
     if open.has_own(own) {
       any met: Int { open.is_met(met, is_forward) }

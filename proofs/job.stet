@@ -288,7 +288,5 @@ internal proof fn due_times_run(job: Job, firings: [Firing]) {
         job.runs_at(instant)
       }
     }
-  } by {
-    prove job.clocks.day_at(instant) <= last_day
   }
 }
