@@ -165,6 +165,13 @@ fn first_error(parts: [Schedule]) -> ExpressionError? {
   none
 }
 
+test "whichever fields are bad, and in whichever way, the first is reported" {
+  fields = List.filled_by(5, _ => Text(each("1", "99", "*/99")))
+  index = fields.find_where(field => field != "1") else return
+  error = ExpressionError.malformed(zone.CronError { field: index + 1 })
+  expect Expression.parse(fields.join(" ")) fails error
+}
+
 test "it's accepted exactly when it's within the limits, and then prints as itself" (seed: Int) {
   var rng = random.new(seed)
   parts = List.filled_by(1 + rng.below(3), _ => risky_schedule(edit rng))

@@ -29,6 +29,17 @@ test "a step that's larger than its field is refused, in the first bad field" {
   expect Expression.parse(text) fails ExpressionError.malformed(zone.CronError { field })
 }
 
+test "a bad day is reported before a bad month" {
+  text = each(
+    "0 9 32 13 *",
+    "0 9 32 */13 *",
+    "0 9 */32 13 *",
+    "57/58 */23,1-15/24 32,29/29 10-11,10,13 *; 2/61,35-56/34 *,*/25 * */9 *",
+  )
+
+  expect Expression.parse(text) fails ExpressionError.malformed(zone.CronError { field: 3 })
+}
+
 test "a part that can never fire is reported before a later part's step" {
   expect Expression.parse("0 0 31 2 *; */90 * * * *") fails :never_fires
 }
