@@ -36,7 +36,7 @@ A scheduler waits until `firing.at`, runs the job, and passes that instant as th
 ## What you pass
 - **An expression** has five fields (minute, hour, day, month, weekday), with lists, ranges, steps and names, or is a shorthand such as `@daily`. `L` is the month's last day, `5L` its last Friday and `5#3` its third. As in cron, if neither the day nor the weekday begins with `*`, either may match. `Expression.parse` fails with `:malformed`, or with `:never_fires` for one such as `0 0 31 2 *`. It may have [several parts](#several-parts).
   - A month without the day that's named has no firing for it, whatever the policy or roll. So `0 9 30 * *` misses February, and `0 9 31 * *` misses five months.
-  - A step can be at most 60 for the minute, 24 for the hour, 31 for the day, 12 for the month and 7 for the weekday. A larger one, as in `fri/14`, is `:malformed`. The error gives the first bad field.
+  - A step can be at most 60 for the minute, 24 for the hour, 31 for the day, 12 for the month and 7 for the weekday. A larger one, as in `fri/14`, is `:malformed`. If a part has several bad fields, the error gives the first.
   - A step starts again in each hour, day, week, month or year. So `*/45 * * * *` isn't every 45 minutes: it fires at 0 and 45 minutes past each hour.
 - **A time zone** comes from your own table, by `TimeZone.new(offset_seconds, transitions)`, from a `zone.Zone` by `TimeZone.from_zone`, or from `TimeZone.utc()`. Make it once, and keep it. A table's last offset applies forever.
 - **A policy** is `:keep`, `:skip`, `:previous_business_day` or `:next_business_day`.

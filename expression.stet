@@ -179,27 +179,31 @@ fn Part.parse(text: Str) -> Part fails ExpressionError {
   Part { cron, due_kinds: due_kinds(cron, utc, first), times: due_times(cron, utc, first) }
 }
 
-// Like zone.parse_cron, but a field with too large a step is bad too. It reports the first bad one.
+// Like zone.parse_cron, but a field with too large a step is bad too. Each field is tried alone so
+// that the first bad one is reported, since the library checks the month before the day.
 fn parse_cron(text: Str) -> zone.Cron fails zone.CronError {
-  field = first_with_bad_step(text) else return zone.parse_cron(text)
-  _ = zone.parse_cron(text) catch error {
-    if error.field < field { fail error }
-  }
-
-  fail zone.CronError { field }
-}
-
-// Returns the first field, counting from 1, with a step that isn't a number within its limit.
-fn first_with_bad_step(text: Str) -> Int? {
-  for index, field in text.words().list() {
-    largest = try largest_steps.get(index)
-    for term in field.split(',') {
-      (_, step) = term.cut('/')
-      if step is some(digits) and digits.parse_digits_max(10, largest) is none { return index + 1 }
+  fields = text.words().list()
+  if fields.size == largest_steps.size {
+    for index, field in fields {
+      if not is_good_field(field, index) { fail zone.CronError { field: index + 1 } }
     }
   }
 
-  none
+  zone.parse_cron(text)
+}
+
+fn is_good_field(field: Str, index: Size) -> Bool {
+  require index < largest_steps.size
+
+  var alone = List<Str>.filled(largest_steps.size, "*")
+  alone[index] = field
+  _ = zone.parse_cron(alone.join(" ")) catch _ { return false }
+
+  field.split(',').all(term => {
+    (_, step) = term.cut('/')
+    digits = step else return true
+    digits.parse_digits_max(10, largest_steps[index]) is not none
+  })
 }
 
 // Lists the times of day that are due, given the first time on some day.
