@@ -1,13 +1,7 @@
-import time
 import tzdata
+import ./tests/helpers { moment, named }
 
-fn seconds(text: Str) -> Int {
-  (time.parse("{text}:00Z") else panic("not a time")).seconds()
-}
-
-fn named(name: Str) -> TimeZone {
-  TimeZone.from_zone(tzdata.load(name) else panic("not a zone"))
-}
+fn seconds(text: Str) -> Int { moment("{text}:00Z").seconds() }
 
 fn reading(utc: Str, wall: Str) -> Reading {
   Reading { instant: seconds(utc), wall: seconds(wall) }

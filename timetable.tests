@@ -1,14 +1,12 @@
-import tzdata
+import ./tests/helpers { moment, named }
 
 // Returns the first and last minutes that a move can keep on a date, if the first of that date's
 // own firings that it would meet is due at `met`.
 fn free_minutes(zone_name: Str, date: Str, met: Str?, is_forward: Bool) -> Text {
   expression = Expression.parse("@daily")
-  clocks = TimeZone.from_zone(tzdata.load(zone_name) else panic("not a zone"))
+  clocks = named(zone_name)
   day = (time.Date.parse(date) else panic("not a date")).day_number()
-  reading = met.map(due => {
-    clocks.first_reaching((time.parse("{date}T{due}:00Z") else panic("not a time")).seconds())
-  })
+  reading = met.map(due => { clocks.first_reaching(moment("{date}T{due}:00Z").seconds()) })
 
   (from, until) = Timetable { expression, clocks }.free_times(day, reading, is_forward)
   first = from.round_up(60)

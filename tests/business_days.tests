@@ -1,15 +1,12 @@
 import holidaycron { BusinessFiring, DayKind, Expression, Move, Roll, Shift, TooFewFirings }
 import holidaycron { OffsetOutOfRange, monday_to_friday, next_business_firings }
 import time
-import ./helpers { moment, named }
+import ./helpers {
+  UnknownDate, UnknownYear, business_story, easter, labels, moment, named, only_2027,
+}
 
 fn bank(date: time.Date) -> DayKind {
-  match "{date}" {
-    "2027-03-26" => :holiday("Good Friday")
-    "2027-03-29" => :holiday("Easter Monday")
-    "2027-12-31" => :holiday("New Year's Eve")
-    else => monday_to_friday(date)
-  }
+  if "{date}" == "2027-12-31" { :holiday("New Year's Eve") } else { easter(date) }
 }
 
 // A job in Berlin, unless it says otherwise.
@@ -29,15 +26,10 @@ fn Job.next(self, after: Str, count: Size) -> List<BusinessFiring> {
   @next_with(after, count, bank)
 }
 
-// Lists each firing, and under it the lines that explain it.
-fn story(firings: [BusinessFiring]) -> List<Text> {
-  firings.flat_map(firing => ["{firing}"] + firing.explain().map(line => "  {line}"))
-}
-
 test "payday moves back off a weekend" {
   firings = Job { cron: "0 9 25 * *", roll: :preceding }.next("2027-04-01T00:00:00+02:00", 4)
   expect firings[0].causes[0].shift == Shift { move: Move { off: :weekend } }
-  expect story(firings) == [
+  expect business_story(firings) == [
     "2027-04-23T09:00:00+02:00",
     "  due 2027-04-25T09:00:00: moved off the weekend",
     "2027-05-25T09:00:00+02:00",
@@ -49,7 +41,7 @@ test "payday moves back off a weekend" {
 
 test "following takes a month-end job into the next month" {
   firings = Job { cron: "0 9 L * *", roll: :following }.next("2027-10-01T00:00:00+02:00", 3)
-  expect story(firings) == [
+  expect business_story(firings) == [
     "2027-11-01T09:00:00+01:00",
     "  due 2027-10-31T09:00:00: moved off the weekend",
     "2027-11-30T09:00:00+01:00",
@@ -61,7 +53,7 @@ test "following takes a month-end job into the next month" {
 test "all of Easter is merged into the first firing after it" {
   firings = Job { cron: "0 9,17 * * *", roll: :following }.next("2027-03-25T12:00:00+01:00", 3)
   expect firings[1].causes.map(cause => cause.count) == [1, 2, 4, 2]
-  expect story(firings) == [
+  expect business_story(firings) == [
     "2027-03-25T17:00:00+01:00",
     "2027-03-30T09:00:00+02:00",
     "  due 2 times from 2027-03-26T09:00:00 to 2027-03-26T17:00:00: moved off Good Friday, merged into the firing that it met",
@@ -77,7 +69,7 @@ test "a time that a gap carries onto a closed day is rolled from there" {
     if date.weekday() == 7 { :weekend } else { :business }
   })
 
-  expect story(firings)
+  expect business_story(firings)
     == ["2027-03-26T23:30:00-02:00", "  due 2027-03-27T23:30:00: moved off the weekend"]
 }
 
@@ -87,7 +79,7 @@ test "a roll into a gap fires right after it" {
     if date.weekday() == 6 { :weekend } else { :business }
   })
 
-  expect story(firings) == [
+  expect business_story(firings) == [
     "2027-03-28T03:00:00+02:00",
     "  due 2027-03-27T02:30:00: moved off the weekend, skipped by the clocks, so it fires right after the gap",
   ]
@@ -99,7 +91,7 @@ test "modified following keeps a month-end job in its month" {
   expect firings[2].causes[0].shift
     == Shift { move: Move { off: :holiday("New Year's Eve"), turn: :to_stay_in_month } }
 
-  expect story(firings) == [
+  expect business_story(firings) == [
     "2027-10-29T09:00:00+02:00",
     "  due 2027-10-31T09:00:00: moved off the weekend, turned round to stay in the month",
     "2027-11-30T09:00:00+01:00",
@@ -110,7 +102,7 @@ test "modified following keeps a month-end job in its month" {
 
 test "modified preceding keeps the first of the month in its month" {
   job = Job { cron: "0 9 1 * *", roll: :modified_preceding }
-  expect story(job.next("2027-04-15T00:00:00+02:00", 1)) == [
+  expect business_story(job.next("2027-04-15T00:00:00+02:00", 1)) == [
     "2027-05-03T09:00:00+02:00",
     "  due 2027-05-01T09:00:00: moved off the weekend, turned round to stay in the month",
   ]
@@ -129,7 +121,7 @@ test "a modified roll turns round even if the whole month is closed" {
     if date.month == 8 { :holiday("August") } else { bank(date) }
   })
 
-  expect story(firings) == [
+  expect business_story(firings) == [
     "2027-07-15T09:00:00+02:00",
     "2027-07-30T09:00:00+02:00",
     "  due 2027-08-15T09:00:00: moved off August, turned round, though no day in the month could take it",
@@ -137,20 +129,14 @@ test "a modified roll turns round even if the whole month is closed" {
   ]
 }
 
-data UnknownYear { year: Int }
-
-fn only_2027(date: time.Date) -> DayKind {
-  if date.year != 2027 { fail UnknownYear { year: date.year } }
-  bank(date)
-}
-
 test "the bank file goes two business days before payday" {
   job = Job { cron: "0 9 30 * *", roll: :preceding, offset: -2 }
-  firings = job.next("2027-03-01T00:00:00+01:00", 3)
+  march = "2027-03-01T00:00:00+01:00"
+  firings = job.next(march, 3)
   expect firings[2].causes[0].shift
     == Shift { move: Move { off: :weekend }, counted_from: time.Date.of(2027, 5, 28) }
 
-  expect story(firings) == [
+  expect business_story(firings) == [
     "2027-03-24T09:00:00+01:00",
     "  due 2027-03-30T09:00:00: counted from 2027-03-30",
     "2027-04-28T09:00:00+02:00",
@@ -160,13 +146,13 @@ test "the bank file goes two business days before payday" {
   ]
 
   expect job.next("2027-03-24T09:00:00+01:00", 1) == [firings[1]]
-  expect job.next_with("2027-03-01T00:00:00+01:00", 3, only_2027) == firings
-  expect job.next_with("2027-03-01T00:00:00+01:00", 11, only_2027) fails UnknownYear { year: 2028 }
+  expect job.next_with(march, 3, date => only_2027(date, bank)) == firings
+  expect job.next_with(march, 11, date => only_2027(date, bank)) fails UnknownYear { year: 2028 }
 }
 
 test "the third business day is returned, though it was due before the start" {
   job = Job { cron: "0 9 1 * *", roll: :following, offset: 2 }
-  expect story(job.next("2027-05-04T12:00:00+02:00", 3)) == [
+  expect business_story(job.next("2027-05-04T12:00:00+02:00", 3)) == [
     "2027-05-05T09:00:00+02:00",
     "  due 2027-05-01T09:00:00: moved off the weekend, counted from 2027-05-03",
     "2027-06-03T09:00:00+02:00",
@@ -189,14 +175,14 @@ test "merged times go wherever the due time that they met goes" {
 
 test "gaps and repeated hours apply on the day that the offset reaches" {
   job = Job { cron: "30 2 * * *", roll: :following, offset: 1 }
-  expect story(job.next_with("2027-03-27T12:00:00+01:00", 2, _ => :business)) == [
+  expect business_story(job.next_with("2027-03-27T12:00:00+01:00", 2, _ => :business)) == [
     "2027-03-28T03:00:00+02:00",
     "  due 2027-03-27T02:30:00: counted from 2027-03-27, skipped by the clocks, so it fires right after the gap",
     "2027-03-29T02:30:00+02:00",
     "  due 2027-03-28T02:30:00: counted from 2027-03-28",
   ]
 
-  expect job.next_with("2027-10-30T12:00:00+02:00", 2, _ => :business).map(firing => "{firing}")
+  expect labels(job.next_with("2027-10-30T12:00:00+02:00", 2, _ => :business))
     == ["2027-10-31T02:30:00+02:00", "2027-11-01T02:30:00+01:00"]
 }
 
@@ -215,7 +201,7 @@ test "of several due times in a gap, a move meets the one that it would on any o
 
 test "a gap over midnight sends a firing further, where it may join another" {
   job = Job { cron: "30 23 * * *", roll: :following, offset: -2, zone: "America/Nuuk" }
-  expect story(job.next_with("2027-03-26T12:00:00Z", 2, _ => :business)) == [
+  expect business_story(job.next_with("2027-03-26T12:00:00Z", 2, _ => :business)) == [
     "2027-03-26T23:30:00-02:00",
     "  due 2 times from 2027-03-27T23:30:00 to 2027-03-28T23:30:00: counted from 2027-03-28",
     "  due 2027-03-29T23:30:00: counted from 2027-03-29, sent further by a gap over midnight",
@@ -227,7 +213,7 @@ test "a gap over midnight sends a firing further, where it may join another" {
 test "an offset counts a business day that the clocks skip altogether" {
   (offset, further) = each((1, ", sent further by a gap over midnight"), (2, ""))
   job = Job { cron: "0 9 29 12 *", roll: :following, offset, zone: "Pacific/Apia" }
-  expect story(job.next("2011-12-01T00:00:00Z", 1))
+  expect business_story(job.next("2011-12-01T00:00:00Z", 1))
     == ["2012-01-02T09:00:00+14:00", "  due 2011-12-29T09:00:00: counted from 2011-12-29{further}"]
 }
 
@@ -235,7 +221,7 @@ test "an offset may be up to 366 business days" {
   (offset, payday): (Int, Text) = each((366, "2026-05-31"), (-366, "2028-06-01"))
   job = Job { cron: "0 9 * * *", roll: :following, offset }
   firings = job.next_with("2027-06-01T00:00:00+02:00", 1, _ => :business)
-  expect story(firings)
+  expect business_story(firings)
     == ["2027-06-01T09:00:00+02:00", "  due {payday}T09:00:00: counted from {payday}"]
 }
 
@@ -249,8 +235,6 @@ test "a calendar with no business day is reported" {
   job = Job { cron: "0 9 * * *", roll: each(Roll.all), offset: each(-2, 0, 2) }
   expect job.next_with("2027-01-01T00:00:00Z", 1, _ => :weekend) fails TooFewFirings { found: 0 }
 }
-
-data UnknownDate { date: time.Date }
 
 // Returns the date that's this many business days after another, or before it.
 fn counted(date: time.Date, days: Int) -> time.Date {

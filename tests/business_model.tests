@@ -4,7 +4,8 @@ import holidaycron { BusinessCause, BusinessFiring, ClosedDay, DayKind, Expressi
 import holidaycron { Shift, TooFewFirings, Turn, next_business_firings }
 import random
 import time
-import ./model { UnknownDate, World, day_size, first_day, last_day, local, random_world }
+import ./helpers { UnknownDate }
+import ./model { World, day_size, first_day, last_day, local, random_world }
 import ./schedule { Parts }
 
 // A world whose nine unusual days have `closed_before` and `closed_after` closed days beside them.

@@ -5,6 +5,7 @@ import holidaycron { TooFewFirings }
 import random
 import time
 import zone
+import ./helpers { UnknownDate }
 import ./schedule { Parts, Schedule, Term, joined, random_days, random_weekdays }
 
 const hour_size = 3600
@@ -289,8 +290,6 @@ test "it agrees with the model in fixed worlds, which have every kind of shift" 
     :merged(feast),
   ]))
 }
-
-pub data UnknownDate { date: time.Date }
 
 // Whether a gap would carry a time of day on this day over midnight.
 pub fn World.carries(self, day: Int, time_of_day: Int) -> Bool {

@@ -1,27 +1,16 @@
 // Expressions with several parts, in Berlin in 2027 unless a test says otherwise.
-import holidaycron { DayKind, Expression, Policy, Roll }
-import holidaycron { monday_to_friday, next_business_firings, next_firings }
-import time
-import ./helpers { moment, named }
+import holidaycron { Expression, Policy, Roll, next_business_firings, next_firings }
+import ./helpers { business_story, easter, moment, named, story }
 
-fn easter(date: time.Date) -> DayKind {
-  match "{date}" {
-    "2027-03-26" => :holiday("Good Friday")
-    "2027-03-29" => :holiday("Easter Monday")
-    else => monday_to_friday(date)
-  }
-}
-
-// These list each firing, and under it the lines that explain it.
 fn with_policy(text: Str, policy: Policy, after: Str, count: Size) -> List<Text> {
-  next_firings(Expression.parse(text), named("Europe/Berlin"), moment(after), count, policy, easter)
-    .flat_map(firing => ["{firing}"] + firing.explain().map(line => "  {line}"))
+  cron = Expression.parse(text)
+  story(next_firings(cron, named("Europe/Berlin"), moment(after), count, policy, easter))
 }
 
 fn with_roll(text: Str, roll: Roll, offset: Int, after: Str, count: Size) -> List<Text> {
   cron = Expression.parse(text)
-  next_business_firings(cron, named("Europe/Berlin"), moment(after), count, roll, offset, easter)
-    .flat_map(firing => ["{firing}"] + firing.explain().map(line => "  {line}"))
+  berlin = named("Europe/Berlin")
+  business_story(next_business_firings(cron, berlin, moment(after), count, roll, offset, easter))
 }
 
 test "the restock is at 18:00 on weekdays and at 12:00 on Saturdays, in either order" {

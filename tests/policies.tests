@@ -1,20 +1,22 @@
 import holidaycron { DayKind, Expression, Firing, Policy, TimeZone, TooFewFirings }
 import holidaycron { monday_to_friday, next_firings }
 import time
-import ./helpers { labels, moment, named }
+import ./helpers { UnknownDate, UnknownYear, easter, labels, moment, named, only_2027 }
 
-// Easter 2027 is on Sunday 28 March, when Europe's clocks go forward.
-fn easter(date: time.Date) -> DayKind {
-  match "{date}" {
-    "2027-03-26" => :holiday("Good Friday")
-    "2027-03-28" => :holiday("Easter Sunday")
-    "2027-03-29" => :holiday("Easter Monday")
-    else => monday_to_friday(date)
-  }
+// A policy leaves a weekend's firings alone, so these tests make Easter Sunday a holiday too.
+fn with_easter_sunday(date: time.Date) -> DayKind {
+  if "{date}" == "2027-03-28" { :holiday("Easter Sunday") } else { easter(date) }
 }
 
 fn at_easter(text: Str, zone: Str, after: Str, count: Size, policy: Policy) -> List<Firing> {
-  next_firings(Expression.parse(text), named(zone), moment(after), count, policy, easter)
+  next_firings(
+    Expression.parse(text),
+    named(zone),
+    moment(after),
+    count,
+    policy,
+    with_easter_sunday,
+  )
 }
 
 test "keep fires on a holiday" {
@@ -186,35 +188,30 @@ test "a schedule whose every firing is skipped is reported" {
   ) fails TooFewFirings { found: 0 }
 }
 
-data UnknownYear { year: Int }
-
-fn only_2027(date: time.Date) -> DayKind {
-  if date.year != 2027 { fail UnknownYear { year: date.year } }
-  easter(date)
+fn monthly_from_november(count: Size, policy: Policy) -> List<Firing> {
+  after = moment("2027-11-01T00:00:00Z")
+  next_firings(Expression.parse("0 9 15 * *"), TimeZone.utc(), after, count, policy, date => {
+    only_2027(date, with_easter_sunday)
+  })
 }
 
 test "the calendar's failure reaches the caller, and keep never asks it" {
-  monthly = Expression.parse("0 9 15 * *")
-  after = moment("2027-11-01T00:00:00Z")
-  utc = TimeZone.utc()
-  expect next_firings(monthly, utc, after, 2, :skip, only_2027).size == 2
-  expect next_firings(monthly, utc, after, 3, :skip, only_2027) fails UnknownYear { year: 2028 }
-  expect next_firings(monthly, utc, after, 3, :keep, only_2027).size == 3
+  expect monthly_from_november(2, :skip).size == 2
+  expect monthly_from_november(3, :skip) fails UnknownYear { year: 2028 }
+  expect monthly_from_november(3, :keep).size == 3
 }
-
-data UnknownDate { date: time.Date }
 
 // Returns the nearest business day before or after a date.
 fn business_day_from(date: time.Date, step: Int) -> time.Date {
   next = time.Date.from_day_number(date.day_number() + step)
-  if easter(next) is :business { next } else { business_day_from(next, step) }
+  if with_easter_sunday(next) is :business { next } else { business_day_from(next, step) }
 }
 
 test "a calendar needs only the dates searched, and those that a firing could move from" {
   policy: Policy = each(:skip, :previous_business_day, :next_business_day)
   cron = Expression.parse(each("0 9 * * *", "0 9,17 * * mon-fri", "0 9 26,29 * *", "0 9 * * sat"))
   after = moment("2027-03-20T12:00:00Z") + 24h * each(0..14)
-  expected = next_firings(cron, TimeZone.utc(), after, 2, policy, easter)
+  expected = next_firings(cron, TimeZone.utc(), after, 2, policy, with_easter_sunday)
 
   var first = time.date(after), last = expected[1].local.date
   if policy is :next_business_day { first = business_day_from(first, -1) }
@@ -222,7 +219,7 @@ test "a calendar needs only the dates searched, and those that a firing could mo
 
   firings = next_firings(cron, TimeZone.utc(), after, 2, policy, date => {
     if not (first <= date <= last) { fail UnknownDate { date } }
-    easter(date)
+    with_easter_sunday(date)
   })
 
   expect firings == expected
