@@ -1,12 +1,12 @@
 // Compares next_business_firings with a slow model that's written from the rules' words. The model
-// follows each due time by itself, in the worlds that model.tests draws.
+// follows each due time by itself, in the worlds that world.tests draws.
 import holidaycron { BusinessCause, BusinessFiring, ClosedDay, DayKind, Expression, Move, Roll }
 import holidaycron { Shift, TooFewFirings, Turn, next_business_firings }
 import random
 import time
 import ./helpers { UnknownDate }
-import ./model { World, day_size, first_day, last_day, local, random_world }
 import ./schedule { Parts }
+import ./world { World, day_size, first_day, last_day, local, random_world }
 
 // A world whose nine unusual days have `closed_before` and `closed_after` closed days beside them.
 data Bank { world: World, closed_before: Int, closed_after: Int, roll: Roll, offset: Int }
@@ -239,7 +239,7 @@ test "it agrees with the model in fixed worlds, which have every kind of move wi
 
 test "so it does with several parts" {
   set_time_limit(120s)
-  check_banks(2500, true)
+  check_banks(4000, true)
 }
 
 // Returns the day that's some business days from another. One whose gap reaches midnight isn't
