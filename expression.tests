@@ -5,6 +5,11 @@ import ./tests/schedule { Parts, Schedule, Term, joined, random_schedule, risky_
 
 fn Expression.is_due_on(self, day: time.DayNumber) -> Bool { not @times_on(day).is_empty() }
 
+// Compares all that a search reads of two expressions.
+fn Expression.is_searched_like(self, other: Expression) -> Bool {
+  @groups == other.groups and @times == other.times and @latest_time == other.latest_time
+}
+
 fn times_on(text: Str, date: Str) -> List<Int> {
   day = (time.Date.parse(date) else panic("not a date")).day_number()
   Expression.parse(text).times_on(day).map(Int)
@@ -52,21 +57,6 @@ test "an expression that's rarely due is accepted" {
   expect due_days("0 0 31 2 mon", 2027, 2) == [1, 8, 15, 22]
 }
 
-test "a malformed expression is refused with its field" {
-  (text, field) = each(
-    ("", 0),
-    ("0 0 9 * * *", 0),
-    ("60 * * * *", 1),
-    ("*/0 * * * *", 1),
-    ("0 24 * * *", 2),
-    ("0 0 32 * *", 3),
-    ("0 0 * smarch *", 4),
-    ("0 0 * * 8", 5),
-  )
-
-  expect Expression.parse(text) fails ExpressionError.malformed(zone.CronError { field })
-}
-
 test "a day has the times of all the parts that are due on it, each once" {
   text = "0 9,18 * * mon-fri; 0 9,12 * * fri,sat"
   expect times_on(text, "2027-01-07") == [32_400, 64_800]
@@ -85,19 +75,6 @@ test "it prints its parts in the order given, each as it prints alone" {
   expect printed == parts.map(part => "{Expression.parse(part)}").join("; ")
   expect printed == "0 12 * * 6; 0 0 1 * *; 0 18 * * 1-5; 0 12 * * 6"
   expect "{Expression.parse(printed)}" == printed
-}
-
-test "the first bad part refuses the whole expression, with its own error" {
-  bad_hour = ExpressionError.malformed(zone.CronError { field: 2 })
-  expect Expression.parse("0 25 * * *") fails bad_hour
-  expect Expression.parse("0 9 * * *; 0 25 * * *; 0 9 31 2 *") fails bad_hour
-  expect Expression.parse("0 9 * * *; 0 9 31 2 *") fails :never_fires
-  expect Expression.parse("0 9 31 2 *; 0 25 * * *; 0 9 * * *") fails :never_fires
-}
-
-test "an empty part is malformed" {
-  text = each("0 9 * * *;", "0 9 * * *; ", ";0 9 * * *", "0 9 * * *;;@daily", ";")
-  expect Expression.parse(text) fails ExpressionError.malformed(zone.CronError { field: 0 })
 }
 
 fn dates_of(first_year: Int, last_year: Int) -> List<time.Date> {
@@ -149,10 +126,9 @@ test "several parts are due when the model says so, and their order leaves no tr
     expect expression.times_on(date.day_number()).map(Int) == model.times_on(date)
   }
 
-  // A search reads nothing else of an expression.
   rng.shuffle(edit parts)
   shuffled = Expression.parse(joined(parts))
-  expect shuffled.groups == expression.groups and shuffled.times == expression.times
+  expect shuffled.is_searched_like(expression)
 }
 
 // Returns the error of the first bad part, if there is one.
@@ -163,13 +139,6 @@ fn first_error(parts: [Schedule]) -> ExpressionError? {
   }
 
   none
-}
-
-test "whichever fields are bad, and in whichever way, the first is reported" {
-  fields = List.filled_by(5, _ => Text(each("1", "99", "*/99")))
-  index = fields.find_where(field => field != "1") else return
-  error = ExpressionError.malformed(zone.CronError { field: index + 1 })
-  expect Expression.parse(fields.join(" ")) fails error
 }
 
 test "it's accepted exactly when it's within the limits, and then prints as itself" (seed: Int) {
@@ -187,7 +156,7 @@ test "it's accepted exactly when it's within the limits, and then prints as itse
   }
 
   read_back = Expression.parse("{expression}")
-  expect read_back.groups == expression.groups and read_back.times == expression.times
+  expect read_back.is_searched_like(expression)
 }
 
 test "enough parts can give every kind of date its own times" {

@@ -1,7 +1,22 @@
-// Steps, which may be as large as their field and no larger.
+// Which part and field of a bad expression is reported, and how large a field's step may be.
 import holidaycron { Expression, ExpressionError, TimeZone, monday_to_friday, next_firings }
 import zone
 import ./helpers { moment }
+
+test "a malformed expression is refused with its field" {
+  (text, field) = each(
+    ("", 0),
+    ("0 0 9 * * *", 0),
+    ("60 * * * *", 1),
+    ("*/0 * * * *", 1),
+    ("0 24 * * *", 2),
+    ("0 0 32 * *", 3),
+    ("0 0 * smarch *", 4),
+    ("0 0 * * 8", 5),
+  )
+
+  expect Expression.parse(text) fails ExpressionError.malformed(zone.CronError { field })
+}
 
 test "a step that's larger than its field is refused, in the first bad field" {
   (text, field) = each(
@@ -29,6 +44,13 @@ test "a step that's larger than its field is refused, in the first bad field" {
   expect Expression.parse(text) fails ExpressionError.malformed(zone.CronError { field })
 }
 
+test "whichever fields are bad, and in whichever way, the first is reported" {
+  fields = List.filled_by(5, _ => Text(each("1", "99", "*/99")))
+  index = fields.find_where(field => field != "1") else return
+  error = ExpressionError.malformed(zone.CronError { field: index + 1 })
+  expect Expression.parse(fields.join(" ")) fails error
+}
+
 test "a bad day is reported before a bad month" {
   text = each(
     "0 9 32 13 *",
@@ -38,6 +60,19 @@ test "a bad day is reported before a bad month" {
   )
 
   expect Expression.parse(text) fails ExpressionError.malformed(zone.CronError { field: 3 })
+}
+
+test "the first bad part refuses the whole expression, with its own error" {
+  bad_hour = ExpressionError.malformed(zone.CronError { field: 2 })
+  expect Expression.parse("0 25 * * *") fails bad_hour
+  expect Expression.parse("0 9 * * *; 0 25 * * *; 0 9 31 2 *") fails bad_hour
+  expect Expression.parse("0 9 * * *; 0 9 31 2 *") fails :never_fires
+  expect Expression.parse("0 9 31 2 *; 0 25 * * *; 0 9 * * *") fails :never_fires
+}
+
+test "an empty part is malformed" {
+  text = each("0 9 * * *;", "0 9 * * *; ", ";0 9 * * *", "0 9 * * *;;@daily", ";")
+  expect Expression.parse(text) fails ExpressionError.malformed(zone.CronError { field: 0 })
 }
 
 test "a part that can never fire is reported before a later part's step" {
