@@ -1,15 +1,11 @@
 // Checks that a long run of holidays takes about as long to cross, however many times a day the job
 // is due. The times are only compared with each other, so the machine's speed doesn't matter.
-import holidaycron { DayKind, Expression, Policy, Roll, TimeZone }
-import holidaycron { next_business_firings, next_firings }
+import holidaycron { DayKind, Expression, TimeZone }
 import time
 import tzdata
-
-data Wrong { what: Text }
+import ./common/searches { Way, Wrong }
 
 const closed_days = 100 * 365
-
-type Way = policy(Policy) | roll(Roll, offset: Int)
 
 // A business day, which has a century of holidays on each side. Their names go round by weekday.
 data Opening { zone_name: Text, date: time.Date, way: Way, names: List<Text> }
@@ -30,13 +26,7 @@ fn Opening.time_to_find(self, text: Str) -> Duration {
   var best = 1h
   for _ in 0..3 {
     start = Clock.monotonic()
-    match @way {
-      :policy(policy) => _ = next_firings(cron, clocks, after, 1, policy, date => @kind_of(date))
-      :roll(roll, offset) => {
-        _ = next_business_firings(cron, clocks, after, 1, roll, offset, date => @kind_of(date))
-      }
-    }
-
+    @way.search(cron, clocks, after, 1, date => @kind_of(date))
     best = min(best, Clock.monotonic() - start)
   }
 

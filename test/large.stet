@@ -2,9 +2,7 @@
 // searches.
 import holidaycron { DayKind, Expression, Policy, TimeZone, next_firings }
 import time
-import tzdata
-
-data Wrong { what: Text }
+import ./common/searches { Wrong, load_berlin }
 
 fn check(what: Str, is_right: Bool) {
   if not is_right { fail Wrong { what } }
@@ -24,7 +22,7 @@ fn open_only_in_2027(date: time.Date) -> DayKind {
 }
 
 fn main() {
-  berlin = TimeZone.from_zone(tzdata.load("Europe/Berlin") else panic("tzdata has no Berlin"))
+  berlin = load_berlin()
   minutely = Expression.parse("* * * * *")
 
   // Berlin's 2027 starts an hour before UTC's. Its gap and its twelve holidays fire nothing.

@@ -2,9 +2,7 @@
 // with each other, so the machine's speed doesn't matter.
 import holidaycron { DayKind, Expression, TimeZone, next_business_firings }
 import time
-import tzdata
-
-data Wrong { what: Text }
+import ./common/searches { Wrong, load_berlin }
 
 data Search { cron: Text, count: Size, is_closed_before_2027: Bool = false }
 
@@ -33,7 +31,7 @@ fn Search.time_with(self, offset: Int, clocks: TimeZone) -> Duration {
 }
 
 fn main() {
-  berlin = TimeZone.from_zone(tzdata.load("Europe/Berlin") else panic("tzdata has no Berlin"))
+  berlin = load_berlin()
   searches = [
     Search { cron: "0 9 * * *", count: 1_000_000 },
     Search { cron: "* * * * *", count: 1_000_000 },

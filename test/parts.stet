@@ -1,14 +1,9 @@
 // Checks that an expression with ten parts is about as quick as one with a single part, and that
 // more take no longer each to read. The times are only compared with each other, so the machine's
 // speed doesn't matter.
-import holidaycron { DayKind, Expression, Policy, Roll, TimeZone }
-import holidaycron { next_business_firings, next_firings }
+import holidaycron { DayKind, Expression, TimeZone }
 import time
-import tzdata
-
-data Wrong { what: Text }
-
-type Way = policy(Policy) | roll(Roll, offset: Int)
+import ./common/searches { Way, Wrong, load_berlin }
 
 // Ten sets of days that meet in hundreds of ways. None of them has Sunday 1 January 2034.
 const tangled_days: List<Text> = [
@@ -46,13 +41,7 @@ fn Search.time_with(self, text: Str, clocks: TimeZone) -> Duration {
   after = time.parse("2033-12-31T23:59:59+01:00") else panic("not a time")
   start = Clock.monotonic()
   cron = Expression.parse(text)
-  match @way {
-    :policy(policy) => _ = next_firings(cron, clocks, after, @count, policy, date => @kind_of(date))
-    :roll(roll, offset) => {
-      _ = next_business_firings(cron, clocks, after, @count, roll, offset, date => @kind_of(date))
-    }
-  }
-
+  @way.search(cron, clocks, after, @count, date => @kind_of(date))
   Clock.monotonic() - start
 }
 
@@ -70,7 +59,7 @@ fn main() {
   Console.print("10,000 parts took {many} to read, and 100 took {few}")
   if many > few * 100 * 4 { fail Wrong { what: "many parts are slow to read" } }
 
-  berlin = TimeZone.from_zone(tzdata.load("Europe/Berlin") else panic("tzdata has no Berlin"))
+  berlin = load_berlin()
   ways: List<Way> = [
     :policy(:previous_business_day),
     :policy(:next_business_day),

@@ -2,9 +2,7 @@
 // compared with each other, so the machine's speed doesn't matter.
 import holidaycron { Expression, TimeZone, next_firings }
 import time
-import tzdata
-
-data Wrong { what: Text }
+import ./common/searches { Wrong, load_berlin }
 
 // Returns how long it takes to report that every firing from 2027 to 9999 is skipped.
 fn time_to_report(text: Str, clocks: TimeZone) -> Duration {
@@ -19,7 +17,7 @@ fn time_to_report(text: Str, clocks: TimeZone) -> Duration {
 }
 
 fn main() {
-  berlin = TimeZone.from_zone(tzdata.load("Europe/Berlin") else panic("tzdata has no Berlin"))
+  berlin = load_berlin()
   daily = time_to_report("0 9 * * *", berlin)
   for text in ["0 9 25 12 *", "0 0 29 2 *", "0 0 * 2 sun#5"] {
     rare = time_to_report(text, berlin)
