@@ -162,6 +162,18 @@ test "the third business day is returned, though it was due before the start" {
   ]
 }
 
+test "an offset counts from where a roll turned round to, with any days as the weekend" {
+  job = Job { cron: "0 9 1 * *", roll: :modified_preceding, offset: -1, zone: "Asia/Riyadh" }
+  firings = job.next_with("2027-09-15T00:00:00Z", 1, date => {
+    if date.weekday() is 5 | 6 { :weekend } else { :business }
+  })
+
+  expect business_story(firings) == [
+    "2027-09-30T09:00:00+03:00",
+    "  due 2027-10-01T09:00:00: moved off the weekend, turned round to stay in the month, counted from 2027-10-03",
+  ]
+}
+
 test "merged times go wherever the due time that they met goes" {
   job = Job { cron: "0 9,17 * * *", roll: :following, offset: -1 }
   firings = job.next("2027-03-24T12:00:00+01:00", 3)

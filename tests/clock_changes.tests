@@ -1,5 +1,5 @@
 import holidaycron { Expression, Firing, TimeZone, TooFewFirings, Transition }
-import ./helpers { labels, moment, named }
+import ./helpers { labels, moment, named, story }
 
 fn kept(cron: Expression, clocks: TimeZone, after: Moment, count: Size) -> List<Firing> {
   holidaycron.next_firings(cron, clocks, after, count, :keep, holidaycron.monday_to_friday)
@@ -60,6 +60,30 @@ test "02:30 doesn't run twice when the clocks fall back, even if asked in betwee
 test "an hourly job fires only in the first of two repeated hours" {
   expect labels(next("0 * * * *", named("Europe/Berlin"), "2027-10-31T01:30:00+02:00", 2))
     == ["2027-10-31T02:00:00+02:00", "2027-10-31T03:00:00+01:00"]
+}
+
+test "the clocks may change by half an hour" {
+  lord_howe = named("Australia/Lord_Howe")
+  expect story(next("15 2 * * *", lord_howe, "2027-10-02T00:00:00Z", 2)) == [
+    "2027-10-03T02:30:00+11:00",
+    "  due 2027-10-03T02:15:00: skipped by the clocks, so it fires right after the gap",
+    "2027-10-04T02:15:00+11:00",
+  ]
+
+  expect story(next("45 1 * * *", lord_howe, "2027-04-03T00:00:00Z", 2))
+    == ["2027-04-04T01:45:00+11:00", "2027-04-05T01:45:00+10:30"]
+}
+
+test "the clocks may change at midnight" {
+  santiago = named("America/Santiago")
+  expect story(next("0 0 * * *", santiago, "2027-09-04T12:00:00Z", 2)) == [
+    "2027-09-05T01:00:00-03:00",
+    "  due 2027-09-05T00:00:00: skipped by the clocks, so it fires right after the gap",
+    "2027-09-06T00:00:00-03:00",
+  ]
+
+  expect story(next("30 23 * * *", santiago, "2027-04-03T12:00:00Z", 2))
+    == ["2027-04-03T23:30:00-03:00", "2027-04-04T23:30:00-04:00"]
 }
 
 test "a gap that reaches midnight carries its times into the next day" {

@@ -117,3 +117,27 @@ test "a minute that two parts call for is only counted once" {
       "  due 2027-03-26T09:00:00: moved off Good Friday to this business day",
     ]
 }
+
+test "two rolled firings keep their times of day, even if that swaps them" {
+  expect with_roll("0 18 26 * *; 0 7 27 * *", :following, 0, "2027-03-15T00:00:00Z", 2) == [
+    "2027-03-30T07:00:00+02:00",
+    "  due 2027-03-27T07:00:00: moved off the weekend",
+    "2027-03-30T18:00:00+02:00",
+    "  due 2027-03-26T18:00:00: moved off Good Friday",
+  ]
+}
+
+test "a shorthand, a question mark and names in any case are read as numbers" {
+  cron = Expression.parse("@weekly; 0 9 ? FEB-Mar Fri")
+  expect "{cron}" == "0 0 * * 0; 0 9 * 2-3 5"
+
+  after = moment("2027-01-28T00:00:00Z")
+  expect story(next_firings(cron, named("UTC"), after, 3, :keep, easter))
+    == ["2027-01-31T00:00:00+00:00", "2027-02-05T09:00:00+00:00", "2027-02-07T00:00:00+00:00"]
+}
+
+test "each shorthand prints as its five fields" {
+  expect "{Expression.parse("@weekly;@hourly;@annually;@midnight")}"
+    == "0 0 * * 0; 0 * * * *; 0 0 1 1 *; 0 0 * * *"
+  expect "{Expression.parse("@daily;@monthly;@yearly")}" == "0 0 * * *; 0 0 1 * *; 0 0 1 1 *"
+}
