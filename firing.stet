@@ -166,7 +166,8 @@ fn Reason.holiday(self) -> Str? {
   }
 }
 
-// This is the one guard of a search that isn't proved. All of time has under 2^33 minutes to count.
+// This is the one guard in next_firings that isn't proved, though next_business_firings has others.
+// All of time has under 2^33 minutes to count.
 internal fn add_counts(a: Int, b: Int) -> Int { a + b }
 
 internal spec fn have_causes(firings: [Firing]) -> Bool {

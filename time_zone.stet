@@ -2,6 +2,7 @@
 // Instants here are seconds since the start of 1970 in UTC.
 import time
 import zone
+import ./wall { day_seconds }
 
 // No zone.OffsetSeconds is further from 0 than this.
 internal const max_offset = 611_999
@@ -153,7 +154,9 @@ spec fn TimeZone.watch_for(self, wall: Int, from: Int) -> Int {
 // The local day on which a wall time fires. That's its own, unless a gap carries it over midnight.
 internal spec fn TimeZone.firing_day(self, wall: Int) -> Int { @day_at(@instant_of(wall)) }
 
-internal spec fn TimeZone.day_at(self, instant: Int) -> Int { @shown_at(instant).floor_div(86_400) }
+internal spec fn TimeZone.day_at(self, instant: Int) -> Int {
+  @shown_at(instant).floor_div(day_seconds)
+}
 
 // Wall times fire in their own order, though several may fire at once.
 internal proof fn firing_order(clocks: TimeZone, a: Int, b: Int) {

@@ -88,7 +88,7 @@ proof fn month_ends(day: time.DayNumber, edge: time.Date, is_forward: Bool) {
 
 // Returns the wall time that a label stands for.
 pub spec fn unlabel(local: zone.LocalTime) -> Int {
-  local.date.day_number() * 86_400 + local.time.ms_since_midnight() / 1000
+  local.date.day_number() * day_seconds + local.time.ms_since_midnight() / 1000
 }
 
 pub spec fn are_sorted(times: [TimeOfDay]) -> Bool {
@@ -106,8 +106,8 @@ pub proof fn few_times(times: [TimeOfDay]) {
 }
 
 pub spec fn is_label(local: zone.LocalTime, wall: Int) -> Bool {
-  local.date.day_number() == wall.floor_div(86_400)
-    and local.time.ms_since_midnight() == wall.floor_mod(86_400) * 1000
+  local.date.day_number() == wall.floor_div(day_seconds)
+    and local.time.ms_since_midnight() == wall.floor_mod(day_seconds) * 1000
 }
 
 expect "{label(on_day(first_day, 0))}" == "0000-01-01T00:00:00"

@@ -210,7 +210,7 @@ fn check_bank(seed: Int, has_parts: Bool) -> List<BusinessFiring> {
   expected
 }
 
-test "it agrees with the model, wherever it starts" (seed: Int) {
+test "next_business_firings agrees with the model, wherever it starts" (seed: Int) {
   _ = check_bank(seed, each(false, true))
 }
 
@@ -232,12 +232,12 @@ fn check_banks(count: Int, has_parts: Bool) {
   expect pairs.size == (1 + 3 * 2) * 4
 }
 
-test "it agrees with the model in fixed worlds, which have every kind of move with every later step" {
+test "one part agrees with the model in fixed worlds, which have every kind of shift" {
   set_time_limit(120s)
   check_banks(6000, false)
 }
 
-test "so it does with several parts" {
+test "several parts agree with the model in fixed worlds, which have every kind of shift" {
   set_time_limit(120s)
   check_banks(4000, true)
 }
@@ -288,7 +288,7 @@ test "a calendar that knows the dates README.md asks for never makes a call fail
   check_short_tables(seed)
 }
 
-test "nor does it in fixed worlds" {
+test "a roll and an offset need only the dates README.md asks for, in fixed worlds" {
   set_time_limit(120s)
   for seed in 0..2000 { check_short_tables(seed) }
 }

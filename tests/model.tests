@@ -134,11 +134,11 @@ fn check_job(seed: Int, has_parts: Bool) -> List<Firing> {
   expected
 }
 
-test "it agrees with the model, wherever it starts" (seed: Int) {
+test "next_firings agrees with the model, wherever it starts" (seed: Int) {
   _ = check_job(seed, each(false, true))
 }
 
-test "it agrees with the model in fixed worlds, which have every kind of shift" {
+test "next_firings agrees with the model in fixed worlds, which have every kind of shift" {
   set_time_limit(120s)
 
   (has_parts, worlds) = each((false, 10_000), (true, 5000))
@@ -210,7 +210,7 @@ test "a calendar that knows the dates README.md asks for never makes a call fail
   check_short_tables(seed)
 }
 
-test "nor does it in fixed worlds" {
+test "a policy needs only the dates README.md asks for, in fixed worlds" {
   set_time_limit(120s)
   for seed in 0..2000 { check_short_tables(seed) }
 }

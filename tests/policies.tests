@@ -34,7 +34,7 @@ test "a holiday is a local date" {
     == ["2027-04-02T01:00:00+09:00"]
 }
 
-test "a gap doesn't carry a firing into a holiday" {
+test "a firing that a gap carries into a holiday is skipped there" {
   expect labels(at_easter("30 23 * * sat", "America/Nuuk", "2027-03-27T00:00:00Z", 1, :skip))
     == ["2027-04-03T23:30:00-01:00"]
 }
@@ -253,7 +253,7 @@ test "a policy doesn't look past a business day whose gap has none of the job's 
   expect firing.causes.map(cause => cause.reason) == [:on_time]
 }
 
-test "it does look past one whose gap would carry a time of the job over midnight" {
+test "a policy looks past a business day whose gap would carry a time of the job over midnight" {
   (text, time_of_day) = each(("30 23 * * fri", "23:30"), ("0 9 1 1 *; 0 23 * * fri", "23:00"))
   after = "2027-03-29T06:00:00Z"
   var known = Table { first: "2027-01-01", last: "2027-12-31", week_size: 6, holiday: "2027-03-26" }
@@ -266,7 +266,7 @@ test "it does look past one whose gap would carry a time of the job over midnigh
   expect known.next(text, "America/Nuuk", after, :next_business_day) fails UnknownDate { date }
 }
 
-test "it looks past a business day that the clocks skip altogether" {
+test "a policy looks past a business day that the clocks skip altogether" {
   after = "2012-01-01T12:00:00Z"
   var known = Table { first: "2011-12-29", last: "2012-12-31", week_size: 5 }
   expect "{known.next("0 9 * * mon", "Pacific/Apia", after, :next_business_day)}"
