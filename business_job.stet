@@ -5,10 +5,10 @@ part proofs/business_job
 
 import time
 import ./business_firing { BusinessCause, BusinessFiring, Shift, includes }
+import ./day_kind { DayKind }
 import ./expression { Expression }
-import ./holidays { DayKind }
-import ./job { Runs, kinds_in }
 import ./roll { Roll }
+import ./terms { OpenDay, Runs, kinds_in }
 import ./time_zone { TimeZone }
 import ./wall { day_seconds, first_day, last_day, month_of, precedes }
 
@@ -74,48 +74,6 @@ internal spec fn BusinessDays.is_counted_rightly(
 claim every roll: Roll {
   roll.is_forward == (roll is :following | :modified_following)
     and roll.is_modified == (roll is :modified_following | :modified_preceding)
-}
-
-// A business day, as a move finds it.
-internal spec data OpenDay { cron: Expression, clocks: TimeZone, day: Int }
-
-// Whether a wall time is one of its unshifted firings.
-internal spec fn OpenDay.has_own(self, due: Int) -> Bool {
-  @cron.is_due(due) and @clocks.firing_day(due) == @day
-}
-
-internal spec fn OpenDay.wall_at(self, time: Int) -> Int { @day * day_seconds + time }
-
-// Whether a time of day would fire on it.
-internal spec fn OpenDay.can_take(self, time: Int) -> Bool {
-  @clocks.firing_day(@wall_at(time)) == @day
-}
-
-// Whether a move with this time of day can't go past it.
-internal spec fn OpenDay.stops(self, time: Int) -> Bool {
-  @can_take(time) or any own: Int { @has_own(own) }
-}
-
-// Whether a move gets to its own time of day without reaching an unshifted firing.
-internal spec fn OpenDay.is_free(self, time: Int, is_forward: Bool) -> Bool {
-  @can_take(time) and every own: Int {
-    if @has_own(own) {
-      precedes(@clocks.instant_of(@wall_at(time)), @clocks.instant_of(own), is_forward)
-    }
-  }
-}
-
-// Whether this is the first of its due times that a move would meet.
-internal spec fn OpenDay.is_met(self, own: Int, is_forward: Bool) -> Bool {
-  @has_own(own) and every other: Int {
-    if @has_own(other) { not precedes(other, own, is_forward) }
-  }
-}
-
-// Whether a move that stops on this day ends at the wall time `target`.
-internal spec fn OpenDay.puts(self, time: Int, is_forward: Bool, target: Int) -> Bool {
-  opaque
-  if @is_free(time, is_forward) { target == @wall_at(time) } else { @is_met(target, is_forward) }
 }
 
 // All that a caller says about a job, apart from its offset.

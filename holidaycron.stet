@@ -5,6 +5,7 @@ pub module
 import time
 import ./business_firing
 import ./business_job { BusinessJob, no_runs_left, runs_are_counted, still_explained }
+import ./day_kind
 import ./expression
 import ./firing
 import ./holidays
@@ -22,7 +23,7 @@ pub type TimeZone = time_zone.TimeZone
 pub type Transition = time_zone.Transition
 pub type OutOfOrder = time_zone.OutOfOrder
 
-pub type DayKind = holidays.DayKind
+pub type DayKind = day_kind.DayKind
 pub type Policy = holidays.Policy
 
 pub type Firing = firing.Firing

@@ -1,4 +1,4 @@
-// The caller's holiday calendar, and what each policy does with a firing that falls on a holiday.
+// What each policy does with a firing that falls on a holiday.
 //
 // Each day works out what lands on it by looking at the days around it. So the answer doesn't
 // depend on where a search began, and a firing that's moved across that point isn't lost.
@@ -6,17 +6,13 @@
 part proofs/holidays
 
 import time
+import ./day_kind { DayKind, ask }
 import ./expression { Group }
 import ./firing { Cause, Firing, Reason, add_cause, cite, fit_day, includes }
-import ./job { Job, kinds_in, landing_fires, merge_fires, runs_of_day, stops_at }
+import ./job { Job, landing_fires, merge_fires, runs_of_day, stops_at }
 import ./timetable { Batch, Timetable, have_due, times_between }
 import ./time_zone { TimeZone }
 import ./wall
-
-// What a calendar says of a local date. A policy applies only to firings on a holiday, whose name
-// is used to explain their shifts. A weekend day keeps its own firings, but none is moved onto it.
-// A roll moves firings off both.
-pub type DayKind = business | weekend | holiday(Text)
 
 // What to do with a firing that falls on a holiday. One that's moved keeps its time of day. If it
 // would reach or pass a firing that isn't moved, it's merged into that one instead.
@@ -51,13 +47,13 @@ internal fn firings_on<E>(
   batches = timetable.batches_on(day)
   proof own_firings(job, timetable, day, batches)
   if policy is :keep or (policy is :skip and batches.is_empty()) {
-    return timetable.firings_of(batches, proof_only(day))
+    return firings_of(timetable, batches, proof_only(day))
   }
 
   kind = ask(calendar, day)
   if kind is :holiday(_) { return [] }
 
-  var firings = timetable.firings_of(batches, proof_only(day))
+  var firings = firings_of(timetable, batches, proof_only(day))
   if policy is :skip or (kind is :weekend and firings.is_empty()) { return firings }
 
   is_forward = policy is :next_business_day
@@ -71,14 +67,41 @@ internal fn firings_on<E>(
   firings
 }
 
-// Asks the calendar about a day. Its claim ties the answer to the rules in job.stet.
-internal fn ask<E>(
-  calendar: readonly fn(time.Date) -> DayKind fails E,
-  day: time.DayNumber,
-) -> DayKind fails E {
-  claim if succeeds { result == kinds_in(calendar)[day - wall.first_day] }
+// Returns the firings for a day's batches, in order of time.
+fn firings_of(
+  timetable: Timetable,
+  batches: [Batch],
+  day: ProofOnly<time.DayNumber>,
+) -> List<Firing> {
+  proved require timetable.all_fire_on(batches, day)
+  claim never panics except [firing.add_counts]
+  claim fit_day(result, timetable.clocks, day)
+  claim if batches.is_empty() { result.is_empty() }
+  claim every instant: Int {
+    includes(result, instant) == have_instant(timetable.clocks, batches, instant)
+  }
 
-  calendar(time.Date.from_day_number(day))
+  claim are_own_firings(timetable.clocks, result, batches)
+
+  var firings = List<Firing>()
+  for done, batch in batches {
+    for times_done, time in batch.times {
+      invariant every instant: Int {
+        includes(firings, instant)
+          == (have_instant(timetable.clocks, batches[..done], instant)
+            or any earlier in batch.times[..times_done] {
+              timetable.clocks.instant_of(batch.day * wall.day_seconds + earlier) == instant
+            })
+      }
+
+      due = wall.on_day(batch.day, time)
+      reading = timetable.clocks.first_reaching(due)
+      reason: Reason = if reading.wall == due { :on_time } else { :after_gap }
+      add_cause(edit firings, reading, Cause.of(reason, [batch.day], [time]))
+    }
+  }
+
+  firings
 }
 
 // Returns the due times that get as far as `day` when they're moved. They're those on the holidays
@@ -295,5 +318,25 @@ spec fn arrives(arrivals: [Displaced], due: Int) -> Bool {
 spec fn Displaced.has(self, due: Int) -> Bool {
   any day in @days {
     any time in @times { due == day * wall.day_seconds + time }
+  }
+}
+
+// Whether one of the batches' times fires at this instant, unless a holiday shifts it.
+spec fn have_instant(clocks: TimeZone, batches: [Batch], instant: Int) -> Bool {
+  any batch in batches {
+    any time in batch.times {
+      clocks.instant_of(batch.day * wall.day_seconds + time) == instant
+    }
+  }
+}
+
+// Whether the firings only name times that are in the batches, and that fire when they do.
+spec fn are_own_firings(clocks: TimeZone, firings: [Firing], batches: [Batch]) -> Bool {
+  every firing in firings {
+    every due: Int {
+      if firing.names(due) {
+        have_due(batches, due) and clocks.instant_of(due) == firing.at.seconds()
+      }
+    }
   }
 }

@@ -4,9 +4,11 @@
 part proofs/job
 
 import time
+import ./day_kind { DayKind }
 import ./expression { Expression }
 import ./firing { Firing, includes, is_increasing }
-import ./holidays { DayKind, Policy }
+import ./holidays { Policy }
+import ./terms { Runs, kinds_in }
 import ./time_zone { TimeZone }
 import ./wall { day_seconds, first_day, last_day }
 
@@ -20,26 +22,6 @@ internal spec fn Job.of<E>(
   calendar: readonly fn(time.Date) -> DayKind fails E,
 ) -> Job {
   Job { cron, clocks, policy, kinds: kinds_in(calendar) }
-}
-
-internal spec fn kinds_in<E>(calendar: readonly fn(time.Date) -> DayKind fails E) -> List<DayKind> {
-  opaque
-
-  claim result.size == last_day + 1 - first_day
-
-  range_list(first_day, last_day + 1).map(day => answer(calendar, day))
-}
-
-// A call that asks about a date with no answer doesn't return, so any kind will do for that one.
-internal spec fn answer<E>(
-  calendar: readonly fn(time.Date) -> DayKind fails E,
-  day: Int,
-) -> DayKind {
-  if first_day <= day <= last_day and calendar(time.Date.from_day_number(day)) returns kind {
-    kind
-  } else {
-    :weekend
-  }
 }
 
 internal spec fn Job.is_holiday(self, day: Int) -> Bool {
@@ -125,8 +107,6 @@ internal spec fn Job.explains(self, firings: [Firing]) -> Bool {
 internal spec fn Job.has_runs_left(self, count: Int, after: Moment) -> Bool {
   any runs: Runs { runs.instants.size == count and @are_all_runs(runs, after) }
 }
-
-internal spec data Runs { instants: List<Int> }
 
 // Whether these are the instants after a start at which the job runs, each listed once.
 spec fn Job.are_all_runs(self, runs: Runs, after: Moment) -> Bool {

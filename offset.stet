@@ -5,7 +5,7 @@ part proofs/offset
 import time
 import ./business_firing { Placed, have_instant }
 import ./business_job { BusinessDays, BusinessJob, counts_from, counts_past, sends_on_further }
-import ./holidays { DayKind, ask }
+import ./day_kind { DayKind, ask }
 import ./roll { Roll, have_target, rolled_to }
 import ./timetable { Timetable }
 import ./wall

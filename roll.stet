@@ -7,9 +7,10 @@ part proofs/roll
 
 import time
 import ./business_firing { BusinessCause, ClosedDay, Move, Placed, Shift, Turn }
-import ./business_job { BusinessDays, BusinessJob, OpenDay }
+import ./business_job { BusinessDays, BusinessJob }
+import ./day_kind { DayKind, ask }
 import ./expression { Group }
-import ./holidays { DayKind, ask }
+import ./terms { OpenDay }
 import ./timetable { Batch, Timetable, are_in_order, have_due, times_between }
 import ./wall { month_of, precedes }
 

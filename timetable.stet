@@ -1,7 +1,6 @@
 // What an expression calls for on each local day of a time zone, before holidays are considered.
 import time
 import ./expression { Expression, Group }
-import ./firing { Cause, Firing, Reason, add_cause, fit_day, includes }
 import ./time_zone { Reading, TimeZone }
 import ./wall
 
@@ -48,39 +47,6 @@ internal fn Timetable.batches_on(self, day: time.DayNumber) -> List<Batch> {
   }
 
   batches
-}
-
-// Returns the firings for a day's batches, in order of time.
-internal fn Timetable.firings_of(
-  self,
-  batches: [Batch],
-  day: ProofOnly<time.DayNumber>,
-) -> List<Firing> {
-  proved require @all_fire_on(batches, day)
-  claim never panics except [firing.add_counts]
-  claim fit_day(result, @clocks, day)
-  claim if batches.is_empty() { result.is_empty() }
-  claim every instant: Int { includes(result, instant) == @have_instant(batches, instant) }
-  claim @are_cited_rightly(result, batches)
-
-  var firings = List<Firing>()
-  for done, batch in batches {
-    for times_done, time in batch.times {
-      invariant every instant: Int {
-        includes(firings, instant)
-          == (@have_instant(batches[..done], instant) or any earlier in batch.times[..times_done] {
-            @clocks.instant_of(batch.day * wall.day_seconds + earlier) == instant
-          })
-      }
-
-      due = wall.on_day(batch.day, time)
-      reading = @clocks.first_reaching(due)
-      reason: Reason = if reading.wall == due { :on_time } else { :after_gap }
-      add_cause(edit firings, reading, Cause.of(reason, [batch.day], [time]))
-    }
-  }
-
-  firings
 }
 
 // Returns the time of day from which a gap carries a day's times over to a later day. Where there's
@@ -206,24 +172,4 @@ internal spec fn are_in_order(batches: [Batch]) -> Bool {
 
 internal spec fn have_due(batches: [Batch], due: Int) -> Bool {
   any batch in batches { batch.has(due) }
-}
-
-// Whether one of the batches' times fires at this instant, unless a holiday shifts it.
-internal spec fn Timetable.have_instant(self, batches: [Batch], instant: Int) -> Bool {
-  any batch in batches {
-    any time in batch.times {
-      @clocks.instant_of(batch.day * wall.day_seconds + time) == instant
-    }
-  }
-}
-
-// Whether the firings only cite times that are in the batches, and that fire when they do.
-internal spec fn Timetable.are_cited_rightly(self, firings: [Firing], batches: [Batch]) -> Bool {
-  every firing in firings {
-    every due: Int {
-      if firing.names(due) {
-        have_due(batches, due) and @clocks.instant_of(due) == firing.at.seconds()
-      }
-    }
-  }
 }

@@ -12,7 +12,7 @@ proof fn own_firings(job: Job, timetable: Timetable, day: time.DayNumber, batche
   require identical(job.clocks, timetable.clocks)
 
   claim every instant: Int {
-    job.has_own_at(day, instant) == (is_open and timetable.have_instant(batches, instant))
+    job.has_own_at(day, instant) == (is_open and have_instant(job.clocks, batches, instant))
   }
 
   claim if is_open {
