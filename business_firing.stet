@@ -3,6 +3,7 @@
 // They aren't Firings, since a new case or field in one of those would break its callers' patterns.
 import time
 import zone
+import ./dues { Dues }
 import ./firing { add_counts }
 import ./time_zone { TimeZone }
 import ./wall
@@ -100,6 +101,10 @@ pub Turn is Shown {
       :out_of_month => "turned round, though no day in the month could take it"
     }
   }
+}
+
+internal fn BusinessCause.of(take shift: Shift, dues: Dues) -> BusinessCause {
+  BusinessCause { shift, first_due: dues.first, last_due: dues.last, count: dues.count }
 }
 
 // A cause on its way to a firing, and the wall time that it's bound for. The clocks may skip that.

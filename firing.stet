@@ -1,6 +1,6 @@
 // The package's answers: fire times, and why each is when it is.
-import time
 import zone
+import ./dues { Dues }
 import ./time_zone { Reading, TimeZone }
 import ./wall
 
@@ -64,26 +64,8 @@ internal fn Firing.reading(self) -> Reading {
   Reading { instant: @at.seconds(), wall: @at.seconds() + @offset_seconds }
 }
 
-// Makes the cause for some times of day that were due on each of some days. Both are in order.
-internal fn Cause.of(
-  take reason: Reason,
-  days: [time.DayNumber],
-  times: [wall.TimeOfDay],
-) -> Cause {
-  proved require not days.is_empty() and not times.is_empty() and wall.are_sorted(times)
-  claim every due: Int {
-    result.names(due)
-      == (due == days[0] * wall.day_seconds + times[0]
-        or due == days[days.size - 1] * wall.day_seconds + times[times.size - 1])
-  }
-
-  proof wall.few_times(times)
-  Cause {
-    reason,
-    first_due: wall.label(wall.on_day(days[0], times[0])),
-    last_due: wall.label(wall.on_day(days[days.size - 1], times[times.size - 1])),
-    count: days.size * times.size,
-  }
+internal fn Cause.of(take reason: Reason, dues: Dues) -> Cause {
+  Cause { reason, first_due: dues.first, last_due: dues.last, count: dues.count }
 }
 
 // Adds a cause to the firing at a reading, in a list that's in order of time. If there's no firing

@@ -7,7 +7,8 @@ part proofs/holidays
 
 import time
 import ./day_kind { DayKind, ask }
-import ./expression { Group }
+import ./displaced { Arrivals, Displaced, arrives }
+import ./dues { Dues }
 import ./firing { Cause, Firing, Reason, add_cause, cite, fit_day, includes }
 import ./job { Job, landing_fires, merge_fires, runs_of_day, stops_at }
 import ./timetable { Batch, Timetable, have_due, times_between }
@@ -17,10 +18,6 @@ import ./wall
 // What to do with a firing that falls on a holiday. One that's moved keeps its time of day. If it
 // would reach or pass a firing that isn't moved, it's merged into that one instead.
 pub type Policy = keep | skip | previous_business_day | next_business_day
-
-// Due times that have to leave a holiday: the same times of day, on one or more days of a group.
-// They're moved together, so a long closure takes no more work to land than a day of each group.
-data Displaced { holiday: Text, days: List<time.DayNumber>, group: Group, times: [wall.TimeOfDay] }
 
 // Returns the firings that a day has under a policy, in order of time.
 internal fn firings_on<E>(
@@ -97,7 +94,7 @@ fn firings_of(
       due = wall.on_day(batch.day, time)
       reading = timetable.clocks.first_reaching(due)
       reason: Reason = if reading.wall == due { :on_time } else { :after_gap }
-      add_cause(edit firings, reading, Cause.of(reason, [batch.day], [time]))
+      add_cause(edit firings, reading, Cause.of(reason, Dues.just(due)))
     }
   }
 
@@ -105,14 +102,13 @@ fn firings_of(
 }
 
 // Returns the due times that get as far as `day` when they're moved. They're those on the holidays
-// between it and the nearest day that would stop them. Those whose holidays have the same name come
-// together, and each has its days in order.
+// between it and the nearest day that would stop them.
 fn arrivals_on<E>(
   timetable: Timetable,
   day: time.DayNumber,
   is_forward: Bool,
   calendar: readonly fn(time.Date) -> DayKind fails E,
-) -> List<Displaced> fails E {
+) -> List<Displaced<Text>> fails E {
   spec policy = if is_forward { Policy.next_business_day } else { Policy.previous_business_day }
   spec job = Job.of(timetable.expression, timetable.clocks, policy, calendar)
 
@@ -120,9 +116,7 @@ fn arrivals_on<E>(
     every due: Int { arrives(result, due) == job.gets_to(due, day) }
   }
 
-  claim if succeeds { are_well_formed(result) }
-
-  var by_holiday = Map<Text, List<Displaced>>()
+  var arrivals = Arrivals<Text>.new()
 
   // The times of day before this are taken by a business day on the way. One nearly always takes
   // them all, but it can't take those that a gap would carry into the day after it.
@@ -132,9 +126,8 @@ fn arrivals_on<E>(
     spec edge = if is_forward { day - distance } else { day + distance }
 
     invariant every time: wall.TimeOfDay { job.is_clear(edge, day, time) == (time >= taken_until) }
-    invariant every _, listed in by_holiday { are_well_formed(listed) }
     invariant every due: Int {
-      (any _, listed in by_holiday { arrives(listed, due) })
+      arrivals.has(due)
         == (job.gets_to(due, day) and job.precedes(edge, job.clocks.firing_day(due)))
     }
 
@@ -149,68 +142,16 @@ fn arrivals_on<E>(
     // Once all the job's times are taken, the calendar needn't know the days beyond.
     if taken_until > timetable.expression.latest_time { break }
 
-    var batches = timetable.batches_on(source)
+    batches = timetable.batches_on(source)
     :holiday(holiday) = kind else {
       if batches.is_empty() { continue }
       break  // This day's own firings stop all that come from beyond it.
     }
 
-    if is_forward { batches.reverse() }
-    displace(edit by_holiday.get_or_insert(holiday, []), holiday, batches, taken_until)
+    arrivals.add(holiday, batches, taken_until, wall.day_seconds)
   }
 
-  line_up(by_holiday.values(), is_forward)
-}
-
-// Joins the holidays' lists. Forward moves were found by searching backward, so their days are
-// reversed.
-fn line_up(take lists: List<List<Displaced>>, is_forward: Bool) -> List<Displaced> {
-  claim if every listed in old lists { are_well_formed(listed) } { are_well_formed(result) }
-  claim every due: Int {
-    arrives(result, due) == any listed in old lists { arrives(listed, due) }
-  }
-
-  var arrivals = List<Displaced>()
-  for done, listed in take lists {
-    invariant every due: Int {
-      arrives(arrivals, due) == any earlier in (old lists)[..done] { arrives(earlier, due) }
-    }
-
-    arrivals.append(listed)
-  }
-
-  if is_forward {
-    for edit arrival in arrivals { arrival.days.reverse() }
-  }
-
-  arrivals
-}
-
-// Adds a day's due times to its holiday's arrivals, leaving out the times of day before `start`.
-fn displace(edit arrivals: List<Displaced>, holiday: Str, take batches: List<Batch>, start: Int) {
-  from batches
-
-  proved require every batch in batches { wall.are_sorted(batch.times) }
-  claim if are_well_formed(old arrivals) { are_well_formed(arrivals) }
-  claim every due: Int {
-    arrives(arrivals, due)
-      == (arrives(old arrivals, due)
-        or (have_due(old batches, due) and due.floor_mod(wall.day_seconds) >= start))
-  }
-
-  for batch in batches {
-    times = times_between(batch.times, start, wall.day_seconds)
-    if times.is_empty() { continue }
-
-    // They're kept in order of group, since ten parts can make a thousand.
-    at = arrivals.partition_point(each => each.group < batch.group)
-    if edit arrivals[at..].first_where(each => each.group == batch.group and each.times == times)
-        is some(alike) {
-      alike.days.push(batch.day)
-    } else {
-      arrivals.insert(at, Displaced { holiday, days: [batch.day], group: batch.group, times })
-    }
-  }
+  arrivals.line_up()
 }
 
 // Adds the arrivals to a day's own firings, by moving or merging them. Those that can do neither
@@ -221,10 +162,9 @@ fn land(
   day: time.DayNumber,
   is_business_day: Bool,
   is_forward: Bool,
-  arrivals: [Displaced],
+  arrivals: [Displaced<Text>],
 ) {
   proved require fit_day(firings, timetable.clocks, day)
-  proved require are_well_formed(arrivals)
   claim never panics except [firing.add_counts]
   claim fit_day(firings, timetable.clocks, day)
 
@@ -251,7 +191,7 @@ fn land(
     (0, 0)
   }
 
-  for done, Displaced { holiday, days, times, .. } in arrivals {
+  for done, each in arrivals {
     invariant landing.accounts_for(firings, arrivals)
     invariant every instant: Int {
       includes(firings, instant)
@@ -259,7 +199,7 @@ fn land(
           or any arrival in arrivals[..done] { landing.would_land(arrival.times, instant) })
     }
 
-    moving = times_between(times, free_from, free_until)
+    moving = times_between(each.times, free_from, free_until)
     spec before = firings
     for moved, time_of_day in moving {
       invariant every instant: Int {
@@ -270,55 +210,39 @@ fn land(
       target = wall.on_day(day, time_of_day)
       reading = timetable.clocks.first_reaching(target)
       reason: Reason = if reading.wall == target {
-        :moved(holiday)
+        :moved(each.why)
       } else {
-        :moved_after_gap(holiday)
+        :moved_after_gap(each.why)
       }
 
-      prove every due_day in days {
+      prove every due_day in [each.first_day, each.last_day] {
         landing.brings(arrivals, due_day * wall.day_seconds + time_of_day, reading.instant)
       }
 
-      add_cause(edit firings, reading, Cause.of(reason, days, [time_of_day]))
+      add_cause(edit firings, reading, Cause.of(reason, each.dues([time_of_day])))
     }
 
     prove every instant: Int {
-      landing.would_land(moving, instant) == landing.would_land(times, instant)
+      landing.would_land(moving, instant) == landing.would_land(each.times, instant)
     }
 
     reading = unshifted else continue
-    earlier = times_between(times, 0, free_from)
-    later = times_between(times, free_until, wall.day_seconds)
+    earlier = times_between(each.times, 0, free_from)
+    later = times_between(each.times, free_until, wall.day_seconds)
     for merging in [earlier, later] {
       if merging.is_empty() { continue }
       prove includes(firings, reading.instant)
-      prove every due_day in days {
+      prove every due_day in [each.first_day, each.last_day] {
         every time in merging {
           landing.brings(arrivals, due_day * wall.day_seconds + time, reading.instant)
         }
       }
 
-      add_cause(edit firings, reading, Cause.of(:merged(holiday), days, merging))
+      add_cause(edit firings, reading, Cause.of(:merged(each.why), each.dues(merging)))
     }
   }
 
   firing.sort_causes(edit firings)
-}
-
-spec fn are_well_formed(arrivals: [Displaced]) -> Bool {
-  every arrival in arrivals {
-    wall.are_sorted(arrival.times) and not arrival.days.is_empty()
-  }
-}
-
-spec fn arrives(arrivals: [Displaced], due: Int) -> Bool {
-  any arrival in arrivals { arrival.has(due) }
-}
-
-spec fn Displaced.has(self, due: Int) -> Bool {
-  any day in @days {
-    any time in @times { due == day * wall.day_seconds + time }
-  }
 }
 
 // Whether one of the batches' times fires at this instant, unless a holiday shifts it.

@@ -9,7 +9,8 @@ import time
 import ./business_firing { BusinessCause, ClosedDay, Move, Placed, Shift, Turn }
 import ./business_job { BusinessDays, BusinessJob }
 import ./day_kind { DayKind, ask }
-import ./expression { Group }
+import ./displaced { Arrivals, Displaced, arrives }
+import ./dues { Dues }
 import ./terms { OpenDay }
 import ./timetable { Batch, Timetable, are_in_order, have_due, times_between }
 import ./wall { month_of, precedes }
@@ -24,18 +25,6 @@ pub table Roll       | is_forward: Bool | is_modified: Bool {
   preceding          | false            | false
   modified_following | true             | true
   modified_preceding | false            | true
-}
-
-// Due times that have to leave closed days: the same times of day, on `day_count` days of a group
-// from `first_day` to `last_day`. They're moved together, so a long closure lands as quickly as a
-// day of each group.
-data Displaced {
-  move: Move,
-  group: Group,
-  times: [wall.TimeOfDay],
-  first_day: time.DayNumber,
-  last_day: time.DayNumber,
-  day_count: Int,
 }
 
 // The days on one side of `day`, as far as `reach`. Their business days stop any move whose time of
@@ -87,9 +76,7 @@ fn unshifted(batches: [Batch]) -> List<Placed> {
   for batch in batches {
     for time in batch.times {
       target = wall.on_day(batch.day, time)
-      due = wall.label(target)
-      cause = BusinessCause { shift: Shift {}, first_due: due, last_due: due, count: 1 }
-      placed.push(Placed { target, cause })
+      placed.push(Placed { target, cause: BusinessCause.of(Shift {}, Dues.just(target)) })
     }
   }
 
@@ -145,15 +132,12 @@ fn arrivals_on<E>(
   roll: Roll,
   is_turned: Bool,
   calendar: readonly fn(time.Date) -> DayKind fails E,
-) -> List<Displaced> fails E {
+) -> List<Displaced<Move>> fails E {
   spec job = BusinessJob.of(timetable.expression, timetable.clocks, roll, calendar)
 
   proved require job.open.has(day) and (roll.is_modified or not is_turned)
-  claim if succeeds { all_get_to(result, job, day, is_turned) }
   claim if succeeds {
-    every due: Int {
-      if job.gets_to(due, day, is_turned) { have_time(result, due.floor_mod(wall.day_seconds)) }
-    }
+    every due: Int { arrives(result, due) == job.gets_to(due, day, is_turned) }
   }
 
   // The search goes against the moves.
@@ -169,19 +153,17 @@ fn arrivals_on<E>(
   end = stops_until(timetable, day)
   var barrier = Barrier { day, is_onward, reach: day, until: 0 }
 
-  var by_move = Map<Move, List<Displaced>>()
+  var arrivals = Arrivals<Move>.new()
   for distance in 1..(furthest - day).abs() + 1 {
     spec next = away(day, distance, is_onward)
 
     invariant barrier.day == day and barrier.is_onward == is_onward
     invariant barrier.reach == away(next, -1, is_onward)
       or (is_turned and wall.is_month_edge(barrier.reach, next, is_onward))
-    invariant every _, listed in by_move { all_get_to(listed, job, day, is_turned) }
     invariant every due: Int {
-      if job.gets_to(due, day, is_turned)
-          and precedes(job.clocks.firing_day(due), next, is_onward) {
-        any _, listed in by_move { have_time(listed, due.floor_mod(wall.day_seconds)) }
-      }
+      arrivals.has(due)
+        == (job.gets_to(due, day, is_turned)
+          and precedes(job.clocks.firing_day(due), next, is_onward))
     }
 
     source = if is_onward { day + distance } else { day - distance }
@@ -209,27 +191,11 @@ fn arrivals_on<E>(
         == (job.gets_to(due, day, is_turned) and job.clocks.firing_day(due) == source)
     }
 
-    displace(edit by_move.get_or_insert(move, []), move, batches, barrier.until, end)
+    arrivals.add(move, batches, barrier.until, end)
   }
 
   proof none_from_outside(job, day, furthest, is_turned)
-  line_up(by_move.values())
-}
-
-fn line_up(take lists: List<List<Displaced>>) -> List<Displaced> {
-  claim every arrival in result {
-    any listed in old lists {
-      any each in listed { identical(each, arrival) }
-    }
-  }
-
-  claim every listed in old lists {
-    every time: Int {
-      if have_time(listed, time) { have_time(result, time) }
-    }
-  }
-
-  lists.flat_map(listed => listed)
+  arrivals.line_up()
 }
 
 fn closed_as(take kind: DayKind) -> ClosedDay? {
@@ -279,58 +245,6 @@ fn Barrier.extend<E>(
   @reach = reach
 }
 
-// Adds a day's due times to those that make the same move, if they're from `start` to before `end`.
-fn displace(
-  edit listed: List<Displaced>,
-  move: Move,
-  take batches: List<Batch>,
-  start: Int,
-  end: Int,
-) {
-  from batches
-
-  proved require every batch in batches { wall.are_sorted(batch.times) }
-  claim if are_well_formed(old listed) { are_well_formed(listed) }
-  claim every due: Int {
-    if cite(listed, due) {
-      cite(old listed, due)
-        or (have_due(old batches, due) and start <= due.floor_mod(wall.day_seconds) < end)
-    }
-  }
-
-  claim every time: Int {
-    if have_time(old listed, time) { have_time(listed, time) }
-  }
-
-  claim every due: Int {
-    time = due.floor_mod(wall.day_seconds)
-    if have_due(old batches, due) and start <= time < end { have_time(listed, time) }
-  }
-
-  for batch in batches {
-    times = times_between(batch.times, start, end)
-    if times.is_empty() { continue }
-
-    // They're kept in order of group, since ten parts can make a thousand.
-    at = listed.partition_point(each => each.group < batch.group)
-    if edit listed[at..].first_where(each => each.group == batch.group and each.times == times)
-        is some(alike) {
-      alike.first_day = min(alike.first_day, batch.day)
-      alike.last_day = max(alike.last_day, batch.day)
-      alike.day_count += 1
-    } else {
-      listed.insert(at, Displaced {
-        move,
-        group: batch.group,
-        times,
-        first_day: batch.day,
-        last_day: batch.day,
-        day_count: 1,
-      })
-    }
-  }
-}
-
 // Works out the room that a business day's own batches leave.
 fn Room.on(timetable: Timetable, day: time.DayNumber, batches: [Batch], is_forward: Bool) -> Room {
   spec open = open_day(timetable, day)
@@ -348,43 +262,34 @@ fn Room.on(timetable: Timetable, day: time.DayNumber, batches: [Batch], is_forwa
 }
 
 // Moves or merges due times that have arrived.
-fn Room.land(self, arrival: Displaced) -> List<Placed> {
+fn Room.land(self, arrival: Displaced<Move>) -> List<Placed> {
   proved require wall.are_sorted(arrival.times) and @free_from <= max(@free_until, 0)
   claim every each in result { @accounts_for(each, arrival) }
   claim every time in arrival.times { @has_placed(time, result) }
 
   var placed = times_between(arrival.times, @free_from, @free_until).map(time => {
-    Placed { target: wall.on_day(@day, time), cause: arrival.cause([time], false) }
+    Placed { target: wall.on_day(@day, time), cause: cause_of(arrival, [time], false) }
   })
 
   target = @met else return placed
   earlier = times_between(arrival.times, 0, @free_from)
   later = times_between(arrival.times, @free_until, wall.day_seconds)
   if not earlier.is_empty() {
-    placed.push(Placed { target, cause: arrival.cause(earlier, true) })
+    placed.push(Placed { target, cause: cause_of(arrival, earlier, true) })
   }
 
   if not later.is_empty() {
-    placed.push(Placed { target, cause: arrival.cause(later, true) })
+    placed.push(Placed { target, cause: cause_of(arrival, later, true) })
   }
 
   placed
 }
 
-// Makes the cause for some of its times of day.
-fn Displaced.cause(self, times: [wall.TimeOfDay], is_merged: Bool) -> BusinessCause {
-  proved require not times.is_empty()
-  proved require every time in times { @times.has(time) }
-  claim @has(wall.unlabel(result.first_due), times[0])
-  claim @has(wall.unlabel(result.last_due), times[times.size - 1])
-  claim result.shift.counted_from is none and not result.shift.is_sent_further
+// Makes the cause for some of an arrival's times of day.
+fn cause_of(arrival: Displaced<Move>, times: [wall.TimeOfDay], is_merged: Bool) -> BusinessCause {
+  proved require not times.is_empty() and wall.are_sorted(times)
 
-  BusinessCause {
-    shift: Shift { move: Move { ..@move, is_merged } },
-    first_due: wall.label(wall.on_day(@first_day, times[0])),
-    last_due: wall.label(wall.on_day(@last_day, times[times.size - 1])),
-    count: @day_count * times.size,
-  }
+  BusinessCause.of(Shift { move: Move { ..arrival.why, is_merged } }, arrival.dues(times))
 }
 
 // Whether the roll leaves each one's first and last due times at its target, which is on `day`.

@@ -23,13 +23,17 @@ proof fn own_firings(job: Job, timetable: Timetable, day: time.DayNumber, batche
 }
 
 // The arrivals that find room among a day's own firings are those that the rules land there.
-proof fn arrivals_land(job: Job, day: time.DayNumber, own: List<Firing>, arrivals: [Displaced]) {
+proof fn arrivals_land(
+  job: Job,
+  day: time.DayNumber,
+  own: List<Firing>,
+  arrivals: [Displaced<Text>],
+) {
   spec landing = Landing.of(job, day, own)
 
   require fit_day(own, job.clocks, day), job.policy is :next_business_day | :previous_business_day
   require every instant: Int { includes(own, instant) == job.has_own_at(day, instant) }
   require every due: Int { arrives(arrivals, due) == job.gets_to(due, day) }
-  require are_well_formed(arrivals)
 
   claim every instant: Int {
     job.has_landing_at(day, instant)
@@ -41,7 +45,7 @@ proof fn arrivals_land(job: Job, day: time.DayNumber, own: List<Firing>, arrival
     every time in arrival.times {
       if landing.has_room(time) {
         job.lands_at(
-          arrival.days[0] * wall.day_seconds + time,
+          arrival.first_day * wall.day_seconds + time,
           day,
           job.clocks.instant_of(day * wall.day_seconds + time),
         )
@@ -112,7 +116,7 @@ spec fn Landing.would_land(self, times: [wall.TimeOfDay], instant: Int) -> Bool 
 }
 
 // Whether a due time is an arrival that ends up at an instant, by being moved or merged.
-spec fn Landing.brings(self, arrivals: [Displaced], due: Int, instant: Int) -> Bool {
+spec fn Landing.brings(self, arrivals: [Displaced<Text>], due: Int, instant: Int) -> Bool {
   opaque
   time = due.floor_mod(wall.day_seconds)
   arrives(arrivals, due)
@@ -124,7 +128,7 @@ spec fn Landing.brings(self, arrivals: [Displaced], due: Int, instant: Int) -> B
 }
 
 // Whether each due time that the firings name is the day's own, or an arrival that ends up there.
-spec fn Landing.accounts_for(self, firings: [Firing], arrivals: [Displaced]) -> Bool {
+spec fn Landing.accounts_for(self, firings: [Firing], arrivals: [Displaced<Text>]) -> Bool {
   every firing in firings {
     instant = firing.at.seconds()
     every due: Int {
@@ -138,7 +142,7 @@ proof fn arrivals_fire(
   job: Job,
   day: time.DayNumber,
   own: List<Firing>,
-  arrivals: [Displaced],
+  arrivals: [Displaced<Text>],
   firings: [Firing],
 ) {
   spec landing = Landing.of(job, day, own)

@@ -40,30 +40,9 @@ spec fn are_batches_of(batches: [Batch], open: OpenDay) -> Bool {
     and every due: Int { have_due(batches, due) == open.has_own(due) }
 }
 
-spec fn are_well_formed(arrivals: [Displaced]) -> Bool {
-  every arrival in arrivals { wall.are_sorted(arrival.times) }
-}
-
-// Whether a due time has this one of its times of day, on its first or last day.
-spec fn Displaced.has(self, due: Int, time: Int) -> Bool {
-  time == due.floor_mod(wall.day_seconds)
-    and (any each in @times { each == time })
-    and (due == @first_day * wall.day_seconds + time or due == @last_day * wall.day_seconds + time)
-}
-
-spec fn cite(arrivals: [Displaced], due: Int) -> Bool {
-  any arrival in arrivals { arrival.has(due, due.floor_mod(wall.day_seconds)) }
-}
-
-spec fn have_time(arrivals: [Displaced], time: Int) -> Bool {
+spec fn have_time(arrivals: [Displaced<Move>], time: Int) -> Bool {
   any arrival in arrivals {
     any each in arrival.times { each == time }
-  }
-}
-
-spec fn all_get_to(arrivals: [Displaced], job: BusinessJob, day: Int, is_turned: Bool) -> Bool {
-  are_well_formed(arrivals) and every due: Int {
-    if cite(arrivals, due) { job.gets_to(due, day, is_turned) }
   }
 }
 
@@ -90,15 +69,15 @@ spec fn Room.is_of(self, open: OpenDay, is_forward: Bool) -> Bool {
 }
 
 // Whether its first and last due times have arrived, and belong at its target.
-spec fn Room.accounts_for(self, each: Placed, arrival: Displaced) -> Bool {
+spec fn Room.accounts_for(self, each: Placed, arrival: Displaced<Move>) -> Bool {
   each.is_uncounted()
     and @brings(arrival, wall.unlabel(each.cause.first_due), each.target)
     and @brings(arrival, wall.unlabel(each.cause.last_due), each.target)
 }
 
-spec fn Room.brings(self, arrival: Displaced, due: Int, target: Int) -> Bool {
+spec fn Room.brings(self, arrival: Displaced<Move>, due: Int, target: Int) -> Bool {
   time = due.floor_mod(wall.day_seconds)
-  arrival.has(due, time) and @puts(time, target)
+  arrival.has(due) and @puts(time, target)
 }
 
 spec fn Room.has_placed(self, time: Int, placed: [Placed]) -> Bool {
@@ -115,14 +94,15 @@ spec fn Room.has_placed(self, time: Int, placed: [Placed]) -> Bool {
 proof fn landings_are_right(
   job: BusinessJob,
   room: Room,
-  arrivals: [Displaced],
+  arrivals: [Displaced<Move>],
   placed: [Placed],
   is_turned: Bool,
 ) {
   spec day = room.day
   spec is_forward = job.roll.is_forward != is_turned
 
-  require room.is_of(job.on(day), is_forward), all_get_to(arrivals, job, day, is_turned)
+  require room.is_of(job.on(day), is_forward)
+  require every due: Int { arrives(arrivals, due) == job.gets_to(due, day, is_turned) }
   require every each in placed {
     any arrival in arrivals { room.accounts_for(each, arrival) }
   }
