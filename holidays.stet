@@ -1,7 +1,5 @@
-// What each policy does with a firing that falls on a holiday.
-//
-// Each day works out what lands on it by looking at the days around it. So the answer doesn't
-// depend on where a search began, and a firing that's moved across that point isn't lost.
+// What each policy does with a firing that falls on a holiday. room.stet says what that has in
+// common with a roll, and how it differs.
 
 part proofs/holidays
 
@@ -11,6 +9,8 @@ import ./displaced { Arrivals, Displaced, arrives }
 import ./dues { Dues }
 import ./firing { Cause, Firing, Reason, add_cause, cite, fit_day, includes }
 import ./job { Job, landing_fires, merge_fires, runs_of_day, stops_at }
+import ./room { Landing, Room }
+import ./terms { OpenDay }
 import ./timetable { Batch, Timetable, have_due, times_between }
 import ./time_zone { TimeZone }
 import ./wall
@@ -55,12 +55,11 @@ internal fn firings_on<E>(
 
   is_forward = policy is :next_business_day
   arrivals = arrivals_on(timetable, day, is_forward, calendar)
-  proof arrivals_land(job, day, firings, arrivals)
   if arrivals.is_empty() { return firings }
 
-  spec own = firings
-  land(edit firings, timetable, day, kind is :business, is_forward, arrivals)
-  proof arrivals_fire(job, day, own, arrivals, firings)
+  room = Room.on(timetable, day, batches, is_forward, is_weekend: kind is :weekend)
+  proof arrivals_land(job, room, arrivals)
+  add_arrivals(edit firings, timetable.clocks, room, arrivals)
   firings
 }
 
@@ -154,91 +153,42 @@ fn arrivals_on<E>(
   arrivals.line_up()
 }
 
-// Adds the arrivals to a day's own firings, by moving or merging them. Those that can do neither
-// are left for a day further on.
-fn land(
+// Adds the arrivals to a day's own firings, by moving or merging them.
+fn add_arrivals(
   edit firings: List<Firing>,
-  timetable: Timetable,
-  day: time.DayNumber,
-  is_business_day: Bool,
-  is_forward: Bool,
+  clocks: TimeZone,
+  room: Room,
   arrivals: [Displaced<Text>],
 ) {
-  proved require fit_day(firings, timetable.clocks, day)
+  proved require fit_day(firings, clocks, room.day) and keeps_to_its_day(room, clocks)
   claim never panics except [firing.add_counts]
-  claim fit_day(firings, timetable.clocks, day)
-
-  spec landing = Landing {
-    clocks: timetable.clocks,
-    day,
-    is_business_day,
-    own: old firings,
-    is_forward,
-  }
-
+  claim fit_day(firings, clocks, room.day)
   claim every instant: Int {
     includes(firings, instant)
-      == (includes(old firings, instant)
-        or any arrival in arrivals { landing.would_land(arrival.times, instant) })
+      == (includes(old firings, instant) or lands_at(clocks, room, arrivals, instant))
   }
 
-  claim landing.accounts_for(firings, arrivals)
-
-  unshifted = (if is_forward { firings.first() } else { firings.last() })?.reading()
-  (free_from, free_until) = if is_business_day {
-    timetable.free_times(day, unshifted, is_forward)
-  } else {
-    (0, 0)
-  }
-
-  for done, each in arrivals {
-    invariant landing.accounts_for(firings, arrivals)
-    invariant every instant: Int {
-      includes(firings, instant)
-        == (includes(old firings, instant)
-          or any arrival in arrivals[..done] { landing.would_land(arrival.times, instant) })
-    }
-
-    moving = times_between(each.times, free_from, free_until)
-    spec before = firings
-    for moved, time_of_day in moving {
-      invariant every instant: Int {
-        includes(firings, instant)
-          == (includes(before, instant) or landing.would_land(moving[..moved], instant))
+  claim every due: Int {
+    every instant: Int {
+      if cite(firings, due, instant) {
+        cite(old firings, due, instant) or is_brought(clocks, room, arrivals, due, instant)
       }
+    }
+  }
 
-      target = wall.on_day(day, time_of_day)
-      reading = timetable.clocks.first_reaching(target)
-      reason: Reason = if reading.wall == target {
-        :moved(each.why)
+  for arrival in arrivals {
+    holiday = arrival.why
+    for Landing { target, is_merged, dues } in room.land(arrival) {
+      reading = clocks.first_reaching(target)
+      reason: Reason = if is_merged {
+        :merged(holiday)
+      } else if reading.wall == target {
+        :moved(holiday)
       } else {
-        :moved_after_gap(each.why)
+        :moved_after_gap(holiday)
       }
 
-      prove every due_day in [each.first_day, each.last_day] {
-        landing.brings(arrivals, due_day * wall.day_seconds + time_of_day, reading.instant)
-      }
-
-      add_cause(edit firings, reading, Cause.of(reason, each.dues([time_of_day])))
-    }
-
-    prove every instant: Int {
-      landing.would_land(moving, instant) == landing.would_land(each.times, instant)
-    }
-
-    reading = unshifted else continue
-    earlier = times_between(each.times, 0, free_from)
-    later = times_between(each.times, free_until, wall.day_seconds)
-    for merging in [earlier, later] {
-      if merging.is_empty() { continue }
-      prove includes(firings, reading.instant)
-      prove every due_day in [each.first_day, each.last_day] {
-        every time in merging {
-          landing.brings(arrivals, due_day * wall.day_seconds + time, reading.instant)
-        }
-      }
-
-      add_cause(edit firings, reading, Cause.of(:merged(each.why), each.dues(merging)))
+      add_cause(edit firings, reading, Cause.of(reason, dues))
     }
   }
 

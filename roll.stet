@@ -1,7 +1,5 @@
-// What each roll does with a time that's due on a closed day.
-//
-// As in holidays.stet, each business day works out what lands on it by looking at the days around
-// it. So the answer doesn't depend on where a search began.
+// What each roll does with a time that's due on a closed day. room.stet says what that has in
+// common with a policy, and how it differs.
 
 part proofs/roll
 
@@ -11,6 +9,7 @@ import ./business_job { BusinessDays, BusinessJob }
 import ./day_kind { DayKind, ask }
 import ./displaced { Arrivals, Displaced, arrives }
 import ./dues { Dues }
+import ./room { Landing, Room, are_batches_of, open_day }
 import ./terms { OpenDay }
 import ./timetable { Batch, Timetable, are_in_order, have_due, times_between }
 import ./wall { month_of, precedes }
@@ -30,10 +29,6 @@ pub table Roll       | is_forward: Bool | is_modified: Bool {
 // The days on one side of `day`, as far as `reach`. Their business days stop any move whose time of
 // day is before `until`.
 data Barrier { day: time.DayNumber, is_onward: Bool, reach: time.DayNumber, until: Int }
-
-// What a move finds on a business day. It keeps its time of day if that's at least `free_from` and
-// less than `free_until`. Otherwise it's merged into the due time `met`, if there is one.
-data Room { day: time.DayNumber, free_from: Int, free_until: Int, met: Int? }
 
 // Returns all the due times that are on a business day once they've been rolled, in no set order.
 internal fn rolled_to<E>(
@@ -113,12 +108,11 @@ fn moved_to<E>(
 
   room = Room.on(timetable, day, batches, roll.is_forward != is_turned)
   var placed = List<Placed>()
-  for done, arrival in arrivals {
-    invariant every time: wall.TimeOfDay {
-      if have_time(arrivals[..done], time) { room.has_placed(time, placed) }
+  for arrival in arrivals {
+    for Landing { target, is_merged, dues } in room.land(arrival) {
+      shift = Shift { move: Move { ..arrival.why, is_merged } }
+      placed.push(Placed { target, cause: BusinessCause.of(shift, dues) })
     }
-
-    placed.append(room.land(arrival))
   }
 
   proof landings_are_right(job, room, arrivals, placed, is_turned)
@@ -243,53 +237,6 @@ fn Barrier.extend<E>(
   }
 
   @reach = reach
-}
-
-// Works out the room that a business day's own batches leave.
-fn Room.on(timetable: Timetable, day: time.DayNumber, batches: [Batch], is_forward: Bool) -> Room {
-  spec open = open_day(timetable, day)
-
-  proved require are_batches_of(batches, open)
-  claim result.is_of(open, is_forward)
-
-  met = (if is_forward { batches.first() } else { batches.last() }).map(batch => {
-    wall.on_day(batch.day, batch.times[if is_forward { 0 } else { batch.times.size - 1 }])
-  })
-
-  reading = met.map(due => timetable.clocks.first_reaching(due))
-  (free_from, free_until) = timetable.free_times(day, reading, is_forward)
-  Room { day, free_from, free_until, met }
-}
-
-// Moves or merges due times that have arrived.
-fn Room.land(self, arrival: Displaced<Move>) -> List<Placed> {
-  proved require wall.are_sorted(arrival.times) and @free_from <= max(@free_until, 0)
-  claim every each in result { @accounts_for(each, arrival) }
-  claim every time in arrival.times { @has_placed(time, result) }
-
-  var placed = times_between(arrival.times, @free_from, @free_until).map(time => {
-    Placed { target: wall.on_day(@day, time), cause: cause_of(arrival, [time], false) }
-  })
-
-  target = @met else return placed
-  earlier = times_between(arrival.times, 0, @free_from)
-  later = times_between(arrival.times, @free_until, wall.day_seconds)
-  if not earlier.is_empty() {
-    placed.push(Placed { target, cause: cause_of(arrival, earlier, true) })
-  }
-
-  if not later.is_empty() {
-    placed.push(Placed { target, cause: cause_of(arrival, later, true) })
-  }
-
-  placed
-}
-
-// Makes the cause for some of an arrival's times of day.
-fn cause_of(arrival: Displaced<Move>, times: [wall.TimeOfDay], is_merged: Bool) -> BusinessCause {
-  proved require not times.is_empty() and wall.are_sorted(times)
-
-  BusinessCause.of(Shift { move: Move { ..arrival.why, is_merged } }, arrival.dues(times))
 }
 
 // Whether the roll leaves each one's first and last due times at its target, which is on `day`.

@@ -22,149 +22,101 @@ proof fn own_firings(job: Job, timetable: Timetable, day: time.DayNumber, batche
   }
 }
 
-// The arrivals that find room among a day's own firings are those that the rules land there.
-proof fn arrivals_land(
-  job: Job,
-  day: time.DayNumber,
-  own: List<Firing>,
-  arrivals: [Displaced<Text>],
-) {
-  spec landing = Landing.of(job, day, own)
-
-  require fit_day(own, job.clocks, day), job.policy is :next_business_day | :previous_business_day
-  require every instant: Int { includes(own, instant) == job.has_own_at(day, instant) }
-  require every due: Int { arrives(arrivals, due) == job.gets_to(due, day) }
-
-  claim every instant: Int {
-    job.has_landing_at(day, instant)
-      == any arrival in arrivals { landing.would_land(arrival.times, instant) }
-  }
-
-  same_room(job, day, own)
-  prove every arrival in arrivals {
-    every time in arrival.times {
-      if landing.has_room(time) {
-        job.lands_at(
-          arrival.first_day * wall.day_seconds + time,
-          day,
-          job.clocks.instant_of(day * wall.day_seconds + time),
-        )
-      }
+// Whether all that a room takes fires on its day.
+spec fn keeps_to_its_day(room: Room, clocks: TimeZone) -> Bool {
+  room.free_from <= max(room.free_until, 0) and every time: wall.TimeOfDay {
+    every target: Int {
+      if room.puts(time, target) { clocks.firing_day(target) == room.day }
     }
   }
 }
 
-// A move that gets to its time before the nearest of a day's own firings is before them all.
-proof fn same_room(job: Job, day: time.DayNumber, own: List<Firing>) {
-  require fit_day(own, job.clocks, day), job.policy is :next_business_day | :previous_business_day
-  require every instant: Int { includes(own, instant) == job.has_own_at(day, instant) }
-  claim every time: Int {
-    Landing.of(job, day, own).has_room(time)
+// Whether any of the arrivals is moved or merged to an instant.
+spec fn lands_at(clocks: TimeZone, room: Room, arrivals: [Displaced<Text>], instant: Int) -> Bool {
+  any target: Int {
+    room.fills(arrivals, target) and clocks.instant_of(target) == instant
+  }
+}
+
+// Whether this due time is one that is.
+spec fn is_brought(
+  clocks: TimeZone,
+  room: Room,
+  arrivals: [Displaced<Text>],
+  due: Int,
+  instant: Int,
+) -> Bool {
+  any target: Int {
+    room.brings(arrivals, due, target) and clocks.instant_of(target) == instant
+  }
+}
+
+// What a room does with its arrivals is what the rules say.
+proof fn arrivals_land(job: Job, room: Room, arrivals: [Displaced<Text>]) {
+  spec day = room.day
+
+  require is_room_of(job, room)
+  require every due: Int { arrives(arrivals, due) == job.gets_to(due, day) }
+
+  claim keeps_to_its_day(room, job.clocks)
+  claim every instant: Int {
+    if job.has_landing_at(day, instant) { lands_at(job.clocks, room, arrivals, instant) }
+  }
+
+  claim every instant: Int {
+    if lands_at(job.clocks, room, arrivals, instant) {
+      job.has_own_at(day, instant) or job.has_landing_at(day, instant)
+    }
+  }
+
+  claim every due: Int {
+    every instant: Int {
+      if is_brought(job.clocks, room, arrivals, due, instant) { job.fires(due, instant) }
+    }
+  }
+
+  same_room(job, room)
+  prove every arrival in arrivals {
+    every time in arrival.times {
+      job.gets_to(arrival.first_day * wall.day_seconds + time, day)
+    }
+  }
+
+  prove every due: Int {
+    every target: Int {
+      if room.brings(arrivals, due, target) { job.fires(due, job.clocks.instant_of(target)) }
+    }
+  } by {
+    if room.free_from <= due.floor_mod(wall.day_seconds) < room.free_until {
+      landing_fires(job, due, day, job.clocks.instant_of(target))
+    } else {
+      merge_fires(job, due, day, job.clocks.instant_of(target))
+    }
+  }
+}
+
+// Whether this is the room that a policy's moves find on a day that isn't a holiday.
+spec fn is_room_of(job: Job, room: Room) -> Bool {
+  open = OpenDay { cron: job.cron, clocks: job.clocks, day: room.day }
+  job.policy is :next_business_day | :previous_business_day
+    and not job.is_holiday(room.day)
+    and room.is_of(open, job.policy is :next_business_day, not job.is_business_day(room.day))
+}
+
+// A room's free times, and the firing that it merges the others into, are those of the rules.
+proof fn same_room(job: Job, room: Room) {
+  spec day = room.day
+
+  require is_room_of(job, room)
+
+  claim every time: wall.TimeOfDay {
+    (room.free_from <= time < room.free_until)
       == (job.has_room(day, time) and job.can_take(day, time))
   }
 
-  prove every due: Int {
-    if job.stays(due) and job.clocks.firing_day(due) == day {
-      job.has_own_at(day, job.clocks.instant_of(due))
-    }
-  }
-
-  prove if own.size > 0 { job.has_own_at(day, Landing.of(job, day, own).met()) }
-}
-
-// A day as arrivals find it.
-spec data Landing {
-  clocks: TimeZone,
-  day: Int,
-  is_business_day: Bool,
-  own: List<Firing>,
-  is_forward: Bool,
-}
-
-spec fn Landing.of(job: Job, day: Int, own: List<Firing>) -> Landing {
-  Landing {
-    clocks: job.clocks,
-    day,
-    is_business_day: job.is_business_day(day),
-    own,
-    is_forward: job.policy is :next_business_day,
-  }
-}
-
-// The instant of the first of its own firings that a move would meet, if it has any.
-spec fn Landing.met(self) -> Int {
-  if @own.size == 0 {
-    0
-  } else {
-    @own[if @is_forward { 0 } else { @own.size - 1 }].at.seconds()
-  }
-}
-
-// Whether a move keeps this time of day.
-spec fn Landing.has_room(self, time: Int) -> Bool {
-  target = @day * wall.day_seconds + time
-  @is_business_day
-    and @clocks.firing_day(target) == @day
-    and (@own.size == 0 or wall.precedes(@clocks.instant_of(target), @met(), @is_forward))
-}
-
-// Whether one of these times of day has room, and would fire at this instant.
-spec fn Landing.would_land(self, times: [wall.TimeOfDay], instant: Int) -> Bool {
-  any time in times {
-    @has_room(time) and @clocks.instant_of(@day * wall.day_seconds + time) == instant
-  }
-}
-
-// Whether a due time is an arrival that ends up at an instant, by being moved or merged.
-spec fn Landing.brings(self, arrivals: [Displaced<Text>], due: Int, instant: Int) -> Bool {
-  opaque
-  time = due.floor_mod(wall.day_seconds)
-  arrives(arrivals, due)
-    and if @has_room(time) {
-      @clocks.instant_of(@day * wall.day_seconds + time) == instant
-    } else {
-      @own.size > 0 and @met() == instant
-    }
-}
-
-// Whether each due time that the firings name is the day's own, or an arrival that ends up there.
-spec fn Landing.accounts_for(self, firings: [Firing], arrivals: [Displaced<Text>]) -> Bool {
-  every firing in firings {
-    instant = firing.at.seconds()
-    every due: Int {
-      if firing.names(due) { cite(@own, due, instant) or @brings(arrivals, due, instant) }
-    }
-  }
-}
-
-// Each arrival that's moved or merged on a day ends up where the rules say.
-proof fn arrivals_fire(
-  job: Job,
-  day: time.DayNumber,
-  own: List<Firing>,
-  arrivals: [Displaced<Text>],
-  firings: [Firing],
-) {
-  spec landing = Landing.of(job, day, own)
-
-  require job.policy is :next_business_day | :previous_business_day
-  require fit_day(own, job.clocks, day), job.explains(own)
-  require every instant: Int { includes(own, instant) == job.has_own_at(day, instant) }
-  require every due: Int { arrives(arrivals, due) == job.gets_to(due, day) }
-  require landing.accounts_for(firings, arrivals)
-
-  claim job.explains(firings)
-
-  same_room(job, day, own)
-  prove every due: Int {
-    every instant: Int {
-      if landing.brings(arrivals, due, instant) { job.fires(due, instant) }
-    }
-  } by {
-    if landing.has_room(due.floor_mod(wall.day_seconds)) {
-      landing_fires(job, due, day, instant)
-    } else {
-      merge_fires(job, due, day, instant)
+  claim if room.met is some(met) {
+    job.has_own_at(day, job.clocks.instant_of(met)) and every at: Int {
+      if job.has_own_at(day, at) { not job.precedes(at, job.clocks.instant_of(met)) }
     }
   }
 }

@@ -1,10 +1,6 @@
 // Relates the lists that roll.stet works with to the rules in business_job.stet.
 part of roll
 
-spec fn open_day(timetable: Timetable, day: Int) -> OpenDay {
-  OpenDay { cron: timetable.expression, clocks: timetable.clocks, day }
-}
-
 spec fn away(day: Int, distance: Int, is_forward: Bool) -> Int {
   if is_forward { day + distance } else { day - distance }
 }
@@ -34,60 +30,16 @@ spec fn is_unshifted(each: Placed) -> Bool {
     and wall.unlabel(each.cause.last_due) == each.target
 }
 
-spec fn are_batches_of(batches: [Batch], open: OpenDay) -> Bool {
-  are_in_order(batches)
-    and (every batch in batches { wall.are_sorted(batch.times) and not batch.times.is_empty() })
-    and every due: Int { have_due(batches, due) == open.has_own(due) }
-}
-
-spec fn have_time(arrivals: [Displaced<Move>], time: Int) -> Bool {
-  any arrival in arrivals {
-    any each in arrival.times { each == time }
-  }
-}
-
-// Whether a move with this time of day ends at the wall time `target`.
-spec fn Room.puts(self, time: Int, target: Int) -> Bool {
-  if @free_from <= time < @free_until {
-    target == @day * wall.day_seconds + time
-  } else {
-    @met is some(met) and target == met
-  }
-}
-
-spec fn Room.is_of(self, open: OpenDay, is_forward: Bool) -> Bool {
-  @day == open.day
-    and @free_from <= max(@free_until, 0)
-    and (every time: wall.TimeOfDay {
-      (@free_from <= time < @free_until) == open.is_free(time, is_forward)
-    })
-    and if @met is some(met) {
-      open.is_met(met, is_forward)
-    } else {
-      every own: Int { not open.has_own(own) }
+// Whether these are the arrivals, each where the room puts it.
+spec fn has_landed(placed: [Placed], room: Room, arrivals: [Displaced<Move>]) -> Bool {
+  (every each in placed {
+    each.is_uncounted()
+      and room.brings(arrivals, wall.unlabel(each.cause.first_due), each.target)
+      and room.brings(arrivals, wall.unlabel(each.cause.last_due), each.target)
+  })
+    and every target: Int {
+      if room.fills(arrivals, target) { have_target(placed, target) }
     }
-}
-
-// Whether its first and last due times have arrived, and belong at its target.
-spec fn Room.accounts_for(self, each: Placed, arrival: Displaced<Move>) -> Bool {
-  each.is_uncounted()
-    and @brings(arrival, wall.unlabel(each.cause.first_due), each.target)
-    and @brings(arrival, wall.unlabel(each.cause.last_due), each.target)
-}
-
-spec fn Room.brings(self, arrival: Displaced<Move>, due: Int, target: Int) -> Bool {
-  time = due.floor_mod(wall.day_seconds)
-  arrival.has(due) and @puts(time, target)
-}
-
-spec fn Room.has_placed(self, time: Int, placed: [Placed]) -> Bool {
-  if @free_from <= time < @free_until {
-    have_target(placed, @day * wall.day_seconds + time)
-  } else if @met is some(met) {
-    have_target(placed, met)
-  } else {
-    true
-  }
 }
 
 // What a room does with its arrivals is what the rules say.
@@ -101,15 +53,9 @@ proof fn landings_are_right(
   spec day = room.day
   spec is_forward = job.roll.is_forward != is_turned
 
-  require room.is_of(job.on(day), is_forward)
+  require room.is_of(job.on(day), is_forward, false)
   require every due: Int { arrives(arrivals, due) == job.gets_to(due, day, is_turned) }
-  require every each in placed {
-    any arrival in arrivals { room.accounts_for(each, arrival) }
-  }
-
-  require every due: Int {
-    if job.gets_to(due, day, is_turned) { room.has_placed(due.floor_mod(wall.day_seconds), placed) }
-  }
+  require has_landed(placed, room, arrivals)
 
   claim are_rolled_rightly(placed, job, day)
   claim every due: Int {
