@@ -3,8 +3,8 @@
 // They aren't Firings, since a new case or field in one of those would break its callers' patterns.
 import time
 import zone
-import ./dues { Dues }
-import ./firing { add_counts }
+import ./draft { Draft, DraftCause, add_cause, join_alike }
+import ./dues { Dues, describe_dues }
 import ./time_zone { TimeZone }
 import ./wall
 
@@ -52,7 +52,7 @@ pub type Turn =
 
 // Prints the local time with its offset, as in 2027-03-28T03:00:00+02:00.
 pub BusinessFiring is Shown {
-  fn text(self) -> Text { firing.with_offset(@local, @offset_seconds) }
+  fn text(self) -> Text { wall.with_offset(@local, @offset_seconds) }
 }
 
 // Returns a line for each shift that led to this firing. An ordinary firing has none.
@@ -61,9 +61,7 @@ pub fn BusinessFiring.explain(self) -> List<Text> {
 }
 
 pub BusinessCause is Shown {
-  fn text(self) -> Text {
-    "{firing.describe_dues(@first_due, @last_due, @count)}: {@shift}"
-  }
+  fn text(self) -> Text { "{describe_dues(@first_due, @last_due, @count)}: {@shift}" }
 }
 
 pub Shift is Shown {
@@ -103,12 +101,9 @@ pub Turn is Shown {
   }
 }
 
-internal fn BusinessCause.of(take shift: Shift, dues: Dues) -> BusinessCause {
-  BusinessCause { shift, first_due: dues.first, last_due: dues.last, count: dues.count }
-}
-
 // A cause on its way to a firing, and the wall time that it's bound for. The clocks may skip that.
-internal data Placed { target: Int, cause: BusinessCause } where target % wall.minute_seconds == 0
+internal data Placed { target: Int, shift: Shift, dues: Dues }
+  where target % wall.minute_seconds == 0
 
 internal fn Placed.time_of_day(self) -> wall.TimeOfDay { @target.floor_mod(wall.day_seconds) }
 
@@ -126,76 +121,81 @@ internal fn gather(
 
   claim come_from(result, old placed, clocks)
 
-  var firings = List<BusinessFiring>()
+  var drafts = List<Draft<Shift>>()
   for done, each in take placed {
-    invariant fit_day(firings, clocks, day) and come_from(firings, old placed, clocks)
+    invariant draft.fit_day(drafts, clocks, day) and are_drafted_from(drafts, old placed, clocks)
     invariant every instant: Int {
-      includes(firings, instant) == have_instant((old placed)[..done], clocks, instant)
+      draft.includes(drafts, instant) == have_instant((old placed)[..done], clocks, instant)
     }
 
     reading = clocks.first_reaching(each.target)
-    var cause = take each.cause
-    cause.shift.is_after_gap = reading.wall != each.target
+    var shift = take each.shift
+    shift.is_after_gap = reading.wall != each.target
+    add_cause(edit drafts, reading, shift, each.dues)
+  }
 
-    at = Moment.from_seconds(reading.instant)
-    index = firings.partition_point(firing => firing.at < at)
-    if index < firings.size and firings[index].at == at {
-      firings[index].causes.push(cause)
-    } else {
-      offset_seconds = reading.wall - reading.instant
-      local = wall.label(reading.wall)
-      firings.insert(index, BusinessFiring { at, local, offset_seconds, causes: [cause] })
+  finish(drafts, proof_only(clocks), day)
+}
+
+// Makes a day's firings from its drafts.
+fn finish(
+  take drafts: List<Draft<Shift>>,
+  clocks: ProofOnly<TimeZone>,
+  day: ProofOnly<time.DayNumber>,
+) -> List<BusinessFiring> {
+  proved require draft.fit_day(drafts, clocks, day)
+  claim fit_day(result, clocks, day)
+  claim every instant: Int {
+    includes(result, instant) == draft.includes(old drafts, instant)
+  }
+
+  claim every firing in result {
+    every cause in firing.causes {
+      every due: Int {
+        if cause.names_wall(due) {
+          draft.has_cause_at(old drafts, firing.at.seconds(), cause.shift, due)
+        }
+      }
     }
   }
 
-  for edit firing in firings {
-    if firing.causes.size > 1 { firing.causes = join_alike(firing.causes) }
+  var firings = List<BusinessFiring>()
+  firings.reserve(drafts.size)
+  for Draft { reading, causes } in take drafts {
+    firings.push(BusinessFiring {
+      at: Moment.from_seconds(reading.instant),
+      local: wall.label(reading.wall),
+      offset_seconds: reading.wall - reading.instant,
+      causes: labeled(join_alike(causes, Shift.is_moved)),
+    })
   }
 
   firings
 }
 
-// Makes one cause of those that have the same shift, and puts them in BusinessFiring's order.
-fn join_alike(take causes: List<BusinessCause>) -> List<BusinessCause> {
-  claim result.is_empty() == (old causes).is_empty()
-  claim every cause in result {
-    cite(old causes, cause.first_due, cause.shift) and cite(old causes, cause.last_due, cause.shift)
+fn Shift.is_moved(self) -> Bool { @move is not none }
+
+fn labeled(take drafted: List<DraftCause<Shift>>) -> List<BusinessCause> {
+  claim result.size == old drafted.size
+  claim every i, cause in result {
+    before = (old drafted)[i]
+    cause.shift == before.why
+      and wall.is_label(cause.first_due, before.dues.first)
+      and wall.is_label(cause.last_due, before.dues.last)
   }
 
-  causes.sort_by(
-    cause => (cause.shift.move is not none, cause.first_due.date, cause.first_due.time)
-  )
-
-  var by_shift = Map<Shift, BusinessCause>()
-  for done, cause in take causes {
-    invariant by_shift.is_empty() == (done == 0)
-    invariant every shift, each in by_shift {
-      each.shift == shift
-        and cite(old causes, each.first_due, shift)
-        and cite(old causes, each.last_due, shift)
-    }
-
-    if edit by_shift.get(cause.shift) is some(joined) {
-      if wall.is_earlier(joined.last_due, cause.last_due) { joined.last_due = cause.last_due }
-      joined.count = add_counts(joined.count, cause.count)
-    } else {
-      by_shift[cause.shift] = cause
-    }
+  var causes = List<BusinessCause>()
+  causes.reserve_exact(drafted.size)
+  for DraftCause { why, dues } in take drafted {
+    (first_due, last_due) = dues.labels()
+    causes.push(BusinessCause { shift: why, first_due, last_due, count: dues.count })
   }
 
-  by_shift.values()
-}
-
-spec fn cite(causes: [BusinessCause], due: zone.LocalTime, shift: Shift) -> Bool {
-  any cause in causes { cause.names(due) and cause.shift == shift }
-}
-
-internal spec fn BusinessCause.names(self, due: zone.LocalTime) -> Bool {
-  due == @first_due or due == @last_due
+  causes
 }
 
 internal spec fn Placed.is_uncounted(self) -> Bool {
-  @cause.shift.counted_from is none and not @cause.shift.is_sent_further
+  @shift.counted_from is none and not @shift.is_sent_further
 }
 
 internal spec fn all_fire_on(placed: [Placed], clocks: TimeZone, day: Int) -> Bool {
@@ -210,24 +210,27 @@ internal spec fn have_instant(placed: [Placed], clocks: TimeZone, instant: Int) 
 internal spec fn come_from(firings: [BusinessFiring], placed: [Placed], clocks: TimeZone) -> Bool {
   every firing in firings {
     every cause in firing.causes {
-      brings(placed, clocks, cause.first_due, cause.shift, firing.at.seconds())
-        and brings(placed, clocks, cause.last_due, cause.shift, firing.at.seconds())
+      brings(placed, clocks, wall.unlabel(cause.first_due), cause.shift, firing.at.seconds())
+        and brings(placed, clocks, wall.unlabel(cause.last_due), cause.shift, firing.at.seconds())
     }
   }
 }
 
-spec fn brings(
-  placed: [Placed],
-  clocks: TimeZone,
-  due: zone.LocalTime,
-  shift: Shift,
-  instant: Int,
-) -> Bool {
+spec fn are_drafted_from(drafts: [Draft<Shift>], placed: [Placed], clocks: TimeZone) -> Bool {
+  every each in drafts {
+    every cause in each.causes {
+      brings(placed, clocks, cause.dues.first, cause.why, each.reading.instant)
+        and brings(placed, clocks, cause.dues.last, cause.why, each.reading.instant)
+    }
+  }
+}
+
+spec fn brings(placed: [Placed], clocks: TimeZone, due: Int, shift: Shift, instant: Int) -> Bool {
   any each in placed {
     clocks.instant_of(each.target) == instant
-      and each.cause.names(due)
-      and each.cause.shift.counted_from == shift.counted_from
-      and each.cause.shift.is_sent_further == shift.is_sent_further
+      and each.dues.names(due)
+      and each.shift.counted_from == shift.counted_from
+      and each.shift.is_sent_further == shift.is_sent_further
   }
 }
 

@@ -112,13 +112,13 @@ fn Displaced.add_day(edit self, day: time.DayNumber) {
 // Returns the due times that have some of its times of day, which are in order.
 internal fn Displaced.dues(self, times: [wall.TimeOfDay]) -> Dues {
   proved require not times.is_empty() and wall.are_sorted(times)
-  claim wall.is_label(result.first, @first_day * wall.day_seconds + times[0])
-  claim wall.is_label(result.last, @last_day * wall.day_seconds + times[times.size - 1])
+  claim result.first == @first_day * wall.day_seconds + times[0]
+  claim result.last == @last_day * wall.day_seconds + times[times.size - 1]
 
   proof wall.few_times(times)
   Dues {
-    first: wall.label(wall.on_day(@first_day, times[0])),
-    last: wall.label(wall.on_day(@last_day, times[times.size - 1])),
+    first: wall.on_day(@first_day, times[0]),
+    last: wall.on_day(@last_day, times[times.size - 1]),
     count: @day_count * times.size,
   }
 }

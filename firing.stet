@@ -1,7 +1,9 @@
 // The package's answers: fire times, and why each is when it is.
+import time
 import zone
-import ./dues { Dues }
-import ./time_zone { Reading, TimeZone }
+import ./draft { Draft, DraftCause, join_alike }
+import ./dues { add_counts, describe_dues }
+import ./time_zone { TimeZone }
 import ./wall
 
 // One run of a job, at the instant `at`. The clocks then show `local`, and are `offset_seconds`
@@ -26,14 +28,7 @@ pub type Reason =
 
 // Prints the local time with its offset, as in 2027-03-28T03:00:00+02:00.
 pub Firing is Shown {
-  fn text(self) -> Text { with_offset(@local, @offset_seconds) }
-}
-
-internal fn with_offset(local: zone.LocalTime, offset_seconds: Int) -> Text {
-  sign = if offset_seconds < 0 { "-" } else { "+" }
-  size = offset_seconds.abs()
-  seconds = if size % 60 == 0 { "" } else { ":{(size % 60).zero_pad(2)}" }
-  "{local}{sign}{(size / 3600).zero_pad(2)}:{(size / 60 % 60).zero_pad(2)}{seconds}"
+  fn text(self) -> Text { wall.with_offset(@local, @offset_seconds) }
 }
 
 // Returns a line for each shift that led to this firing. An ordinary firing has none.
@@ -54,103 +49,63 @@ pub Cause is Shown {
   }
 }
 
-internal fn describe_dues(first: zone.LocalTime, last: zone.LocalTime, count: Int) -> Text {
-  if count == 1 { "due {first}" } else { "due {count} times from {first} to {last}" }
-}
-
-internal fn Firing.reading(self) -> Reading {
-  proved require @offset_seconds.abs() <= time_zone.max_offset
-
-  Reading { instant: @at.seconds(), wall: @at.seconds() + @offset_seconds }
-}
-
-internal fn Cause.of(take reason: Reason, dues: Dues) -> Cause {
-  Cause { reason, first_due: dues.first, last_due: dues.last, count: dues.count }
-}
-
-// Adds a cause to the firing at a reading, in a list that's in order of time. If there's no firing
-// at that instant, it makes one. So whatever lands on the same instant fires once.
-internal fn add_cause(edit firings: List<Firing>, reading: Reading, take cause: Cause) {
-  proved require wall.first_day <= reading.wall.floor_div(wall.day_seconds) <= wall.last_day
-  proved require have_causes(firings)
+// Makes a day's firings from its drafts.
+internal fn finish(
+  take drafts: List<Draft<Reason>>,
+  clocks: ProofOnly<TimeZone>,
+  day: ProofOnly<time.DayNumber>,
+) -> List<Firing> {
+  proved require draft.fit_day(drafts, clocks, day)
   claim never panics except [add_counts]
-  claim have_causes(firings)
-  claim if is_increasing(old firings) { is_increasing(firings) }
-  claim every firing in firings {
-    firing.is_at(reading) or any before in old firings { firing.has_time_of(before) }
-  }
-
+  claim fit_day(result, clocks, day)
   claim every instant: Int {
-    includes(firings, instant) == (instant == reading.instant or includes(old firings, instant))
+    includes(result, instant) == draft.includes(old drafts, instant)
   }
 
-  claim every firing in firings {
-    instant = firing.at.seconds()
-    every due: Int {
-      if firing.names(due) {
-        cite(old firings, due, instant) or (instant == reading.instant and (old cause).names(due))
+  claim every firing in result {
+    every cause in firing.causes {
+      every due: Int {
+        if cause.names(due) {
+          draft.has_cause_at(old drafts, firing.at.seconds(), cause.reason, due)
+        }
       }
     }
   }
 
-  at = Moment.from_seconds(reading.instant)
-  index = firings.partition_point(firing => firing.at < at)
-  if index == firings.size or firings[index].at != at {
-    offset_seconds = reading.wall - reading.instant
-    local = wall.label(reading.wall)
-    firings.insert(index, Firing { at, local, offset_seconds, causes: [cause] })
-    return
-  }
-
-  edit causes = firings[index].causes
-  if find_joinable(causes, cause.reason) is some(found) {
-    edit joined = causes[found]
-    if wall.is_earlier(cause.first_due, joined.first_due) { joined.first_due = cause.first_due }
-    if wall.is_earlier(joined.last_due, cause.last_due) { joined.last_due = cause.last_due }
-    joined.count = add_counts(joined.count, cause.count)
-  } else {
-    causes.push(cause)
-  }
-}
-
-// Finds the cause that has this reason. A holiday's causes are added together, so it can only be
-// among the last few. There are two of those if the holiday is moved into a gap.
-fn find_joinable(causes: [Cause], reason: Reason) -> Size? {
-  for index, cause in reverse causes {
-    if cause.reason == reason { return index }
-    if cause.reason.holiday() != reason.holiday() { break }
-  }
-
-  none
-}
-
-// Puts each firing's causes in the order that Firing gives.
-internal fn sort_causes(edit firings: [Firing]) {
-  claim firings.size == old firings.size
-  claim every i, firing in firings {
-    before = (old firings)[i]
-    firing.has_time_of(before)
-      and firing.causes.size == before.causes.size
-      and every due: Int { firing.names(due) == before.names(due) }
-  }
-
-  for edit firing in firings {
-    firing.causes.sort_by(cause => {
-      (cause.reason.holiday() is not none, cause.first_due.date, cause.first_due.time)
+  var firings = List<Firing>()
+  firings.reserve(drafts.size)
+  for Draft { reading, causes } in take drafts {
+    firings.push(Firing {
+      at: Moment.from_seconds(reading.instant),
+      local: wall.label(reading.wall),
+      offset_seconds: reading.wall - reading.instant,
+      causes: labeled(join_alike(causes, Reason.is_moved)),
     })
   }
+
+  firings
 }
 
-fn Reason.holiday(self) -> Str? {
-  match self {
-    :on_time | :after_gap => none
-    :moved(holiday) | :moved_after_gap(holiday) | :merged(holiday) => holiday
+fn Reason.is_moved(self) -> Bool { self is not :on_time | :after_gap }
+
+fn labeled(take drafted: List<DraftCause<Reason>>) -> List<Cause> {
+  claim result.size == old drafted.size
+  claim every i, cause in result {
+    before = (old drafted)[i]
+    cause.reason == before.why
+      and wall.is_label(cause.first_due, before.dues.first)
+      and wall.is_label(cause.last_due, before.dues.last)
   }
-}
 
-// This is the one guard in next_firings that isn't proved, though next_business_firings has others.
-// All of time has under 2^33 minutes to count.
-internal fn add_counts(a: Int, b: Int) -> Int { a + b }
+  var causes = List<Cause>()
+  causes.reserve_exact(drafted.size)
+  for DraftCause { why, dues } in take drafted {
+    (first_due, last_due) = dues.labels()
+    causes.push(Cause { reason: why, first_due, last_due, count: dues.count })
+  }
+
+  causes
+}
 
 internal spec fn have_causes(firings: [Firing]) -> Bool {
   every firing in firings { not firing.causes.is_empty() }
@@ -167,27 +122,12 @@ internal spec fn includes(firings: [Firing], instant: Int) -> Bool {
   any firing in firings { firing.at.seconds() == instant }
 }
 
-// Whether a firing at this instant gives a wall time as the first or last due time of a cause.
-internal spec fn cite(firings: [Firing], due: Int, instant: Int) -> Bool {
-  any firing in firings { firing.at.seconds() == instant and firing.names(due) }
-}
-
 internal spec fn Firing.names(self, due: Int) -> Bool {
   any cause in @causes { cause.names(due) }
 }
 
 internal spec fn Cause.names(self, due: Int) -> Bool {
   wall.is_label(@first_due, due) or wall.is_label(@last_due, due)
-}
-
-spec fn Firing.is_at(self, reading: Reading) -> Bool {
-  @at.micros() == reading.instant * 1_000_000
-    and @offset_seconds == reading.wall - reading.instant
-    and wall.is_label(@local, reading.wall)
-}
-
-spec fn Firing.has_time_of(self, other: Firing) -> Bool {
-  @at == other.at and @local == other.local and @offset_seconds == other.offset_seconds
 }
 
 // Whether the label and the offset are what the clocks show, and they show it for the first time.

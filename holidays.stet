@@ -6,8 +6,9 @@ part proofs/holidays
 import time
 import ./day_kind { DayKind, ask }
 import ./displaced { Arrivals, Displaced, arrives }
-import ./dues { Dues }
-import ./firing { Cause, Firing, Reason, add_cause, cite, fit_day, includes }
+import ./draft { Draft, add_cause }
+import ./dues { Dues, add_counts }
+import ./firing { Firing, Reason, fit_day, includes }
 import ./job { Job, landing_fires, merge_fires, runs_of_day, stops_at }
 import ./room { Landing, Room }
 import ./terms { OpenDay }
@@ -40,64 +41,94 @@ internal fn firings_on<E>(
     calendar(time.Date.from_day_number(day)) returns kind and kind is not :holiday(_)
   }
 
+  drafts = drafts_on(timetable, day, policy, calendar)
+  firing.finish(drafts, proof_only(timetable.clocks), proof_only(day))
+}
+
+// Collects the causes of a day's firings: its own due times, and those that are moved to it.
+fn drafts_on<E>(
+  timetable: Timetable,
+  day: time.DayNumber,
+  policy: Policy,
+  calendar: readonly fn(time.Date) -> DayKind fails E,
+) -> List<Draft<Reason>> fails E {
+  spec job = Job.of(timetable.expression, timetable.clocks, policy, calendar)
+
+  claim if succeeds {
+    every instant: Int {
+      draft.includes(result, instant)
+        == (job.runs_at(instant) and job.clocks.day_at(instant) == day)
+    }
+  }
+
+  claim if succeeds {
+    are_explained(result, job) and draft.fit_day(result, timetable.clocks, day)
+  }
+
+  claim if succeeds and policy is not :keep and not result.is_empty() {
+    calendar(time.Date.from_day_number(day)) returns kind and kind is not :holiday(_)
+  }
+
   proof runs_of_day(job, day)
   batches = timetable.batches_on(day)
   proof own_firings(job, timetable, day, batches)
   if policy is :keep or (policy is :skip and batches.is_empty()) {
-    return firings_of(timetable, batches, proof_only(day))
+    return unshifted(timetable, batches, proof_only(day))
   }
 
   kind = ask(calendar, day)
   if kind is :holiday(_) { return [] }
 
-  var firings = firings_of(timetable, batches, proof_only(day))
-  if policy is :skip or (kind is :weekend and firings.is_empty()) { return firings }
+  var drafts = unshifted(timetable, batches, proof_only(day))
+  if policy is :skip or (kind is :weekend and batches.is_empty()) { return drafts }
 
   is_forward = policy is :next_business_day
   arrivals = arrivals_on(timetable, day, is_forward, calendar)
-  if arrivals.is_empty() { return firings }
+  if arrivals.is_empty() { return drafts }
 
   room = Room.on(timetable, day, batches, is_forward, is_weekend: kind is :weekend)
   proof arrivals_land(job, room, arrivals)
-  add_arrivals(edit firings, timetable.clocks, room, arrivals)
-  firings
+  add_arrivals(edit drafts, timetable.clocks, room, arrivals)
+  drafts
 }
 
-// Returns the firings for a day's batches, in order of time.
-fn firings_of(
+// Drafts the firings of a day's own batches, in order of time.
+fn unshifted(
   timetable: Timetable,
   batches: [Batch],
   day: ProofOnly<time.DayNumber>,
-) -> List<Firing> {
+) -> List<Draft<Reason>> {
+  spec clocks = timetable.clocks
+
   proved require timetable.all_fire_on(batches, day)
-  claim never panics except [firing.add_counts]
-  claim fit_day(result, timetable.clocks, day)
+  claim never panics except [add_counts]
+  claim draft.fit_day(result, clocks, day)
   claim if batches.is_empty() { result.is_empty() }
   claim every instant: Int {
-    includes(result, instant) == have_instant(timetable.clocks, batches, instant)
+    draft.includes(result, instant) == have_instant(clocks, batches, instant)
   }
 
-  claim are_own_firings(timetable.clocks, result, batches)
+  claim come_from(result, clocks, batches)
 
-  var firings = List<Firing>()
+  var drafts = List<Draft<Reason>>()
   for done, batch in batches {
     for times_done, time in batch.times {
       invariant every instant: Int {
-        includes(firings, instant)
-          == (have_instant(timetable.clocks, batches[..done], instant)
+        draft.includes(drafts, instant)
+          == (have_instant(clocks, batches[..done], instant)
             or any earlier in batch.times[..times_done] {
-              timetable.clocks.instant_of(batch.day * wall.day_seconds + earlier) == instant
+              clocks.instant_of(batch.day * wall.day_seconds + earlier) == instant
             })
       }
 
       due = wall.on_day(batch.day, time)
       reading = timetable.clocks.first_reaching(due)
       reason: Reason = if reading.wall == due { :on_time } else { :after_gap }
-      add_cause(edit firings, reading, Cause.of(reason, Dues.just(due)))
+      add_cause(edit drafts, reading, reason, Dues.just(due))
     }
   }
 
-  firings
+  drafts
 }
 
 // Returns the due times that get as far as `day` when they're moved. They're those on the holidays
@@ -155,26 +186,20 @@ fn arrivals_on<E>(
 
 // Adds the arrivals to a day's own firings, by moving or merging them.
 fn add_arrivals(
-  edit firings: List<Firing>,
+  edit drafts: List<Draft<Reason>>,
   clocks: TimeZone,
   room: Room,
   arrivals: [Displaced<Text>],
 ) {
-  proved require fit_day(firings, clocks, room.day) and keeps_to_its_day(room, clocks)
-  claim never panics except [firing.add_counts]
-  claim fit_day(firings, clocks, room.day)
+  proved require draft.fit_day(drafts, clocks, room.day) and keeps_to_its_day(room, clocks)
+  claim never panics except [add_counts]
+  claim draft.fit_day(drafts, clocks, room.day)
   claim every instant: Int {
-    includes(firings, instant)
-      == (includes(old firings, instant) or lands_at(clocks, room, arrivals, instant))
+    draft.includes(drafts, instant)
+      == (draft.includes(old drafts, instant) or lands_at(clocks, room, arrivals, instant))
   }
 
-  claim every due: Int {
-    every instant: Int {
-      if cite(firings, due, instant) {
-        cite(old firings, due, instant) or is_brought(clocks, room, arrivals, due, instant)
-      }
-    }
-  }
+  claim are_own_or_brought(drafts, old drafts, clocks, room, arrivals)
 
   for arrival in arrivals {
     holiday = arrival.why
@@ -188,29 +213,7 @@ fn add_arrivals(
         :moved_after_gap(holiday)
       }
 
-      add_cause(edit firings, reading, Cause.of(reason, dues))
-    }
-  }
-
-  firing.sort_causes(edit firings)
-}
-
-// Whether one of the batches' times fires at this instant, unless a holiday shifts it.
-spec fn have_instant(clocks: TimeZone, batches: [Batch], instant: Int) -> Bool {
-  any batch in batches {
-    any time in batch.times {
-      clocks.instant_of(batch.day * wall.day_seconds + time) == instant
-    }
-  }
-}
-
-// Whether the firings only name times that are in the batches, and that fire when they do.
-spec fn are_own_firings(clocks: TimeZone, firings: [Firing], batches: [Batch]) -> Bool {
-  every firing in firings {
-    every due: Int {
-      if firing.names(due) {
-        have_due(batches, due) and clocks.instant_of(due) == firing.at.seconds()
-      }
+      add_cause(edit drafts, reading, reason, dues)
     }
   }
 }

@@ -161,8 +161,8 @@ fn count_on(
   rolled.retain(each => start <= each.time_of_day() < end)
   for edit each in rolled {
     each.target = wall.on_day(hop.to, each.time_of_day())
-    each.cause.shift.counted_from = time.Date.from_day_number(hop.from)
-    each.cause.shift.is_sent_further = is_sent_further
+    each.shift.counted_from = time.Date.from_day_number(hop.from)
+    each.shift.is_sent_further = is_sent_further
   }
 
   rolled
@@ -240,7 +240,7 @@ internal spec fn are_counted_rightly(
 ) -> Bool {
   every each in placed {
     job.clocks.firing_day(each.target) == day
-      and job.open.is_counted_rightly(each.cause.shift, day, offset)
-      and job.is_explained(each.cause, offset, job.clocks.instant_of(each.target))
+      and job.open.is_counted_rightly(each.shift, day, offset)
+      and job.is_placed_rightly(each, offset)
   }
 }

@@ -1,7 +1,8 @@
 // This file is only here for its proofs, and the package's users can't import it.
 import time
 import ./business_job { BusinessJob, keeps_its_month, offset_ends, roll_ends, rolled_day }
-import ./firing { add_counts, includes }
+import ./dues { add_counts }
+import ./firing { includes }
 import ./holidaycron { DayKind, Expression, Firing, Policy, TimeZone, TooFewFirings }
 import ./holidaycron { BusinessFiring, OffsetOutOfRange, Roll }
 import ./job { Job, due_times_run, move_ends, runs_are_due }

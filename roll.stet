@@ -4,7 +4,7 @@
 part proofs/roll
 
 import time
-import ./business_firing { BusinessCause, ClosedDay, Move, Placed, Shift, Turn }
+import ./business_firing { ClosedDay, Move, Placed, Shift, Turn }
 import ./business_job { BusinessDays, BusinessJob }
 import ./day_kind { DayKind, ask }
 import ./displaced { Arrivals, Displaced, arrives }
@@ -71,7 +71,7 @@ fn unshifted(batches: [Batch]) -> List<Placed> {
   for batch in batches {
     for time in batch.times {
       target = wall.on_day(batch.day, time)
-      placed.push(Placed { target, cause: BusinessCause.of(Shift {}, Dues.just(target)) })
+      placed.push(Placed { target, shift: Shift {}, dues: Dues.just(target) })
     }
   }
 
@@ -111,7 +111,7 @@ fn moved_to<E>(
   for arrival in arrivals {
     for Landing { target, is_merged, dues } in room.land(arrival) {
       shift = Shift { move: Move { ..arrival.why, is_merged } }
-      placed.push(Placed { target, cause: BusinessCause.of(shift, dues) })
+      placed.push(Placed { target, shift, dues })
     }
   }
 
@@ -244,8 +244,8 @@ internal spec fn are_rolled_rightly(placed: [Placed], job: BusinessJob, day: Int
   every each in placed {
     each.is_uncounted()
       and job.clocks.firing_day(each.target) == day
-      and job.rolls_to(wall.unlabel(each.cause.first_due), each.target)
-      and job.rolls_to(wall.unlabel(each.cause.last_due), each.target)
+      and job.rolls_to(each.dues.first, each.target)
+      and job.rolls_to(each.dues.last, each.target)
   }
 }
 

@@ -51,7 +51,7 @@ internal fn Room.on(
 internal fn Room.land<Why: Owned>(self, arrival: Displaced<Why>) -> List<Landing> {
   proved require @free_from <= max(@free_until, 0)
   claim every landing in result {
-    every due in [wall.unlabel(landing.dues.first), wall.unlabel(landing.dues.last)] {
+    every due in [landing.dues.first, landing.dues.last] {
       arrival.has(due) and @puts(due.floor_mod(wall.day_seconds), landing.target)
     }
   }

@@ -106,7 +106,9 @@ internal fn TimeZone.wall_at(self, instant: Int) -> Int {
 fn TimeZone.count_passed(self, instant: Int) -> Size {
   claim @has_passed(result, instant)
 
-  @transitions.partition_point(transition => transition.second() <= instant)
+  // Searches spend much of their time here, and comparing microseconds avoids the divisions.
+  end = (i128(instant) + 1) * 1_000_000
+  @transitions.partition_point(transition => transition.at.micros() < end)
 }
 
 fn TimeZone.offset_after(self, passed: Size) -> zone.OffsetSeconds {

@@ -10,6 +10,9 @@ pub const day_seconds = 86_400
 pub const first_day = -719_528
 pub const last_day = 2_932_896
 
+// A wall time in those years.
+pub type Time = Int where first_day * day_seconds <= it < (last_day + 1) * day_seconds
+
 // A whole minute of a day, in seconds since midnight.
 pub type TimeOfDay = Int where 0 <= it < day_seconds and it % minute_seconds == 0
 
@@ -43,6 +46,14 @@ pub fn label(wall: Int) -> zone.LocalTime {
     date: time.Date.from_day_number(day_of(wall)),
     time: time.TimeOfDay.from_ms_since_midnight(wall.floor_mod(day_seconds) * 1000),
   }
+}
+
+// Prints a label with its offset from UTC, as in 2027-03-28T03:00:00+02:00.
+pub fn with_offset(local: zone.LocalTime, offset_seconds: Int) -> Text {
+  sign = if offset_seconds < 0 { "-" } else { "+" }
+  size = offset_seconds.abs()
+  seconds = if size % 60 == 0 { "" } else { ":{(size % 60).zero_pad(2)}" }
+  "{local}{sign}{(size / 3600).zero_pad(2)}:{(size / 60 % 60).zero_pad(2)}{seconds}"
 }
 
 pub fn is_earlier(a: zone.LocalTime, b: zone.LocalTime) -> Bool {

@@ -45,6 +45,18 @@ internal proof fn sends_on_further(job: BusinessJob, further: Int, reached: Int,
   }
 }
 
+// Like is_explained, for a cause that's still on its way to a firing.
+internal spec fn BusinessJob.is_placed_rightly(
+  self,
+  placed: business_firing.Placed,
+  offset: Int,
+) -> Bool {
+  instant = @clocks.instant_of(placed.target)
+  from = rolled_day(placed.shift, @clocks.day_at(instant))
+  @fires(placed.dues.first, from, offset, instant)
+    and @fires(placed.dues.last, from, offset, instant)
+}
+
 // Gathering causes into firings keeps them true.
 internal proof fn still_explained(
   job: BusinessJob,
@@ -52,9 +64,7 @@ internal proof fn still_explained(
   placed: [business_firing.Placed],
   firings: [BusinessFiring],
 ) {
-  require every each in placed {
-    job.is_explained(each.cause, offset, job.clocks.instant_of(each.target))
-  }
+  require every each in placed { job.is_placed_rightly(each, offset) }
 
   require business_firing.come_from(firings, placed, job.clocks)
   require every firing in firings { not firing.causes.is_empty() }

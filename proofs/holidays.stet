@@ -1,6 +1,39 @@
 // Relates the lists that holidays.stet works with to the rules in job.stet.
 part of holidays
 
+// Whether each due time that a draft gives as a cause really does make the job run then.
+spec fn are_explained(drafts: [Draft<Reason>], job: Job) -> Bool {
+  every each in drafts {
+    every cause in each.causes {
+      every due: Int {
+        if cause.dues.names(due) { job.fires(due, each.reading.instant) }
+      }
+    }
+  }
+}
+
+// Whether one of the batches' times fires at this instant, unless a holiday shifts it.
+spec fn have_instant(clocks: TimeZone, batches: [Batch], instant: Int) -> Bool {
+  any batch in batches {
+    any time in batch.times {
+      clocks.instant_of(batch.day * wall.day_seconds + time) == instant
+    }
+  }
+}
+
+// Whether the drafts only name times that are in the batches, and that fire when they do.
+spec fn come_from(drafts: [Draft<Reason>], clocks: TimeZone, batches: [Batch]) -> Bool {
+  every each in drafts {
+    every cause in each.causes {
+      every due: Int {
+        if cause.dues.names(due) {
+          have_due(batches, due) and clocks.instant_of(due) == each.reading.instant
+        }
+      }
+    }
+  }
+}
+
 // A day's batches are its own firings, unless it's a holiday that the policy empties.
 proof fn own_firings(job: Job, timetable: Timetable, day: time.DayNumber, batches: [Batch]) {
   spec is_open = job.policy is :keep or not job.is_holiday(day)
@@ -48,6 +81,25 @@ spec fn is_brought(
 ) -> Bool {
   any target: Int {
     room.brings(arrivals, due, target) and clocks.instant_of(target) == instant
+  }
+}
+
+// Whether each due time that the drafts name is the day's own, or an arrival that ends up there.
+spec fn are_own_or_brought(
+  drafts: [Draft<Reason>],
+  own: [Draft<Reason>],
+  clocks: TimeZone,
+  room: Room,
+  arrivals: [Displaced<Text>],
+) -> Bool {
+  every each in drafts {
+    instant = each.reading.instant
+    every cause in each.causes {
+      every due in [cause.dues.first, cause.dues.last] {
+        draft.has_cause_at(own, instant, cause.why, due)
+          or is_brought(clocks, room, arrivals, due, instant)
+      }
+    }
   }
 }
 

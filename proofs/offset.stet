@@ -10,13 +10,13 @@ spec fn are_counted_on(
   is_sent_further: Bool,
 ) -> Bool {
   (every each in counted {
-    each.cause.shift.counted_from == time.Date.from_day_number(hop.from)
-      and each.cause.shift.is_sent_further == is_sent_further
+    each.shift.counted_from == time.Date.from_day_number(hop.from)
+      and each.shift.is_sent_further == is_sent_further
       and any before in rolled {
         start <= before.time_of_day() < end
           and each.target == hop.to * wall.day_seconds + before.time_of_day()
-          and each.cause.first_due == before.cause.first_due
-          and each.cause.last_due == before.cause.last_due
+          and each.dues.first == before.dues.first
+          and each.dues.last == before.dues.last
       }
   })
     and every before in rolled {

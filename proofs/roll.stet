@@ -25,17 +25,15 @@ proof fn barrier_clears(job: BusinessJob, timetable: Timetable, barrier: Barrier
 }
 
 spec fn is_unshifted(each: Placed) -> Bool {
-  each.is_uncounted()
-    and wall.unlabel(each.cause.first_due) == each.target
-    and wall.unlabel(each.cause.last_due) == each.target
+  each.is_uncounted() and each.dues.first == each.target and each.dues.last == each.target
 }
 
 // Whether these are the arrivals, each where the room puts it.
 spec fn has_landed(placed: [Placed], room: Room, arrivals: [Displaced<Move>]) -> Bool {
   (every each in placed {
     each.is_uncounted()
-      and room.brings(arrivals, wall.unlabel(each.cause.first_due), each.target)
-      and room.brings(arrivals, wall.unlabel(each.cause.last_due), each.target)
+      and room.brings(arrivals, each.dues.first, each.target)
+      and room.brings(arrivals, each.dues.last, each.target)
   })
     and every target: Int {
       if room.fills(arrivals, target) { have_target(placed, target) }
