@@ -63,13 +63,15 @@ internal fn join_alike<Why: Key + Owned + Copy>(
   is_moved: pure fn(Why) -> Bool,
 ) -> List<DraftCause<Why>> {
   claim result.is_empty() == (old causes).is_empty()
-  claim every cause in result { cause.is_joined_from(old causes) }
+  claim every cause in result { are_joined_from(old causes, cause.why, cause.dues) }
 
   if causes.size == 1 { return causes }
 
   var by_why = Map<Why, Dues>()
   by_why.reserve(causes.size)
   for DraftCause { why, dues } in take causes {
+    invariant every key, each in by_why { are_joined_from(old causes, key, each) }
+
     if edit by_why.get(why) is some(alike) { alike.join(dues) } else { by_why.put(why, dues) }
   }
 
@@ -96,11 +98,13 @@ internal spec fn has_cause_at<Why: Equal + Owned>(
   }
 }
 
-internal spec fn DraftCause.is_joined_from<Why: Equal + Owned>(
-  self,
+// Whether the first and last of some due times both come from causes that have this `why`.
+internal spec fn are_joined_from<Why: Equal + Owned>(
   causes: [DraftCause<Why>],
+  why: Why,
+  dues: Dues,
 ) -> Bool {
-  has_cause(causes, @why, @dues.first) and has_cause(causes, @why, @dues.last)
+  has_cause(causes, why, dues.first) and has_cause(causes, why, dues.last)
 }
 
 internal spec fn includes<Why: Owned>(drafts: [Draft<Why>], instant: Int) -> Bool {

@@ -108,7 +108,7 @@ fn unshifted(
     draft.includes(result, instant) == have_instant(clocks, batches, instant)
   }
 
-  claim come_from(result, clocks, batches)
+  claim name_only(result, clocks, batches)
 
   var drafts = List<Draft<Reason>>()
   for done, batch in batches {
@@ -193,27 +193,38 @@ fn add_arrivals(
 ) {
   proved require draft.fit_day(drafts, clocks, room.day) and keeps_to_its_day(room, clocks)
   claim never panics except [add_counts]
-  claim draft.fit_day(drafts, clocks, room.day)
-  claim every instant: Int {
-    draft.includes(drafts, instant)
-      == (draft.includes(old drafts, instant) or lands_at(clocks, room, arrivals, instant))
+  claim have_arrivals(drafts, old drafts, clocks, room, arrivals)
+
+  for done, arrival in arrivals {
+    invariant have_arrivals(drafts, old drafts, clocks, room, arrivals[..done])
+
+    add_landings(edit drafts, clocks, arrival.why, room.land(arrival), proof_only(room.day))
   }
+}
 
-  claim are_own_or_brought(drafts, old drafts, clocks, room, arrivals)
+fn add_landings(
+  edit drafts: List<Draft<Reason>>,
+  clocks: TimeZone,
+  holiday: Str,
+  landings: [Landing],
+  day: ProofOnly<time.DayNumber>,
+) {
+  proved require draft.fit_day(drafts, clocks, day)
+  proved require every landing in landings { clocks.firing_day(landing.target) == day }
+  claim draft.fit_day(drafts, clocks, day) and have_landings(drafts, old drafts, clocks, landings)
 
-  for arrival in arrivals {
-    holiday = arrival.why
-    for Landing { target, is_merged, dues } in room.land(arrival) {
-      reading = clocks.first_reaching(target)
-      reason: Reason = if is_merged {
-        :merged(holiday)
-      } else if reading.wall == target {
-        :moved(holiday)
-      } else {
-        :moved_after_gap(holiday)
-      }
+  for done, Landing { target, is_merged, dues } in landings {
+    invariant have_landings(drafts, old drafts, clocks, landings[..done])
 
-      add_cause(edit drafts, reading, reason, dues)
+    reading = clocks.first_reaching(target)
+    reason: Reason = if is_merged {
+      :merged(holiday)
+    } else if reading.wall == target {
+      :moved(holiday)
+    } else {
+      :moved_after_gap(holiday)
     }
+
+    add_cause(edit drafts, reading, reason, dues)
   }
 }

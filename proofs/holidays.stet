@@ -1,13 +1,18 @@
 // Relates the lists that holidays.stet works with to the rules in job.stet.
 part of holidays
 
-// Whether each due time that a draft gives as a cause really does make the job run then.
+// Whether the draft at an instant gives a wall time as the first or last due time of a cause.
+spec fn is_named_at(drafts: [Draft<Reason>], due: Int, instant: Int) -> Bool {
+  any each in drafts {
+    each.reading.instant == instant and any cause in each.causes { cause.dues.names(due) }
+  }
+}
+
+// Whether each due time that a draft names really does make the job run then.
 spec fn are_explained(drafts: [Draft<Reason>], job: Job) -> Bool {
-  every each in drafts {
-    every cause in each.causes {
-      every due: Int {
-        if cause.dues.names(due) { job.fires(due, each.reading.instant) }
-      }
+  every due: Int {
+    every instant: Int {
+      if is_named_at(drafts, due, instant) { job.fires(due, instant) }
     }
   }
 }
@@ -22,7 +27,7 @@ spec fn have_instant(clocks: TimeZone, batches: [Batch], instant: Int) -> Bool {
 }
 
 // Whether the drafts only name times that are in the batches, and that fire when they do.
-spec fn come_from(drafts: [Draft<Reason>], clocks: TimeZone, batches: [Batch]) -> Bool {
+spec fn name_only(drafts: [Draft<Reason>], clocks: TimeZone, batches: [Batch]) -> Bool {
   every each in drafts {
     every cause in each.causes {
       every due: Int {
@@ -65,13 +70,18 @@ spec fn keeps_to_its_day(room: Room, clocks: TimeZone) -> Bool {
 }
 
 // Whether any of the arrivals is moved or merged to an instant.
-spec fn lands_at(clocks: TimeZone, room: Room, arrivals: [Displaced<Text>], instant: Int) -> Bool {
+spec fn any_is_brought(
+  clocks: TimeZone,
+  room: Room,
+  arrivals: [Displaced<Text>],
+  instant: Int,
+) -> Bool {
   any target: Int {
     room.fills(arrivals, target) and clocks.instant_of(target) == instant
   }
 }
 
-// Whether this due time is one that is.
+// Whether a due time is one of the arrivals, and is moved or merged to an instant.
 spec fn is_brought(
   clocks: TimeZone,
   room: Room,
@@ -84,23 +94,49 @@ spec fn is_brought(
   }
 }
 
-// Whether each due time that the drafts name is the day's own, or an arrival that ends up there.
-spec fn are_own_or_brought(
+// Whether the drafts are those from `before`, with the landings added and nothing else.
+spec fn have_landings(
+  drafts: [Draft<Reason>],
+  before: [Draft<Reason>],
+  clocks: TimeZone,
+  landings: [Landing],
+) -> Bool {
+  (every instant: Int {
+    draft.includes(drafts, instant)
+      == (draft.includes(before, instant)
+        or any landing in landings { clocks.instant_of(landing.target) == instant })
+  })
+    and every due: Int {
+      every instant: Int {
+        if is_named_at(drafts, due, instant) {
+          is_named_at(before, due, instant) or any landing in landings {
+            landing.dues.names(due) and clocks.instant_of(landing.target) == instant
+          }
+        }
+      }
+    }
+}
+
+// Whether the drafts are a day's own, with the arrivals added where the room puts them.
+spec fn have_arrivals(
   drafts: [Draft<Reason>],
   own: [Draft<Reason>],
   clocks: TimeZone,
   room: Room,
   arrivals: [Displaced<Text>],
 ) -> Bool {
-  every each in drafts {
-    instant = each.reading.instant
-    every cause in each.causes {
-      every due in [cause.dues.first, cause.dues.last] {
-        draft.has_cause_at(own, instant, cause.why, due)
-          or is_brought(clocks, room, arrivals, due, instant)
+  draft.fit_day(drafts, clocks, room.day)
+    and (every instant: Int {
+      draft.includes(drafts, instant)
+        == (draft.includes(own, instant) or any_is_brought(clocks, room, arrivals, instant))
+    })
+    and every due: Int {
+      every instant: Int {
+        if is_named_at(drafts, due, instant) {
+          is_named_at(own, due, instant) or is_brought(clocks, room, arrivals, due, instant)
+        }
       }
     }
-  }
 }
 
 // What a room does with its arrivals is what the rules say.
@@ -112,11 +148,11 @@ proof fn arrivals_land(job: Job, room: Room, arrivals: [Displaced<Text>]) {
 
   claim keeps_to_its_day(room, job.clocks)
   claim every instant: Int {
-    if job.has_landing_at(day, instant) { lands_at(job.clocks, room, arrivals, instant) }
+    if job.has_landing_at(day, instant) { any_is_brought(job.clocks, room, arrivals, instant) }
   }
 
   claim every instant: Int {
-    if lands_at(job.clocks, room, arrivals, instant) {
+    if any_is_brought(job.clocks, room, arrivals, instant) {
       job.has_own_at(day, instant) or job.has_landing_at(day, instant)
     }
   }
