@@ -4,13 +4,13 @@ pub module
 
 import time
 import ./business_firing
-import ./business_job { BusinessJob, no_runs_left, runs_are_counted, still_explained }
+import ./business_job { BusinessJob, no_runs_left, runs_are_counted }
 import ./day_kind
 import ./expression
 import ./firing
 import ./holidays
 import ./job { Job, none_left }
-import ./offset { Hops, Offset, counted_to, max_offset }
+import ./offset { Hops, Offset, firings_at_end_of, max_offset }
 import ./roll
 import ./time_zone
 import ./timetable { Timetable }
@@ -187,31 +187,7 @@ pub fn next_business_firings<E>(
   var hops = Hops.starting(start, business_days, calendar)
   var firings = List<BusinessFiring>()
   while firings.size < count {
-    invariant business_firing.is_increasing(firings)
-    invariant every each in firings {
-      each.at > after
-        and each.is_true_to(clocks)
-        and open.has(each.day())
-        and open.rank(each.day()) < hops.next_rank(open)
-    }
-
-    invariant every each in firings {
-      every cause in each.causes { open.is_counted_rightly(cause.shift, each.day(), offset) }
-    }
-
-    // The firings so far are the job's next runs, and no run on an earlier day is still to be
-    // found.
-    invariant job.explains(firings, offset) and job.has_no_other_runs(firings, offset, after)
-    invariant if firings.size < count {
-      every instant: Int {
-        if job.runs_at(offset, instant)
-            and instant > after.seconds()
-            and open.rank(clocks.day_at(instant)) < hops.next_rank(open) {
-          business_firing.includes(firings, instant)
-        }
-      }
-    }
-
+    invariant job.is_searched_to(hops.next_rank(open), firings, offset, after, count)
     decreases wall.last_day + 1 - hops.next_day
 
     hop = hops.next(calendar) else {
@@ -219,26 +195,9 @@ pub fn next_business_firings<E>(
       fail TooFewFirings { found: firings.size }
     }
 
-    placed = counted_to(timetable, hop, roll, calendar)
-    spec before = placed
-    var todays = business_firing.gather(clocks, placed, proof_only(hop.to))
-    proof still_explained(job, offset, before, todays)
+    var todays = firings_at_end_of(timetable, hop, roll, calendar)
     todays.retain(each => each.at > after)
     todays.truncate(count - firings.size)
-
-    // A run before one of this day's firings is on the same day, or was found on an earlier one.
-    prove every each in todays {
-      every instant in after.seconds() + 1..each.at.seconds() {
-        if job.runs_at(offset, instant) {
-          if clocks.day_at(instant) == hop.to {
-            business_firing.includes(todays, instant)
-          } else {
-            business_firing.includes(firings, instant)
-          }
-        }
-      }
-    }
-
     firings.append(todays)
   }
 

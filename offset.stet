@@ -3,8 +3,8 @@
 part proofs/offset
 
 import time
-import ./business_firing { Placed, have_instant }
-import ./business_job { BusinessDays, BusinessJob, counts_from, counts_past, sends_on_further }
+import ./business_firing { BusinessFiring, Placed, fit_day, gather, have_instant, includes }
+import ./business_job { BusinessDays, BusinessJob, counts_from, steps_back, still_explained }
 import ./day_kind { DayKind, ask }
 import ./roll { Roll, have_target, rolled_to }
 import ./timetable { Timetable }
@@ -82,8 +82,44 @@ internal fn Hops.next<E>(edit self, calendar: readonly fn(time.Date) -> DayKind 
   hop
 }
 
+// Returns the firings of a hop's `to` day, in order of time.
+internal fn firings_at_end_of<E>(
+  timetable: Timetable,
+  hop: Hop,
+  roll: Roll,
+  calendar: readonly fn(time.Date) -> DayKind fails E,
+) -> List<BusinessFiring> fails E {
+  spec job = BusinessJob.of(timetable.expression, timetable.clocks, roll, calendar)
+  spec offset = job.open.rank(hop.to) - job.open.rank(hop.from)
+
+  proved require job.open.has(hop.from) and job.open.has(hop.to)
+  claim if succeeds {
+    fit_day(result, job.clocks, hop.to) and job.explains(result, offset)
+  }
+
+  claim if succeeds {
+    every firing in result {
+      every cause in firing.causes { job.open.is_counted_rightly(cause.shift, hop.to, offset) }
+    }
+  }
+
+  claim if succeeds {
+    every instant: Int {
+      if job.runs_at(offset, instant) and job.clocks.day_at(instant) == hop.to {
+        includes(result, instant)
+      }
+    }
+  }
+
+  placed = counted_to(timetable, hop, roll, calendar)
+  spec before = placed
+  firings = gather(timetable.clocks, placed, proof_only(hop.to))
+  proof still_explained(job, offset, before, firings)
+  firings
+}
+
 // Returns all the due times that end up on a hop's `to` day, in no set order.
-internal fn counted_to<E>(
+fn counted_to<E>(
   timetable: Timetable,
   hop: Hop,
   roll: Roll,
@@ -104,48 +140,56 @@ internal fn counted_to<E>(
 
   if hop.from == hop.to { return rolled_to(timetable, hop.from, roll, calendar) }
 
-  // A gap may have stopped earlier hops from taking the times of day from `start` on, and those
-  // come here too. This day can take those before `end`.
-  var start = 0
+  // This day can take the times of day before `end`. It gets them from its own hop, and from the
+  // hops that fall short of it if a gap sends their times further. So the search for those goes
+  // against the offset.
   end = timetable.carried_from(hop.to)
+  is_search_forward = hop.to < hop.from
 
-  is_backward = hop.to < hop.from
-  var placed = List<Placed>(), source = hop.from, reached = hop.to
+  // The current hop's times come here if they're from `start` on.
+  var placed = List<Placed>(), current = hop, start = 0
   while start < end {
-    // The offset leads from `source` to `reached`.
-    invariant Hop { from: source, to: reached }.spans(job.open, offset)
+    invariant is_counted_until(current, start, placed, job, offset, hop.to)
+    decreases (wall.edge_of_time(is_search_forward) - current.to).abs()
 
-    // The times from `start` on go on from there.
-    invariant every time: wall.TimeOfDay { job.sends_on(reached, hop.to, time) == (time >= start) }
-    invariant has_all_short_of(placed, job, offset, hop.to, reached, 0)
-    decreases if is_backward { wall.last_day - reached } else { reached - wall.first_day }
+    placed.append(counted_by(timetable, current, hop.to, start, end, roll, calendar))
 
-    rolled = rolled_to(timetable, source, roll, calendar)
-    spec before = rolled
-    counted = count_on(rolled, start, end, Hop { from: source, to: hop.to }, reached != hop.to)
-    proof hop_is_right(
-      job,
-      offset,
-      Hop { from: source, to: reached },
-      hop.to,
-      before,
-      counted,
-      start,
-      end,
-    )
-    placed.append(counted)
+    to = business_day_from(current.to, is_search_forward, calendar) else break
+    proof steps_back(job, to, current.to, hop.to, offset)
+    start = max(start, timetable.carried_from(to))
 
-    spec nearer = reached
-    reached = business_day_from(reached, is_backward, calendar) else break
-    proof sends_on_further(job, reached, nearer, hop.to)
-    start = max(start, timetable.carried_from(reached))
-    proof counts_past(job, reached, hop.to, offset)
+    // If that day sends nothing here, the calendar needn't know where its hop begins.
     if start >= end { break }
-    source = business_day_from(source, is_backward, calendar) else break
+    from = business_day_from(current.from, is_search_forward, calendar) else break
+    current = Hop { from, to }
   }
 
   proof all_are_counted(job, offset, hop.to, placed)
   placed
+}
+
+// Returns the due times that one hop brings to `day`, which is its `to` day or one beyond. They're
+// those whose time of day is from `start` to before `end`.
+fn counted_by<E>(
+  timetable: Timetable,
+  hop: Hop,
+  day: time.DayNumber,
+  start: Int,
+  end: Int,
+  roll: Roll,
+  calendar: readonly fn(time.Date) -> DayKind fails E,
+) -> List<Placed> fails E {
+  spec job = BusinessJob.of(timetable.expression, timetable.clocks, roll, calendar)
+  spec offset = job.open.rank(hop.to) - job.open.rank(hop.from)
+
+  proved require sends_between(job, offset, hop, day, start, end)
+  claim if succeeds { are_all_of_hop(result, job, offset, hop, day) }
+
+  rolled = rolled_to(timetable, hop.from, roll, calendar)
+  spec before = rolled
+  counted = count_on(rolled, start, end, Hop { from: hop.from, to: day }, hop.to != day)
+  proof hop_is_right(job, offset, hop, day, before, counted, start, end)
+  counted
 }
 
 // Takes a day's due times to another, if their time of day is from `start` to before `end`.

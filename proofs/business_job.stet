@@ -19,29 +19,27 @@ internal proof fn counts_from(job: BusinessJob, source: Int, reached: Int, day: 
   }
 }
 
-// Whatever is counted to `day` from no further on than would reach `reached` was sent on from
-// there.
-internal proof fn counts_past(job: BusinessJob, reached: Int, day: Int, offset: Int) {
-  require offset != 0, not precedes(day, reached, offset > 0), job.open.has(reached)
-
-  claim every from: Int {
-    every time: wall.TimeOfDay {
-      if job.counts_to(from, time, offset, day) and job.open.overshoot(from, reached, offset) >= 0 {
-        job.sends_on(reached, day, time)
-      }
-    }
-  }
-}
-
-// Going back one more business day only lets through the times that it can't take either.
-internal proof fn sends_on_further(job: BusinessJob, further: Int, reached: Int, day: Int) {
+// `further` is the next business day from `reached`, going away from `day`.
+internal proof fn steps_back(job: BusinessJob, further: Int, reached: Int, day: Int, offset: Int) {
+  require offset != 0, not precedes(day, further, offset > 0)
   require job.open.has(further), job.open.has(reached)
   require (further < reached <= day and job.open.rank(further) == job.open.rank(reached) - 1)
     or (day <= reached < further and job.open.rank(further) == job.open.rank(reached) + 1)
 
+  // It only lets through the times that it can't take either.
   claim every time: wall.TimeOfDay {
     job.sends_on(further, day, time)
       == (job.sends_on(reached, day, time) and not job.on(further).can_take(time))
+  }
+
+  // Whatever gets to `day`, though its offset leads no nearer than `further`, was sent on from
+  // there.
+  claim every from: Int {
+    every time: wall.TimeOfDay {
+      if job.counts_to(from, time, offset, day) and job.open.overshoot(from, further, offset) >= 0 {
+        job.sends_on(further, day, time)
+      }
+    }
   }
 }
 
@@ -81,6 +79,41 @@ internal proof fn runs_are_counted(job: BusinessJob, offset: Int) {
       }
     }
   }
+}
+
+// Whether a search for `count` firings has these, once it has been through `rank` business days.
+// They're the job's next runs, and unless there are enough, none on those days is left out.
+internal spec fn BusinessJob.is_searched_to(
+  self,
+  rank: Int,
+  firings: [BusinessFiring],
+  offset: Int,
+  after: Moment,
+  count: Int,
+) -> Bool {
+  is_each_right = every firing in firings {
+    firing.at > after
+      and firing.is_true_to(@clocks)
+      and @open.has(firing.day())
+      and @open.rank(firing.day()) < rank
+      and every cause in firing.causes {
+        @open.is_counted_rightly(cause.shift, firing.day(), offset)
+      }
+  }
+
+  has_all = every instant: Int {
+    if @runs_at(offset, instant)
+        and instant > after.seconds()
+        and @open.rank(@clocks.day_at(instant)) < rank {
+      includes(firings, instant)
+    }
+  }
+
+  is_each_right
+    and business_firing.is_increasing(firings)
+    and @explains(firings, offset)
+    and @has_no_other_runs(firings, offset, after)
+    and (firings.size >= count or has_all)
 }
 
 // Nothing runs after the last firing, so the job has as many runs left as there are firings.

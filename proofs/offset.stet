@@ -39,20 +39,59 @@ spec fn comes_to(job: BusinessJob, offset: Int, from: Int, time: Int, day: Int) 
   }
 }
 
-// Whether they have all that comes to `day`, if `reached` overshoots its hop by less than `limit`.
-spec fn has_all_short_of(
+// Whether a search for what comes to `day` has got as far as the hop `next`, which sends on the
+// times from `start`. It has then placed all that the hops before that one bring.
+spec fn is_counted_until(
+  next: Hop,
+  start: Int,
   placed: [Placed],
   job: BusinessJob,
   offset: Int,
   day: Int,
-  reached: Int,
-  limit: Int,
 ) -> Bool {
-  every from: Int {
+  next.spans(job.open, offset)
+    and not wall.precedes(day, next.to, offset > 0)
+    and (every time: wall.TimeOfDay { job.sends_on(next.to, day, time) == (time >= start) })
+    and are_counted_rightly(placed, job, offset, day)
+    and every from: Int {
+      every time: wall.TimeOfDay {
+        if comes_to(job, offset, from, time, day)
+            and job.open.overshoot(from, next.to, offset) < 0 {
+          have_target(placed, day * wall.day_seconds + time)
+        }
+      }
+    }
+}
+
+// Whether the times of day that a hop brings to `day` are those from `start` to before `end`.
+spec fn sends_between(
+  job: BusinessJob,
+  offset: Int,
+  hop: Hop,
+  day: Int,
+  start: Int,
+  end: Int,
+) -> Bool {
+  offset != 0
+    and hop.spans(job.open, offset)
+    and job.open.has(day)
+    and not wall.precedes(day, hop.to, offset > 0)
+    and (every time: wall.TimeOfDay { job.sends_on(hop.to, day, time) == (time >= start) })
+    and every time: wall.TimeOfDay { job.on(day).can_take(time) == (time < end) }
+}
+
+// Whether they're counted rightly, and have all that a hop brings to `day`.
+spec fn are_all_of_hop(
+  counted: [Placed],
+  job: BusinessJob,
+  offset: Int,
+  hop: Hop,
+  day: Int,
+) -> Bool {
+  are_counted_rightly(counted, job, offset, day) and every from: Int {
     every time: wall.TimeOfDay {
-      if comes_to(job, offset, from, time, day)
-          and job.open.overshoot(from, reached, offset) < limit {
-        have_target(placed, day * wall.day_seconds + time)
+      if comes_to(job, offset, from, time, day) and job.open.overshoot(from, hop.to, offset) == 0 {
+        have_target(counted, day * wall.day_seconds + time)
       }
     }
   }
@@ -69,12 +108,7 @@ proof fn hop_is_right(
   start: Int,
   end: Int,
 ) {
-  require offset != 0,
-    hop.spans(job.open, offset),
-    job.open.has(day),
-    not wall.precedes(day, hop.to, offset > 0)
-  require every time: wall.TimeOfDay { job.sends_on(hop.to, day, time) == (time >= start) }
-  require every time: wall.TimeOfDay { job.on(day).can_take(time) == (time < end) }
+  require sends_between(job, offset, hop, day, start, end)
   require are_counted_on(
     rolled,
     counted,
@@ -92,14 +126,7 @@ proof fn hop_is_right(
     }
   }
 
-  claim are_counted_rightly(counted, job, offset, day)
-  claim every from: Int {
-    every time: wall.TimeOfDay {
-      if comes_to(job, offset, from, time, day) and job.open.overshoot(from, hop.to, offset) == 0 {
-        have_target(counted, day * wall.day_seconds + time)
-      }
-    }
-  }
+  claim are_all_of_hop(counted, job, offset, hop, day)
 
   counts_from(job, hop.from, hop.to, day, offset)
   prove every before in rolled {
