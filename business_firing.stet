@@ -175,6 +175,7 @@ fn finish(
 
 fn Shift.is_moved(self) -> Bool { @move is not none }
 
+// Makes the causes that a caller sees, whose due times are dates and times of day.
 fn labeled(take drafted: List<DraftCause<Shift>>) -> List<BusinessCause> {
   claim result.size == old drafted.size
   claim every i, cause in result {

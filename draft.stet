@@ -7,8 +7,7 @@ import ./wall
 // A firing whose causes are still being collected. They go through join_alike at the end.
 internal data Draft<Why: Owned> { reading: Reading, causes: List<DraftCause<Why>> }
 
-// `why` is a Reason under a policy, and a Shift under a roll. Two causes are alike if it's the
-// same.
+// Causes are alike if they have the same `why`: a Reason for a policy, or a Shift for a roll.
 internal data DraftCause<Why: Owned> { why: Why, dues: Dues }
 
 // Adds a cause to the draft at a reading, in a list that's in order of time. If there's no draft at
@@ -47,7 +46,8 @@ internal fn add_cause<Why: Equal + Owned>(
     return
   }
 
-  // A closure can bring a thousand like causes in a row. Joining those now only saves time.
+  // A closure can bring a thousand like causes in a row, so joining those now saves time. Any
+  // others are left to join_alike.
   edit causes = drafts[index].causes
   if edit causes.last() is some(last) and last.why == why {
     last.dues.join(dues)

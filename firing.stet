@@ -88,6 +88,7 @@ internal fn finish(
 
 fn Reason.is_moved(self) -> Bool { self is not :on_time | :after_gap }
 
+// Makes the causes that a caller sees, whose due times are dates and times of day.
 fn labeled(take drafted: List<DraftCause<Reason>>) -> List<Cause> {
   claim result.size == old drafted.size
   claim every i, cause in result {

@@ -12,7 +12,7 @@ import ./firing { Firing, Reason, fit_day, includes }
 import ./job { Job, landing_fires, merge_fires, runs_of_day, stops_at }
 import ./room { Landing, Room }
 import ./terms { OpenDay }
-import ./timetable { Batch, Timetable, have_due, times_between }
+import ./timetable { Batch, Timetable, have_due }
 import ./time_zone { TimeZone }
 import ./wall
 
@@ -202,6 +202,7 @@ fn add_arrivals(
   }
 }
 
+// Adds what has landed from one holiday, and gives each cause its reason.
 fn add_landings(
   edit drafts: List<Draft<Reason>>,
   clocks: TimeZone,
@@ -213,9 +214,7 @@ fn add_landings(
   proved require every landing in landings { clocks.firing_day(landing.target) == day }
   claim draft.fit_day(drafts, clocks, day) and have_landings(drafts, old drafts, clocks, landings)
 
-  for done, Landing { target, is_merged, dues } in landings {
-    invariant have_landings(drafts, old drafts, clocks, landings[..done])
-
+  for Landing { target, is_merged, dues } in landings {
     reading = clocks.first_reaching(target)
     reason: Reason = if is_merged {
       :merged(holiday)

@@ -4,7 +4,7 @@ part proofs/offset
 
 import time
 import ./business_firing { BusinessFiring, Placed, fit_day, gather, have_instant, includes }
-import ./business_job { BusinessDays, BusinessJob, counts_from, steps_back, still_explained }
+import ./business_job { BusinessDays, BusinessJob, counts_from, steps_back }
 import ./day_kind { DayKind, ask }
 import ./roll { Roll, have_target, rolled_to }
 import ./timetable { Timetable }
@@ -112,10 +112,7 @@ internal fn firings_at_end_of<E>(
   }
 
   placed = counted_to(timetable, hop, roll, calendar)
-  spec before = placed
-  firings = gather(timetable.clocks, placed, proof_only(hop.to))
-  proof still_explained(job, offset, before, firings)
-  firings
+  gather(timetable.clocks, placed, proof_only(hop.to))
 }
 
 // Returns all the due times that end up on a hop's `to` day, in no set order.

@@ -4,14 +4,13 @@
 part proofs/roll
 
 import time
-import ./business_firing { ClosedDay, Move, Placed, Shift, Turn }
+import ./business_firing { ClosedDay, Move, Placed, Shift }
 import ./business_job { BusinessDays, BusinessJob }
 import ./day_kind { DayKind, ask }
 import ./displaced { Arrivals, Displaced, arrives }
 import ./dues { Dues }
 import ./room { Landing, Room, are_batches_of, open_day }
-import ./terms { OpenDay }
-import ./timetable { Batch, Timetable, are_in_order, have_due, times_between }
+import ./timetable { Batch, Timetable, have_due }
 import ./wall { month_of, precedes }
 
 // Where a time that's due on a holiday or a weekend goes: to the next business day, or to the
@@ -151,7 +150,6 @@ fn arrivals_on<E>(
   for distance in 1..(furthest - day).abs() + 1 {
     spec next = away(day, distance, is_onward)
 
-    invariant barrier.day == day and barrier.is_onward == is_onward
     invariant barrier.reach == away(next, -1, is_onward)
       or (is_turned and wall.is_month_edge(barrier.reach, next, is_onward))
     invariant every due: Int {
@@ -179,13 +177,7 @@ fn arrivals_on<E>(
     }
 
     proof moves_from(job, timetable, barrier, source, is_turned)
-    batches = timetable.batches_on(source)
-    prove every due: Int {
-      (have_due(batches, due) and barrier.until <= due.floor_mod(wall.day_seconds) < end)
-        == (job.gets_to(due, day, is_turned) and job.clocks.firing_day(due) == source)
-    }
-
-    arrivals.add(move, batches, barrier.until, end)
+    arrivals.add(move, timetable.batches_on(source), barrier.until, end)
   }
 
   proof none_from_outside(job, day, furthest, is_turned)

@@ -55,20 +55,6 @@ internal spec fn BusinessJob.is_placed_rightly(
     and @fires(placed.dues.last, from, offset, instant)
 }
 
-// Gathering causes into firings keeps them true.
-internal proof fn still_explained(
-  job: BusinessJob,
-  offset: Int,
-  placed: [business_firing.Placed],
-  firings: [BusinessFiring],
-) {
-  require every each in placed { job.is_placed_rightly(each, offset) }
-
-  require business_firing.come_from(firings, placed, job.clocks)
-  require every firing in firings { not firing.causes.is_empty() }
-  claim job.explains(firings, offset)
-}
-
 // A job only runs on a business day that the offset can lead to, or beyond.
 internal proof fn runs_are_counted(job: BusinessJob, offset: Int) {
   claim every instant: Int {

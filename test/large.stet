@@ -1,6 +1,6 @@
 // Asks for far more than a scheduler would, and gives the calendars that make for the longest
 // searches.
-import holidaycron { DayKind, Expression, Policy, TimeZone, next_firings }
+import holidaycron { DayKind, Expression, next_firings }
 import time
 import ./common/searches { Wrong, load_berlin }
 

@@ -1,5 +1,5 @@
 import holidaycron { BusinessFiring, DayKind, Expression, Move, Roll, Shift, TooFewFirings }
-import holidaycron { OffsetOutOfRange, monday_to_friday, next_business_firings }
+import holidaycron { OffsetOutOfRange, next_business_firings }
 import time
 import ./helpers {
   UnknownDate, UnknownYear, business_story, easter, labels, moment, named, only_2027,
