@@ -2,13 +2,28 @@
 import holidaycron { BusinessFiring, DayKind, Expression, TimeZone, Transition }
 import holidaycron { monday_to_friday, next_business_firings, next_firings }
 import time
-import ./helpers { moment, named }
+import ./helpers { moment, named, story }
 
 const readme: [u8] = embed "../README.md"
 
 fn bank_calendar(date: time.Date) -> DayKind {
   if date.month == 12 and date.day == 24 { return :holiday("Christmas Eve") }
   monday_to_friday(date)
+}
+
+test "the first job and the restock print what the page shows" {
+  (text, after, count) = each(
+    ("0 9 24 * *", "2027-12-01T00:00:00Z", 2),
+    ("0 18 * * mon-fri; 0 12 * * sat", "2027-12-23T00:00:00Z", 3),
+  )
+
+  expect readme.contains("Expression.parse(\"{text}\")") and readme.contains(after)
+
+  cron = Expression.parse(text)
+  berlin = named("Europe/Berlin")
+  firings = next_firings(cron, berlin, moment(after), count, :next_business_day, bank_calendar)
+  shown = story(firings).map(line => "    {line}\n").join("")
+  expect readme.contains("\n\n{shown}\n")
 }
 
 fn payroll_files(after: Str, count: Size) -> List<BusinessFiring> {
