@@ -176,12 +176,12 @@ Below, a business day *can take* a firing unless a gap there would carry its tim
 - They're the job's next runs, with none added and none left out. When a job runs doesn't depend on where you start, so a run that has moved back to your start or earlier isn't returned.
 - Each due time makes the job run once at most.
 - A cause's `first_due` and `last_due` are due times that lead to that firing. Its reason and count are only tested.
+- A call doesn't panic, unless adding up a cause's `count` overflows. That sum is checked at run time.
 
 **`next_firings`, with any policy**
 - Nothing fires on a holiday, unless the policy is `:keep`.
 - A due time that no holiday moves or skips fires as soon as the clocks show it or a later time. So a time in a gap fires once, right after the gap.
 - A moved firing keeps its time of day, on the nearest business day in its direction that can take it. If it meets an unshifted firing on the way, it's merged into that one, and never passes it. It's only lost if the years 0 to 9999 have neither in that direction.
-- A call doesn't panic, unless adding up a cause's `count` overflows. That sum is checked at run time.
 
 **`next_business_firings`, with any roll and offset**
 - An offset is refused exactly when it isn't from -366 to 366.
@@ -190,7 +190,7 @@ Below, a business day *can take* a firing unless a gap there would carry its tim
 - `counted_from` is the date on which the roll left the cause's `first_due` and `last_due`. The firing is exactly the offset's number of business days from it, unless the cause `is_sent_further`. That only happens if the day that the offset leads to can't take the firing, which then goes on to the next business day that can.
 - No due time is lost, unless the business days run out. The years 0 to 9999 need one on each side of it that can take it, and one with no gap over midnight that's at least as far from those as the offset goes.
 
-It isn't proved that `next_business_firings` never panics, so its rules hold of the calls that don't. Some of its indexes and sums are checked at run time, as they are in parsing and printing.
+It isn't proved that parsing and printing never panic. Some of their indexes and sums are checked at run time.
 
 job.stet, business_job.stet and terms.stet state exactly when a job runs, and proved.stet states what must never happen to it.
 

@@ -13,8 +13,8 @@ internal fn Dues.join(edit self, other: Dues) {
   @count = add_counts(@count, other.count)
 }
 
-// This is the one guard in next_firings that isn't proved, though next_business_firings has others.
-// All of time has under 2^33 minutes to count.
+// This is the one guard in either call that isn't proved, as proved.stet claims. All of time has
+// under 2^33 minutes to count.
 internal fn add_counts(a: Int, b: Int) -> Int { a + b }
 
 // Returns what the clocks show for the first and the last.

@@ -244,6 +244,8 @@ fn next_business_without_harm<E>(
 ) -> List<BusinessFiring> fails OffsetOutOfRange | TooFewFirings | E {
   spec job = BusinessJob.of(cron, clocks, roll, calendar)
 
+  claim never panics except [add_counts]
+
   // The business days below are the calendar's.
   claim every day: time.DayNumber {
     if calendar(time.Date.from_day_number(day)) returns kind {
